@@ -1,0 +1,44 @@
+// A small family to work answers out on by hand. Dora marries her first cousin Edgar, so their
+// daughter Hilda is related to everyone by two routes.
+//
+//              Ada
+//         ┌─────┴──────┐
+//       Bruno        Clara
+//     ┌───┴───┐    ┌───┴───┐
+//   Felix   Dora = Edgar  Greta
+//     │         │
+//    Ivo      Hilda
+import ./calendar { years }
+import ./family { Family, Parents, Person, Sex, Spouse, Wedding }
+
+pub const ada = 0
+pub const bruno = 1
+pub const clara = 2
+pub const dora = 3
+pub const edgar = 4
+pub const felix = 5
+pub const greta = 6
+pub const hilda = 7
+pub const ivo = 8
+
+fn life(name: Str, sex: Sex, parents: Parents, born: Int, dies: Int, nose_mm: Int) -> Person {
+  Person { name, sex, parents, born: years(born), dies: years(dies), nose_mm }
+}
+
+fn wed(person: Person, year: Int, spouse: Spouse) -> Person {
+  Person { ..person, wedding: Wedding { day: years(year), spouse } }
+}
+
+pub fn small_family() -> Family {
+  var family = Family()
+  family.add(wed(life("Ada", :female, :unknown, 0, 70, 50), 19, :commoner("baker")))
+  family.add(wed(life("Bruno", :male, :one(ada), 20, 80, 40), 39, :commoner("juggler")))
+  family.add(wed(life("Clara", :female, :one(ada), 22, 90, 60), 41, :commoner("poet")))
+  family.add(wed(life("Dora", :female, :one(bruno), 40, 100, 45), 62, :relative(edgar)))
+  family.add(wed(life("Edgar", :male, :one(clara), 42, 100, 70), 62, :relative(dora)))
+  family.add(wed(life("Felix", :male, :one(bruno), 44, 110, 60), 64, :commoner("miller")))
+  family.add(wed(life("Greta", :female, :one(clara), 46, 120, 55), 68, :foreigner("Ostrava")))
+  family.add(life("Hilda", :female, :two(dora, edgar), 65, 130, 65))
+  family.add(life("Ivo", :male, :one(felix), 67, 140, 35))
+  family
+}
