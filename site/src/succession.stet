@@ -1,0 +1,124 @@
+// Applies the law to the family, to find who is in line for the throne.
+import ./calendar { Day }
+import ./family { Family, Id, Person }
+import ./kinship { steps_between }
+import ./law { Custom, Law, age_of_majority, age_of_retirement }
+
+pub type Exit = abdicated | died
+
+pub data Reign { key monarch: Id, began: Day, ended: Day, exit: Exit }
+
+pub fn has_abdicated(past: [Reign], id: Id) -> Bool {
+  past.any(reign => reign.monarch == id and reign.exit == :abdicated)
+}
+
+// Everything that the succession depends on.
+pub data Court { family: read Family, law: Law, day: Day, monarch: Id, past: [Reign] }
+  where family.has(monarch)
+
+// Why someone isn't in line.
+pub type Obstacle = unborn | dead | reigning | abdicated | abroad | too_distant | custom(Custom)
+
+pub fn Court.obstacle(self, id: Id) -> Obstacle? {
+  require @family.has(id)
+  claim (result is none) == may_succeed(self, id)
+
+  person = @family.people[id]
+  if @day < person.born { return :unborn }
+  if @day >= person.dies { return :dead }
+  if id == @monarch { return :reigning }
+  if has_abdicated(@past, id) { return :abdicated }
+  if person.has_married_abroad(@day) { return :abroad }
+  if @law.custom is some(custom) and @offends(custom, person) { return :custom(custom) }
+  if @steps_to(id) > @law.reach { return :too_distant }
+  none
+}
+
+pub fn Court.steps_to(self, id: Id) -> Int { steps_between(@family, @monarch, id) }
+
+fn Court.offends(self, custom: Custom, person: Person) -> Bool {
+  match custom {
+    :no_children => person.age(@day) < age_of_majority
+    :no_elders => person.age(@day) >= age_of_retirement
+    :no_spouses => person.has_married(@day)
+    :alternation => person.sex == @family.people[@monarch].sex
+  }
+}
+
+// The lower rank comes first.
+fn Court.rank(self, id: Id) -> Int {
+  match @law.preference {
+    :nearest => @steps_to(id)
+    :eldest => id
+    :youngest => -id
+    :longest_nose => -@family.people[id].nose_mm
+  }
+}
+
+// It goes through people, and not through branches, so that two routes can't make two places.
+pub fn Court.line(self) -> List<Id> {
+  claim every id in result { @family.has(id) and may_succeed(self, id) }
+  claim every id in 0..@family.people.size {
+    if may_succeed(self, id) { result.has(id) }
+  }
+
+  claim every later in 0..result.size {
+    every earlier in 0..later { comes_before(self, result[earlier], result[later]) }
+  }
+
+  claim every later in 0..result.size {
+    every earlier in 0..later { result[earlier] != result[later] }
+  }
+
+  @family.ids().filter(id => @obstacle(id) is none).sorted_by(id => (@rank(id), id))
+}
+
+pub fn Court.heir(self) -> Id? {
+  claim is_lawful_heir(self, result)
+
+  @line().first()
+}
+
+// The rest states the law's articles again, for the prover to hold the code above to.
+
+pub spec fn is_lawful_heir(court: Court, heir: Id?) -> Bool {
+  match heir {
+    none => every id in 0..court.family.people.size { not may_succeed(court, id) }
+    some(first) => court.family.has(first)
+      and may_succeed(court, first)
+      and every id in 0..court.family.people.size {
+        if id != first and may_succeed(court, id) { comes_before(court, first, id) }
+      }
+  }
+}
+
+spec fn may_succeed(court: Court, id: Id) -> Bool {
+  person = court.family.people[id]
+  keeps_custom = match court.law.custom {
+    none => true
+    some(:no_children) => court.day - person.born >= 16 * 365
+    some(:no_elders) => court.day - person.born < 50 * 365
+    some(:no_spouses) => not person.has_married(court.day)
+    some(:alternation) => person.sex != court.family.people[court.monarch].sex
+  }
+
+  id != court.monarch
+    and person.is_alive(court.day)
+    and steps_between(court.family, court.monarch, id) <= court.law.reach
+    and keeps_custom
+    and not has_abdicated(court.past, id)
+    and not person.has_married_abroad(court.day)
+}
+
+spec fn comes_before(court: Court, a: Id, b: Id) -> Bool {
+  (first, second) = (court.family.people[a], court.family.people[b])
+  is_elder = first.born < second.born
+  match court.law.preference {
+    :nearest =>
+      court.steps_to(a) < court.steps_to(b) or (court.steps_to(a) == court.steps_to(b) and is_elder)
+    :eldest => is_elder
+    :youngest => first.born > second.born
+    :longest_nose =>
+      first.nose_mm > second.nose_mm or (first.nose_mm == second.nose_mm and is_elder)
+  }
+}
