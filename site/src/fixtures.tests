@@ -10,6 +10,8 @@
 //    Ivo      Hilda
 import ./calendar { years }
 import ./family { Family, Parents, Person, Sex, Spouse, Wedding }
+import ./law { Law }
+import ./realm { Kingdom }
 
 pub const ada = 0
 pub const bruno = 1
@@ -41,4 +43,16 @@ pub fn small_family() -> Family {
   family.add(life("Hilda", :female, :two(dora, edgar), 65, 130, 65))
   family.add(life("Ivo", :male, :one(felix), 67, 140, 35))
   family
+}
+
+// Clara reigns in year 66, and her great-nephew Ivo, who is born in 67, is to keep the bees.
+pub fn small_kingdom(reach: Int) -> Kingdom {
+  Kingdom {
+    name: "Testonia",
+    law: Law { reach, preference: :nearest },
+    family: small_family(),
+    first_day: years(66),
+    first_monarch: clara,
+    beekeeper: ivo,
+  }
 }

@@ -1,0 +1,72 @@
+import ./calendar { years }
+import ./fixtures { ada, bruno, clara, dora, edgar, felix, greta, hilda, ivo, small_kingdom }
+
+fn realm_in(year: Int, reach: Int = 4) -> Realm {
+  var realm = Realm(small_kingdom(reach))
+  realm.advance_to(years(year))
+  realm
+}
+
+test "an abdication crowns the heir, and the crown never goes back" {
+  var realm = realm_in(71)
+  realm.abdicate()
+  expect realm.monarch == edgar
+  expect realm.past
+    == [Reign { monarch: clara, began: years(66), ended: years(71), exit: :abdicated }]
+
+  // Clara is as near to Edgar as Hilda is, and is the elder.
+  expect realm.heir() == hilda
+}
+
+test "a long wait passes the crown on the day of each death" {
+  realm = realm_in(129)
+  expect realm.past == [
+    Reign { monarch: clara, began: years(66), ended: years(90), exit: :died },
+    Reign { monarch: edgar, began: years(90), ended: years(100), exit: :died },
+  ]
+  expect realm.monarch == hilda and realm.abdications() == 0 and not realm.is_over()
+}
+
+test "the game stops when the beekeeper is crowned" {
+  var realm = realm_in(200)
+  realm.abdicate()
+  expect realm.outcome() == :crowned and realm.day == years(130)
+}
+
+test "the line ends when a monarch dies or abdicates with no heir" {
+  expect realm_in(200, reach: 3).outcome() == :line_ended
+
+  var realm = realm_in(120, reach: 3)
+  realm.abdicate()
+  expect realm.outcome() == :line_ended and realm.monarch is none and realm.day == years(120)
+}
+
+test "the game is lost on the day that the beekeeper dies" {
+  var realm = Realm(Kingdom { ..small_kingdom(4), beekeeper: felix })
+  realm.advance_to(years(110) - 1)
+  expect not realm.is_over()
+  realm.advance_to(years(200))
+  expect realm.outcome() == :beekeeper_died and realm.day == years(110) and realm.monarch == hilda
+}
+
+test "a beekeeper who dies on the same day as the monarch isn't crowned" {
+  law = Law { reach: 4, preference: :eldest }
+  var realm = Realm(Kingdom { ..small_kingdom(4), law, first_monarch: edgar, beekeeper: dora })
+  realm.advance_to(years(99))
+  expect realm.heir() == dora
+  realm.advance_to(years(101))
+  expect realm.outcome() == :beekeeper_died and realm.monarch == felix
+}
+
+test "the forecast runs to the beekeeper, or to the last who could reign" {
+  expect realm_in(81).forecast() == [edgar, hilda, dora, felix, ivo]
+  expect realm_in(67, reach: 2).forecast() == [ada, bruno, dora, hilda, edgar, greta]
+  expect realm_in(200).forecast().is_empty()
+}
+
+test "how finely time is cut makes no difference" (strides: List<u16>) {
+  var stepped = realm_in(66), leaped = realm_in(66)
+  for stride in strides { stepped.advance_to(stepped.day + stride) }
+  leaped.advance_to(years(66) + strides.sum(stride => Int(stride)))
+  expect (stepped.day, stepped.monarch, stepped.past) == (leaped.day, leaped.monarch, leaped.past)
+}
