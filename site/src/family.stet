@@ -77,3 +77,17 @@ pub fn Family.add(edit self, take child: Person) {
 
   @people.push(child)
 }
+
+pub fn Family.set_wedding(edit self, id: Id, take wedding: Wedding) {
+  @people[id].wedding = wedding
+}
+
+pub fn Family.set_death(edit self, id: Id, day: Day) { @people[id].dies = day }
+
+// The founder's generation is 0.
+pub fn Family.generation(self, id: Id) -> Int {
+  match @people[id].parents {
+    :unknown => 0
+    :one(parent) | :two(parent, _) => @generation(parent) + 1
+  }
+}
