@@ -54,5 +54,6 @@ pub fn small_kingdom(reach: Int) -> Kingdom {
     first_day: years(66),
     first_monarch: clara,
     beekeeper: ivo,
+    seals: 8,
   }
 }

@@ -20,7 +20,7 @@ const distant_steps = 6
 const first_cousin_steps = 4
 
 // This is none if the family that grows has no distant cousin to keep the bees.
-pub fn found_kingdom(name: Str, law: Law, seed: Int) -> Kingdom? {
+pub fn found_kingdom(name: Str, law: Law, seals: Size, seed: Int) -> Kingdom? {
   var nursery = Nursery { rng: random.new(seed) }
   founding_year = nursery.rng.between(1100, 1500)
   nursery.deliver(:unknown, founding_year)
@@ -37,7 +37,7 @@ pub fn found_kingdom(name: Str, law: Law, seed: Int) -> Kingdom? {
   nursery.beekeeper = beekeeper
   nursery.family.set_death(beekeeper, first_day + years(years_of_play))
   for year in first_year..first_year + years_of_play { nursery.live_through(year) }
-  Kingdom { name, law, family: nursery.family, first_day, first_monarch, beekeeper }
+  Kingdom { name, law, family: nursery.family, first_day, first_monarch, beekeeper, seals }
 }
 
 type Nursery { rng: Rng, family: Family = Family(), beekeeper: Id? = none }

@@ -1,6 +1,6 @@
 const any_law = Law { reach: 4, preference: :nearest }
 
-fn found(seed: Int) -> Kingdom? { found_kingdom("Testonia", any_law, seed) }
+fn found(seed: Int) -> Kingdom? { found_kingdom("Testonia", any_law, 5, seed) }
 
 test "many seeds give a kingdom, and most of those are tangled" {
   kingdoms = List.filled_by(40, seed => seed).filter_map(found)

@@ -11,6 +11,8 @@ pub data Kingdom {
   first_day: Day,
   first_monarch: Id,
   beekeeper: Id,
+  // Each abdication takes one wax seal.
+  seals: Size,
 }
   where family.has(beekeeper)
     and family.has(first_monarch)
@@ -79,12 +81,16 @@ pub fn Realm.outcome(self) -> Outcome? {
 
 pub fn Realm.is_over(self) -> Bool { @outcome() is not none }
 
+pub fn Realm.seals_left(self) -> Int { @kingdom.seals - @abdications() }
+
+pub fn Realm.can_abdicate(self) -> Bool { not @is_over() and @seals_left() > 0 }
+
 pub fn Realm.abdicate(edit self) {
-  claim if (old self).is_over() { identical(self, old self) }
-  claim if not (old self).is_over() and old @monarch is some(id) { has_abdicated(@past, id) }
+  claim if not (old self).can_abdicate() { identical(self, old self) }
+  claim if (old self).can_abdicate() and old @monarch is some(id) { has_abdicated(@past, id) }
   claim @day == old @day and continues(@past, old @past)
 
-  if not @is_over() { @pass_crown(@day, :abdicated) }
+  if @can_abdicate() { @pass_crown(@day, :abdicated) }
 }
 
 // Time stops on the day that the game ends.
@@ -115,11 +121,11 @@ fn Realm.pass_crown(edit self, day: Day, exit: Exit) {
   @monarch = heir
 }
 
-// Those who would be crowned in turn, if each abdicated today. It stops at the beekeeper, or else
-// at someone who has no heir.
+// Those who would be crowned in turn, if each abdicated today. It stops at the beekeeper, at the
+// last seal, or at someone who has no heir.
 pub fn Realm.forecast(self) -> List<Id> {
   var future = copy self, crowned = List<Id>()
-  while not future.is_over() {
+  while future.can_abdicate() {
     future.abdicate()
     if future.monarch is some(id) { crowned.push(id) }
   }

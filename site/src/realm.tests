@@ -70,3 +70,11 @@ test "how finely time is cut makes no difference" (strides: List<u16>) {
   leaped.advance_to(years(66) + strides.sum(stride => Int(stride)))
   expect (stepped.day, stepped.monarch, stepped.past) == (leaped.day, leaped.monarch, leaped.past)
 }
+
+test "abdications use up the seals, and deaths don't" {
+  var realm = Realm(Kingdom { ..small_kingdom(4), seals: 2 })
+  realm.advance_to(years(91))
+  expect realm.seals_left() == 2 and realm.forecast() == [hilda, dora]
+  for _ in 0..3 { realm.abdicate() }
+  expect realm.seals_left() == 0 and realm.monarch == dora and not realm.is_over()
+}
