@@ -73,7 +73,7 @@ pub fn Family.has(self, id: Id) -> Bool { 0 <= id < @people.size }
 
 pub fn Family.add(edit self, take child: Person) {
   require are_earlier(child.parents, @people.size)
-  require @people.all(person => person.born < child.born)
+  require @people.is_empty() or @people[@people.size - 1].born < child.born
 
   @people.push(child)
 }
