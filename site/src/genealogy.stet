@@ -98,8 +98,11 @@ fn Nursery.choose_spouse(edit self, id: Id, day: Day) -> Spouse {
   })
 
   if @rng.chance(0.3) and @rng.choice(cousins) is some(cousin) { return :relative(cousin) }
-  if generation >= 2 and @rng.chance(0.4) { return :foreigner(@pick(names.countries)) }
-  :commoner(@pick(names.trades))
+  if generation >= 2 and @rng.chance(0.4) {
+    return :foreigner(names.pick(edit @rng, names.countries))
+  }
+
+  :commoner(names.pick(edit @rng, names.trades))
 }
 
 // Gives the parents of the child that this person could have this year, if there could be one.
@@ -147,9 +150,7 @@ fn Nursery.deliver(edit self, parents: Parents, year: Int) {
   }
 
   dies = born + years(lifespan) + @rng.below(days_a_year)
-  name = @pick(unused)
+  name = names.pick(edit @rng, unused)
   nose_mm = @rng.between(30, 99)
   @family.add(Person { name, sex, parents, born, dies, nose_mm })
 }
-
-fn Nursery.pick(edit self, words: [Text]) -> Text { words[@rng.below(words.size)] }

@@ -1,4 +1,5 @@
 // There are more names for each sex than a family has members, so that no two are confused.
+import random { Rng }
 import ./family { Sex }
 
 const women = """
@@ -31,6 +32,14 @@ pub const countries: List<Text> = [
   "Outer Flanelle", "the Damp Isles", "Upper Mumbling", "Far Gherkin", "Vaguely", "New Drizzle",
   "San Siesta", "the Lesser Antlers", "Elsewhere", "Transparentia",
 ]
+
+pub const regions: List<Text> = ["Upper", "Lower", "Greater", "Lesser", "Old", "Middle", "Nether"]
+
+pub const realms: List<Text> = [
+  "Umbrage", "Dither", "Quibble", "Flummox", "Dudgeon", "Kerfuffle", "Torpor", "Bumbledom", "Huff",
+]
+
+pub fn pick(edit rng: Rng, words: [Text]) -> Text { words[rng.below(words.size)] }
 
 expect Set.of(given_names(:female) + given_names(:male)).size == 120
 expect given_names(:female).size == 60
