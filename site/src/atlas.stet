@@ -9,12 +9,12 @@ import ./realm { Kingdom, Realm }
 
 // The seeds were chosen for their openings, so any change to how families grow needs new ones.
 pub table Land | title: Str    | seals: Size | seed: Int {
-  mellifera    | "Mellifera"   | 6           | 45001
-  proboscia    | "Proboscia"   | 5           | 53468
-  cradlemark   | "Cradlemark"  | 5           | 39370
-  spinstria    | "Spinstria"   | 5           | 9046
-  vice_versa   | "Vice-Versa"  | 6           | 28849
-  high_muddle  | "High Muddle" | 3           | 9385
+  mellifera    | "Mellifera"   | 6           | 96574
+  proboscia    | "Proboscia"   | 5           | 7683
+  cradlemark   | "Cradlemark"  | 5           | 43348
+  spinstria    | "Spinstria"   | 5           | 62576
+  vice_versa   | "Vice-Versa"  | 6           | 90990
+  high_muddle  | "High Muddle" | 3           | 7563
 }
 
 table law_of(land: Land) -> Law {

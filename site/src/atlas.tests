@@ -27,7 +27,7 @@ test "no land is won by waiting, or by pressing only at the start" {
 }
 
 test "an opening comes by itself in every land but the last, where it has to be made" {
-  expect Land.all.map(land => years_with_openings(land.kingdom()).size) == [7, 6, 10, 7, 5, 0]
+  expect Land.all.map(land => years_with_openings(land.kingdom()).size) == [9, 6, 9, 9, 6, 0]
 }
 
 test "an invented kingdom can be won, but not by waiting" {

@@ -94,10 +94,11 @@ fn Nursery.choose_spouse(edit self, id: Id, day: Day) -> Spouse {
   cousins = @family.ids().filter(other => {
     @is_free_to_marry(other, day)
       and @family.generation(other) == generation
+      and @family.people[other].sex != @family.people[id].sex
       and steps_between(@family, id, other) >= first_cousin_steps
   })
 
-  if @rng.chance(0.3) and @rng.choice(cousins) is some(cousin) { return :relative(cousin) }
+  if @rng.chance(0.35) and @rng.choice(cousins) is some(cousin) { return :relative(cousin) }
   if generation >= 2 and @rng.chance(0.4) {
     return :foreigner(names.pick(edit @rng, names.countries))
   }
@@ -133,7 +134,7 @@ fn Nursery.fertility(self, parent: Id) -> F64 {
   match @family.people.count(person => person.parents.ids().has(parent)) {
     0 => 0.5
     1 => 0.25
-    2 => if @family.generation(parent) < 2 { 0.2 } else { 0.05 }
+    2 => if @family.generation(parent) < 2 { 0.08 } else { 0.05 }
     else => 0.0
   }
 }
@@ -143,7 +144,7 @@ fn Nursery.deliver(edit self, parents: Parents, year: Int) {
   unused = names.given_names(sex).filter(name => @family.people.all(person => person.name != name))
   last_birth = @family.people.last()?.born else 0
   born = max(years(year) + @rng.below(days_a_year), last_birth + 1)
-  lifespan = if @family.people.size > 4 and @rng.chance(0.2) {
+  lifespan = if @family.people.size > 4 and @rng.chance(0.25) {
     @rng.between(24, 55)
   } else {
     @rng.between(52, 88)

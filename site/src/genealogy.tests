@@ -31,6 +31,7 @@ test "each child has a name of its own, and living parents who married at home" 
   family = (found(each(0..40)) else return).family
   expect Set.of(family.people.map(person => person.name)).size == family.people.size
   for child in family.people {
+    if child.parents is :two(a, b) { expect family.people[a].sex != family.people[b].sex }
     for id in child.parents.ids() {
       parent = family.people[id]
       expect parent.is_alive(child.born) and parent.has_married(child.born)
