@@ -1,0 +1,68 @@
+// Where everyone stands in the drawing. Places are kept for the unborn, so nobody ever moves.
+import ./family { Family, Id }
+import ./genealogy { generations, most_in_a_generation }
+
+pub const width = 1000
+pub const height = 570
+const margin = 45
+const top = 48
+const row_height = 94
+const widest_gap = 290
+
+pub data Point { x: Int, y: Int }
+
+// Each generation has a row, in which children stand as near to their parents as there's room for.
+pub fn arrange(family: Family) -> List<Point> {
+  var places = List.filled(family.people.size, Point { x: width / 2, y: top })
+  for generation in 1..generations {
+    wishes = family.ids()
+      .filter(id => family.generation(id) == generation)
+      .map(id => (below_parents(family, places, id), id))
+      .sorted()
+    for i, x in spread(wishes.map(wish => wish.0)) {
+      places[wishes[i].1] = Point { x, y: top + generation * row_height }
+    }
+  }
+
+  places
+}
+
+fn below_parents(family: Family, places: [Point], child: Id) -> Int {
+  parents = family.people[child].parents.ids()
+  parents.sum(parent => places[parent].x) / parents.size
+}
+
+// Moves sorted positions apart. It pushes them all one way, then all the other, and takes the mean.
+fn spread(wishes: [Int]) -> List<Int> {
+  gaps = min(wishes.size, most_in_a_generation - 1)
+  gap = min(widest_gap, (width - 2 * margin) / max(gaps, 1))
+  rightward = push_right(wishes, gap)
+  leftward = mirror(push_right(mirror(wishes), gap))
+  List.filled_by(wishes.size, i => (rightward[i] + leftward[i]) / 2)
+}
+
+fn push_right(wishes: [Int], gap: Int) -> List<Int> {
+  var positions = List<Int>(), least = margin
+  for i, wish in wishes {
+    most = width - margin - gap * (wishes.size - 1 - i)
+    position = min(max(wish, least), most)
+    positions.push(position)
+    least = position + gap
+  }
+
+  positions
+}
+
+fn mirror(positions: [Int]) -> List<Int> { positions.reversed().map(x => width - x) }
+
+// The path from under a parent's name to the top of a child's portrait.
+pub fn descent_path(parent: Point, child: Point) -> Text {
+  (start, end) = (parent.y + 41, child.y - 20)
+  "M {parent.x} {start} C {parent.x} {start + 16} {child.x} {end - 20} {child.x} {end}"
+}
+
+// A bow over the heads of whoever stands between two people.
+pub fn arch_path(from: Point, to: Point) -> Text {
+  rise = 44 + (to.x - from.x).abs() / 8
+  "M {from.x} {from.y} Q {(from.x + to.x) / 2} {(from.y + to.y) / 2 - rise} {to.x} {to.y}"
+}

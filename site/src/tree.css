@@ -1,0 +1,46 @@
+.tree { display: block; width: 100%; height: 100%; user-select: none }
+text { text-anchor: middle }
+
+.descent { fill: none; stroke: #6f9a8a; stroke-width: 1.5; stroke-dasharray: 1; animation: draw 0.7s }
+.descent.tangled { stroke: #b9788a }
+.marriage {
+  fill: none;
+  stroke: var(--rose);
+  stroke-width: 1.8;
+  stroke-dasharray: 0 5;
+  stroke-linecap: round;
+  animation: appear 1s;
+}
+
+.relative { animation: appear 0.5s }
+.medallion { transition: scale 0.5s; animation: sprout 0.7s var(--spring) }
+.name { fill: #a9c2b8; font-size: 13.5px; stroke: var(--cloth); stroke-width: 4; paint-order: stroke; stroke-linejoin: round }
+
+/* The frame's fill is a shade, which lifts from those who matter today. */
+.frame { fill: #10302b8c; stroke: #4b7468; stroke-width: 2; transition: fill 0.4s, stroke 0.4s }
+.in-line .frame { fill: transparent; stroke: var(--parchment) }
+.in-line .name { fill: var(--parchment) }
+.lead .medallion { scale: 1.12 }
+.lead .frame { fill: transparent; stroke: var(--honey); stroke-width: 3 }
+.lead .name { fill: var(--honey); font-weight: 700 }
+.dead .medallion { scale: 0.8; filter: grayscale(0.8) }
+.dead .frame { fill: #10302bb8; stroke: #3a5a51 }
+.dead .name { fill: #7c998f; font-style: italic }
+
+.position circle { fill: var(--parchment); stroke: var(--cloth); stroke-width: 1.5 }
+.position.first circle { fill: var(--honey) }
+.position text { fill: var(--ink); font: 700 11px var(--font-sans) }
+.ship { animation: appear 0.5s }
+.ship circle { fill: #2f6fb0; stroke: var(--cloth); stroke-width: 1.5 }
+.ship path { fill: #fff }
+
+.crown, .swarm { pointer-events: none }
+.crown { transition: translate 0.3s var(--spring) }
+.orbit { animation: orbit 3s linear infinite }
+.orbit:nth-child(2) { transform: rotate(130deg); animation-duration: 4.1s }
+.orbit:nth-child(3) { transform: rotate(250deg); animation-duration: 5.3s }
+
+@keyframes appear { from { opacity: 0 } }
+@keyframes draw { from { stroke-dashoffset: 1 } }
+@keyframes sprout { from { scale: 0 } }
+@keyframes orbit { to { rotate: 1turn } }

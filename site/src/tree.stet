@@ -1,0 +1,88 @@
+// The family tree, as it stands today.
+import ./family { Id }
+import ./game
+import ./layout { Point, arch_path, descent_path }
+import ./portrait { Bee, Crown, Likeness, Portrait }
+
+live kingdom = game.current.kingdom
+live places = layout.arrange(@kingdom.family)
+live born = @kingdom.family.people.count(person => person.born <= game.current.day)
+
+pub view Tree() {
+  <svg
+    class="tree"
+    viewBox="0 0 {layout.width} {layout.height}"
+    role="group"
+    aria-label="The royal family"
+  >
+    for id in 0..@born { <Ties id={id}/> }
+    for id in 0..@born { <Relative id={id} place={@places[id]}/> }
+    <Swarm place={@places[@kingdom.beekeeper]}/>
+    if game.current.monarch is some(id) {
+      <g class="crown" style.translate="{@places[id].x}px {@places[id].y}px"><Crown/></g>
+    }
+  </svg>
+}
+
+// The lines from someone to their parents, and to an elder cousin whom they've married.
+view Ties(id: Id) {
+  live person = @kingdom.family.people[id]
+
+  for parent in @person.parents.ids() {
+    <path
+      class="descent"
+      class.tangled={@person.parents is :two(_, _)}
+      pathLength="1"
+      d={descent_path(@places[parent], @places[id])}
+    />
+  }
+  if @person.wedding?.spouse is some(:relative(cousin))
+      and cousin < id
+      and @person.has_married(game.current.day) {
+    <path class="marriage" d={arch_path(@places[cousin], @places[id])}/>
+  }
+}
+
+view Relative(id: Id, place: Point) {
+  live person = @kingdom.family.people[id]
+  live is_alive = @person.is_alive(game.current.day)
+  live is_monarch = game.current.monarch == id
+  live position = game.line.find(id)
+
+  <g
+    class="relative"
+    class.dead={not @is_alive}
+    class.in-line={@position is not none}
+    class.lead={@is_monarch or id == @kingdom.beekeeper}
+    data-name={@person.name}
+    transform="translate({place.x} {place.y})"
+  >
+    <g class="medallion">
+      <Portrait of={Likeness(game.current, id)}/>
+      <circle class="frame" r="22"/>
+    </g>
+    <text class="name" y="37">{@person.name}</text>
+    if @position is some(position) {
+      <g class="position" class.first={position == 0} transform="translate(-19 -16)">
+        <circle r="9"/>
+        <text y="4">"{position + 1}"</text>
+      </g>
+    }
+    if @is_alive and @person.has_married_abroad(game.current.day) { <Ship/> }
+  </g>
+}
+
+view Ship() {
+  <g class="ship" transform="translate(18 13)">
+    <circle r="10"/>
+    <path d="M -7 2.5 H 7 L 4 6.5 H -4 Z M 0.5 -8 L 6 1 H 0.5 Z M -1 -5 V 1 H -5.5 Z"/>
+  </g>
+}
+
+view Swarm(place: Point) {
+  <g class="swarm" transform="translate({place.x} {place.y})">
+    for bee in 0..3 {
+      <g class="orbit"><g transform="translate(0 {-28 - 2 * bee})"><Bee/></g></g>
+    }
+  </g>
+}
