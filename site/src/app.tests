@@ -4,9 +4,21 @@
 // 1273), and her children Conrad and Nesta. Lavinia has Oswald in 1271, Alaric in 1273 and Edmund
 // in 1274. In 1273 Quentin marries his second cousin Tabitha, the sister of Ludwig the beekeeper.
 // They have Pepin in the summer of 1275, Jasper early in 1279, and Dagmar in 1287.
-import test_tabs { css, open_tab }
+import test_tabs { BrowserTab, css, open_tab, wait }
 
 with test_tabs
+
+fn play_for(time: Duration) -> BrowserTab {
+  tab = open_tab("/")
+  tab.set_frame_rate(10)
+  tab.click("Begin")
+  wait(time)
+  tab
+}
+
+fn year(tab: BrowserTab) -> Text { tab.texts(css(".year")).join("") }
+
+fn forecast(tab: BrowserTab) -> List<Text> { tab.texts(css(".forecast b")) }
 
 test "the tree starts with those born so far, and marks the dead and the emigrants" {
   tab = open_tab("/")
@@ -18,4 +30,92 @@ test "the tree starts with those born so far, and marks the dead and the emigran
   expect tab.texts(css(".relative.in-line .name"))
     == ["Horace", "Ludmila", "Conrad", "Nesta", "Lavinia", "Mabel"]
   expect tab.texts(css(".relative .position")) == ["1", "4", "5", "6", "2", "3"]
+}
+
+test "time waits for the player, and then passes at a year a second" {
+  tab = open_tab("/")
+  wait(5s)
+  expect year(tab) == "1270"
+  tab.click("Begin")
+  wait(9.9s)
+  expect year(tab) == "1279" and tab.is_visible("6 seals left")
+  wait(200ms)
+  expect year(tab) == "1280"
+}
+
+test "cousins are joined when they marry, and their child has a line to each" {
+  tab = play_for(3s)
+  expect tab.count(css(".marriage")) == 0
+  wait(3s)
+  expect tab.count(css(".marriage")) == 1 and tab.count(css(".descent.tangled")) == 2
+}
+
+test "one birth makes an opening, and the next closes it" {
+  tab = play_for(5s)
+  expect tab.is_visible("If each abdicated today, the crown would miss Ludwig:")
+  wait(1s)
+  expect tab.is_visible("An opening! Abdicate 3 times to crown Ludwig.")
+  expect forecast(tab) == ["Quentin", "Pepin", "Tabitha", "Ludwig"]
+  expect tab.texts(css(".forecast small"))
+    == ["6 steps off", "3 steps off", "2 steps off", "beekeeper"]
+  wait(4s)
+  expect tab.is_visible("If each abdicated today, the crown would miss Ludwig:")
+  expect forecast(tab) == ["Quentin", "Pepin", "Tabitha", "Jasper", "Lavinia", "Oswald", "Alaric"]
+}
+
+test "taking the opening crowns the beekeeper, and a press too many does no harm" {
+  tab = play_for(6.5s)
+  tab.click("Abdicate")
+  expect tab.is_visible("An opening! Abdicate twice to crown Ludwig.")
+  for _ in 0..4 { tab.press("space") }
+  wait(5s)
+  expect tab.is_visible("Ludwig is crowned.") and tab.is_visible("3 seals left")
+  expect year(tab) == "1276" and tab.is_disabled("Abdicate")
+}
+
+test "once the seals are spent, the years hurry by until the beekeeper dies" {
+  tab = play_for(0s)
+  for _ in 0..6 { tab.click("Abdicate") }
+  expect tab.is_disabled("Abdicate") and tab.count(css(".seal.spent")) == 6
+  wait(6s)
+  expect tab.is_visible("Ludwig has died uncrowned.") and year(tab) == "1310"
+}
+
+test "a pause stops the clock, and the next press resumes without abdicating" {
+  tab = play_for(2.5s)
+  tab.click("Pause")
+  wait(1m)
+  expect year(tab) == "1272" and tab.is_visible("Resume")
+  tab.press("space")
+  wait(1s)
+  expect year(tab) == "1273" and tab.is_visible("6 seals left")
+}
+
+test "no years go by in a hidden tab" {
+  tab = play_for(2.2s)
+  tab.hide()
+  wait(1m)
+  tab.show()
+  wait(200ms)
+  expect year(tab) == "1272"
+}
+
+test "starting over in the middle restores the year, the monarch and the seals" {
+  tab = play_for(4s)
+  tab.click("Abdicate")
+  tab.press("r")
+  wait(2s)
+  expect year(tab) == "1270" and forecast(tab)[0] == "Quentin" and tab.is_visible("6 seals left")
+  tab.click("Begin")
+  wait(1.5s)
+  expect year(tab) == "1271"
+}
+
+test "a held key abdicates only once" {
+  key = each("space", "enter")
+  tab = play_for(1s)
+  tab.key_down(key)
+  for _ in 0..3 { tab.key_repeat(key) }
+  tab.key_up(key)
+  expect tab.is_visible("5 seals left")
 }

@@ -1,8 +1,49 @@
-// The game that's being played.
+// The game that's being played, and its clock.
 import ./atlas { Land }
+import ./calendar { days_a_year }
 import ./family { Id }
 import ./realm { Realm }
 
+pub type Phase = waiting | running | paused
+
+// With no seals there's nothing left to decide, so the remaining years hurry by.
+const hurried_years_a_second = 8.0
+
+// A hidden tab gets no frames, and mustn't lose decades when it comes back.
+const longest_frame_ms = 250.0
+
 pub var current = Realm(Land.mellifera.kingdom())
+pub var phase = Phase.waiting
 
 pub live line: List<Id> = @current.court()?.line() else []
+pub live forecast = @current.forecast()
+pub live is_opening = @forecast.has(@current.kingdom.beekeeper)
+pub live is_running = @phase == :running and not @current.is_over()
+
+task pass_time {
+  run while @is_running
+
+  var last_frame = await Window.next_frame(), day = F64(@current.day)
+  loop {
+    now = await Window.next_frame()
+    seconds = min(now - last_frame, longest_frame_ms) / 1000.0
+    last_frame = now
+    years_a_second = if @current.seals_left() > 0 { 1.0 } else { hurried_years_a_second }
+    day += seconds * years_a_second * F64(days_a_year)
+    @current.advance_to(day.to_int_clamped(0, @current.kingdom.last_day()))
+  }
+}
+
+// The one button. Nobody can abdicate while the clock is stopped, so then it starts the clock.
+pub fn press() {
+  if @phase == :running { @current.abdicate() } else { @phase = :running }
+}
+
+pub fn toggle_pause() {
+  if @is_running { @phase = :paused } else if @phase == :paused { @phase = :running }
+}
+
+pub fn restart() {
+  @current = Realm(@current.kingdom.value)
+  @phase = :waiting
+}

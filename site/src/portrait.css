@@ -34,3 +34,5 @@
 .ruby { fill: var(--wax) }
 .wing { fill: #e9f6ffd0 }
 .stripes { stroke: #20141a; stroke-width: 1.4 }
+
+.miniature { flex: none; width: var(--miniature-size); height: var(--miniature-size); overflow: visible }

@@ -110,3 +110,11 @@ pub view Bee() {
   <ellipse class="gold" rx="4.5" ry="3"/>
   <path class="stripes" d="M -1.5 -2.7 V 2.7 M 1.2 -2.7 V 2.7"/>
 }
+
+// A portrait to put among words.
+pub view Miniature(of: Likeness, is_crowned: Bool = false) {
+  <svg class="miniature" viewBox="-22 -22 44 44" aria-hidden="true">
+    <Portrait of={of}/>
+    if is_crowned { <Crown/> }
+  </svg>
+}

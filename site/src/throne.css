@@ -1,0 +1,86 @@
+.throne {
+  --miniature-size: 2.9rem;
+  display: grid;
+  grid-template: "advice power" auto "forecast power" auto / minmax(0, 1fr) 15rem;
+  gap: 0.9rem 1rem;
+  margin: 0;
+  padding: 0.6rem 1.1rem;
+  border: 2px solid #ffffff14;
+  border-radius: 10px;
+  background: #17413a;
+  transition: background 0.2s, border-color 0.2s, box-shadow 0.2s;
+}
+
+.opening { border-color: var(--honey); background: #4d4314; box-shadow: 0 0 2rem #ffc53d55 }
+.peril { border-color: #e0606a; background: #45191f }
+
+.advice { grid-area: advice; margin: 0; font-size: 1.1rem; font-style: italic; line-height: 1.25 }
+.opening .advice { color: var(--honey); font-style: normal; font-weight: 700 }
+
+.forecast { grid-area: forecast; display: flex; height: calc(var(--miniature-size) + 2.3rem); margin: 0; padding: 0; list-style: none }
+.forecast li {
+  position: relative;
+  display: flex;
+  flex: 0 1 5.6rem;
+  flex-direction: column;
+  align-items: center;
+  min-width: 0;
+  margin: 0;
+  line-height: 1.15;
+  white-space: nowrap;
+  animation: step-up 0.25s;
+}
+.forecast li + li::before {
+  content: "›" / "";
+  position: absolute;
+  left: -0.15em;
+  color: var(--honey);
+  font-size: 1.5em;
+  line-height: var(--miniature-size);
+}
+.forecast b { margin-top: 0.2rem }
+.forecast small { color: #c2d2c4; font-size: 0.82em }
+.dead-end span {
+  display: grid;
+  place-content: center;
+  width: var(--miniature-size);
+  height: var(--miniature-size);
+  border: 2px dashed;
+  border-radius: 50%;
+  color: #ff9aa2;
+  font-size: 1.5em;
+}
+
+.power { grid-area: power; display: grid; gap: 0.9rem; align-content: center }
+button {
+  height: 4.4rem;
+  justify-content: center;
+  border: 2px solid #e2b24a;
+  border-radius: 2.2rem;
+  background: linear-gradient(#c7343f, #8e1a27);
+  box-shadow: 0 5px 0 #540d16, inset 0 2px 0 #ffffff40;
+  color: #fff8e6;
+  font-size: 1.75rem;
+  font-weight: 700;
+  letter-spacing: 0.03em;
+  text-align: center;
+  touch-action: manipulation;
+  user-select: none;
+}
+button:hover:enabled { filter: brightness(1.1) }
+button:active:enabled { translate: 0 4px; box-shadow: 0 1px 0 #540d16 }
+button:disabled { filter: grayscale(0.8) }
+button:focus-visible { outline: 2px solid var(--parchment); outline-offset: 3px }
+.opening button { background: linear-gradient(#ffdc73, #f2a812); color: var(--ink) }
+
+.seals { display: flex; align-items: center; justify-content: center; gap: 0.3rem; margin: 0; font-size: 0.95rem }
+.seal {
+  width: 1.15rem;
+  height: 1.15rem;
+  border-radius: 48% 54% 45% 55%;
+  background: radial-gradient(#e4535c 30%, #8e1a27 40% 46%, #d63d48 54%);
+  transition: scale 0.3s, filter 0.3s;
+}
+.seal.spent { scale: 0.45; filter: grayscale(1) }
+
+@keyframes step-up { from { opacity: 0; translate: 1rem } }

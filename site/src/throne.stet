@@ -1,0 +1,95 @@
+// The button, and where the crown would go if it were pressed again and again.
+import ./family { Id }
+import ./game
+import ./kinship { steps_between }
+import ./portrait { Likeness, Miniature }
+
+// A forecast that stops short with seals to spare has run out of heirs.
+live is_dead_end = not game.current.is_over()
+  and not game.is_opening
+  and game.forecast.size < game.current.seals_left()
+
+live has_no_heir = @is_dead_end and game.forecast.is_empty()
+live beekeeper = game.current.person(game.current.kingdom.beekeeper).name
+
+pub view Throne() {
+  <section
+    class="throne"
+    class.opening={game.is_opening}
+    class.peril={@has_no_heir}
+    aria-label="The throne"
+  >
+    <p class="advice" role="status">{advice()}</p>
+    <ol class="forecast" aria-label="Who would be crowned in turn">
+      if game.current.monarch is some(id) { <Successor key={id} id={id} is_crowned={true}/> }
+      for id in game.forecast { <Successor id={id}/> }
+      if @is_dead_end {
+        <li class="dead-end">
+          <span aria-hidden="true">"†"</span><b>"Nobody"</b><small>"line ends"</small>
+        </li>
+      }
+    </ol>
+    <div class="power">
+      <button
+        id="abdicate"
+        class="plain"
+        disabled={not game.current.can_abdicate()}
+        on.click={game.press()}
+      >
+        {button_label()}
+      </button>
+      <Seals/>
+    </div>
+  </section>
+}
+
+view Successor(id: Id, is_crowned: Bool = false) {
+  live kingdom = game.current.kingdom
+  live steps = steps_between(@kingdom.family, id, @kingdom.beekeeper)
+
+  <li>
+    <Miniature of={Likeness(game.current, id)} is_crowned={is_crowned}/>
+    <b>{game.current.person(id).name}</b>
+    <small>
+      if @steps == 0 { "beekeeper" } else { "{@steps.with_noun("step", "steps")} off" }
+    </small>
+  </li>
+}
+
+view Seals() {
+  live left = game.current.seals_left()
+
+  <p class="seals">
+    for seal in 0..game.current.kingdom.seals {
+      <span class="seal" class.spent={seal >= @left}></span>
+    }
+    <span>"{@left.with_noun("seal", "seals")} left"</span>
+  </p>
+}
+
+fn button_label() -> Text {
+  match game.phase {
+    :waiting => "Begin"
+    :running => "Abdicate"
+    :paused => "Resume"
+  }
+}
+
+fn advice() -> Text {
+  match game.current.outcome() {
+    some(:crowned) => "{@beekeeper} is crowned."
+    some(:beekeeper_died) => "{@beekeeper} has died uncrowned."
+    some(:line_ended) => "The line has ended."
+    none if game.current.seals_left() == 0 => "The wax has run out. History takes its course…"
+    none if game.is_opening =>
+      "An opening! Abdicate {times(game.forecast.size)} to crown {@beekeeper}."
+    none if @has_no_heir => "There is no heir. To abdicate now would end the line."
+    none => "If each abdicated today, the crown would miss {@beekeeper}:"
+  }
+}
+
+table times(count: Int) -> Text {
+  1    => "once"
+  2    => "twice"
+  else => "{count} times"
+}
