@@ -1,6 +1,6 @@
 .page {
   display: grid;
-  grid-template: auto minmax(0, 1fr) / minmax(0, 1fr);
+  grid-template: auto minmax(0, 1fr) / minmax(0, 1fr) clamp(19rem, 25vw, 24rem);
   gap: 0.6rem 0.75rem;
   height: 100dvh;
   min-height: 38rem;
@@ -17,6 +17,7 @@ h1 { margin: 0; color: var(--honey); font-size: 1.7rem; font-style: italic; whit
 .controls button:hover:enabled { background: #ffffff1f }
 
 main { display: grid; grid-template: minmax(0, 1fr) auto / minmax(0, 1fr); gap: 0.6rem }
+aside { display: grid; grid-template: auto minmax(0, 1fr) minmax(0, 1fr) / minmax(0, 1fr); gap: 0.6rem }
 
 .tapestry { position: relative; border: 3px double #a8863a; border-radius: 10px; background: var(--cloth) }
 .year { position: absolute; top: 0.6rem; left: 1.1rem; margin: 0; font-size: 3rem; line-height: 1 }

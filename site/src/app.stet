@@ -1,7 +1,9 @@
 import icons { Icon }
 import widgets/shortcuts { Command }
+import widgets/tooltips
 import ./calendar { year_of }
 import ./game
+import ./scrolls { LawScroll, SuccessionScroll }
 import ./throne { Throne }
 import ./tree { Tree }
 
@@ -40,6 +42,11 @@ view Page() {
       </div>
       <Throne/>
     </main>
+    <aside>
+      <LawScroll/>
+      <SuccessionScroll/>
+    </aside>
+    <tooltips.Tooltips delay={100ms}/>
   </div>
 }
 

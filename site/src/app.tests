@@ -4,7 +4,7 @@
 // 1273), and her children Conrad and Nesta. Lavinia has Oswald in 1271, Alaric in 1273 and Edmund
 // in 1274. In 1273 Quentin marries his second cousin Tabitha, the sister of Ludwig the beekeeper.
 // They have Pepin in the summer of 1275, Jasper early in 1279, and Dagmar in 1287.
-import test_tabs { BrowserTab, css, open_tab, wait }
+import test_tabs { BrowserTab, css, open_tab, role, wait }
 
 with test_tabs
 
@@ -19,6 +19,29 @@ fn play_for(time: Duration) -> BrowserTab {
 fn year(tab: BrowserTab) -> Text { tab.texts(css(".year")).join("") }
 
 fn forecast(tab: BrowserTab) -> List<Text> { tab.texts(css(".forecast b")) }
+
+fn line(tab: BrowserTab) -> List<Text> { tab.texts(css(".succession b")) }
+
+fn relative(name: Str) -> Text { css(".relative[data-tip^='{name},']") }
+
+fn numbers(text: Str?) -> List<Int> {
+  (text else "")
+    .replace("(", " ")
+    .replace(")", " ")
+    .words()
+    .list()
+    .filter_map(word => word.to_int())
+}
+
+fn touches(tab: BrowserTab, name: Str, point: [Int]) -> Bool {
+  place = numbers(tab.attribute(relative(name), "transform"))
+  (place[0] - point[0]).abs() < 30 and (place[1] - point[1]).abs() < 30
+}
+
+fn is_hop(tab: BrowserTab, number: Int, from: Str, to: Str) -> Bool {
+  path = numbers(tab.attribute(css(".hop:nth-of-type({number})"), "d"))
+  touches(tab, from, path[..2]) and touches(tab, to, path[4..])
+}
 
 test "the tree starts with those born so far, and marks the dead and the emigrants" {
   tab = open_tab("/")
@@ -118,4 +141,41 @@ test "a held key abdicates only once" {
   for _ in 0..3 { tab.key_repeat(key) }
   tab.key_up(key)
   expect tab.is_visible("5 seals left")
+}
+
+test "the law is displayed, and the line of succession follows from it" {
+  tab = open_tab("/")
+  expect tab.texts(css(".law li")) == [
+    "The crown passes to living kin within 4 steps of the monarch.",
+    "The nearest in blood comes first, and between equals, the elder.",
+    "Whoever abdicates or marries abroad may never succeed.",
+  ]
+  expect line(tab) == ["Horace", "Lavinia", "Mabel", "Ludmila", "Conrad", "Nesta"]
+  expect tab.texts(css(".succession i"))
+    == ["father", "sister", "sister", "aunt", "first cousin", "first cousin"]
+  expect tab.texts(css(".succession small"))
+    == ["1 step", "2 steps", "2 steps", "3 steps", "4 steps", "4 steps"]
+}
+
+test "a son who is also a cousin is listed once, and a father who abdicated isn't listed" {
+  tab = play_for(6s)
+  expect line(tab) == ["Pepin", "Lavinia", "Mabel", "Oswald", "Alaric", "Edmund", "Conrad", "Nesta"]
+  expect tab.texts(css(".succession .tangled")) == ["son and second cousin once removed"]
+  tab.click("Abdicate")
+  expect line(tab) == ["Tabitha", "Lavinia", "Ludwig", "Mabel", "Oswald", "Alaric", "Edmund"]
+}
+
+test "pointing at someone says why they aren't in line" {
+  tab = open_tab("/")
+  tab.hover(relative("Ludwig"))
+  wait(1s)
+  expect tab.texts(role(:tooltip)) == ["Ludwig, age 18. Too distant, at 6 steps from the monarch."]
+}
+
+test "in an opening, a path is drawn through each monarch to come" {
+  tab = play_for(5s)
+  expect tab.count(css(".hop")) == 1 and is_hop(tab, 1, "Quentin", "Horace")
+  wait(1s)
+  expect tab.count(css(".hop")) == 3 and is_hop(tab, 1, "Quentin", "Pepin")
+  expect is_hop(tab, 2, "Pepin", "Tabitha") and is_hop(tab, 3, "Tabitha", "Ludwig")
 }

@@ -8,6 +8,7 @@ const margin = 45
 const top = 48
 const row_height = 94
 const widest_gap = 290
+const portrait_radius = 26
 
 pub data Point { x: Int, y: Int }
 
@@ -61,8 +62,20 @@ pub fn descent_path(parent: Point, child: Point) -> Text {
   "M {parent.x} {start} C {parent.x} {start + 16} {child.x} {end - 20} {child.x} {end}"
 }
 
-// A bow over the heads of whoever stands between two people.
+// A bow from the edge of one portrait to the edge of another.
 pub fn arch_path(from: Point, to: Point) -> Text {
   rise = 44 + (to.x - from.x).abs() / 8
-  "M {from.x} {from.y} Q {(from.x + to.x) / 2} {(from.y + to.y) / 2 - rise} {to.x} {to.y}"
+  sway = (to.y - from.y) * 2 / 3
+  bend = Point { x: ((from.x + to.x) / 2 - sway).clamp(0, width), y: (from.y + to.y) / 2 - rise }
+  (start, end) = (edge_toward(from, bend), edge_toward(to, bend))
+  "M {start.x} {start.y} Q {bend.x} {bend.y} {end.x} {end.y}"
+}
+
+fn edge_toward(center: Point, target: Point) -> Point {
+  (dx, dy) = (target.x - center.x, target.y - center.y)
+  distance = F64(dx * dx + dy * dy).sqrt().to_int_clamped(1, 2 * width)
+  Point {
+    x: center.x + dx * portrait_radius / distance,
+    y: center.y + dy * portrait_radius / distance,
+  }
 }

@@ -12,18 +12,29 @@ text { text-anchor: middle }
   animation: appear 1s;
 }
 
+.hop {
+  fill: none;
+  stroke: var(--honey);
+  stroke-width: 2.5;
+  stroke-dasharray: 6 8;
+  stroke-linecap: round;
+  animation: march 0.5s linear infinite;
+}
+.hop.open { stroke-width: 4 }
+marker { fill: var(--honey) }
+
 .relative { animation: appear 0.5s }
 .medallion { transition: scale 0.5s; animation: sprout 0.7s var(--spring) }
 .name { fill: #a9c2b8; font-size: 13.5px; stroke: var(--cloth); stroke-width: 4; paint-order: stroke; stroke-linejoin: round }
 
 /* The frame's fill is a shade, which lifts from those who matter today. */
 .frame { fill: #10302b8c; stroke: #4b7468; stroke-width: 2; transition: fill 0.4s, stroke 0.4s }
-.in-line .frame { fill: transparent; stroke: var(--parchment) }
-.in-line .name { fill: var(--parchment) }
+:is(.in-line, .on-path) .frame { fill: transparent; stroke: var(--parchment) }
+:is(.in-line, .on-path) .name { fill: var(--parchment) }
 .lead .medallion { scale: 1.12 }
 .lead .frame { fill: transparent; stroke: var(--honey); stroke-width: 3 }
 .lead .name { fill: var(--honey); font-weight: 700 }
-.dead .medallion { scale: 0.8; filter: grayscale(0.8) }
+.dead .medallion { scale: 0.8; filter: saturate(0.45) }
 .dead .frame { fill: #10302bb8; stroke: #3a5a51 }
 .dead .name { fill: #7c998f; font-style: italic }
 
@@ -34,7 +45,7 @@ text { text-anchor: middle }
 .ship circle { fill: #2f6fb0; stroke: var(--cloth); stroke-width: 1.5 }
 .ship path { fill: #fff }
 
-.crown, .swarm { pointer-events: none }
+.crown, .swarm, .hop { pointer-events: none }
 .crown { transition: translate 0.3s var(--spring) }
 .orbit { animation: orbit 3s linear infinite }
 .orbit:nth-child(2) { transform: rotate(130deg); animation-duration: 4.1s }
@@ -42,5 +53,6 @@ text { text-anchor: middle }
 
 @keyframes appear { from { opacity: 0 } }
 @keyframes draw { from { stroke-dashoffset: 1 } }
+@keyframes march { to { stroke-dashoffset: -14 } }
 @keyframes sprout { from { scale: 0 } }
 @keyframes orbit { to { rotate: 1turn } }

@@ -1,6 +1,7 @@
 // The family tree, as it stands today.
 import ./family { Id }
 import ./game
+import ./herald { introduce }
 import ./layout { Point, arch_path, descent_path }
 import ./portrait { Bee, Crown, Likeness, Portrait }
 
@@ -17,6 +18,7 @@ pub view Tree() {
   >
     for id in 0..@born { <Ties id={id}/> }
     for id in 0..@born { <Relative id={id} place={@places[id]}/> }
+    <g><CrownPath/></g>
     <Swarm place={@places[@kingdom.beekeeper]}/>
     if game.current.monarch is some(id) {
       <g class="crown" style.translate="{@places[id].x}px {@places[id].y}px"><Crown/></g>
@@ -43,18 +45,42 @@ view Ties(id: Id) {
   }
 }
 
+// The crown's next hop, and in an opening, all of its hops to the beekeeper.
+view CrownPath() {
+  monarch = game.current.monarch else return
+
+  <marker id="arrow" markerWidth="4" markerHeight="4" refX="3" refY="2" orient="auto">
+    <path d="M 0 0 L 4 2 L 0 4 Z"/>
+  </marker>
+  for i, heir in game.forecast key heir {
+    giver = if i == 0 { monarch } else { game.forecast[i - 1] }
+    if i == 0 or game.is_opening {
+      <path
+        class="hop"
+        marker-end="url(#arrow)"
+        class.open={game.is_opening}
+        d={arch_path(@places[giver], @places[heir])}
+      />
+    }
+  }
+}
+
 view Relative(id: Id, place: Point) {
   live person = @kingdom.family.people[id]
   live is_alive = @person.is_alive(game.current.day)
   live is_monarch = game.current.monarch == id
+  live introduction = introduce(game.current, id)
   live position = game.line.find(id)
 
   <g
     class="relative"
     class.dead={not @is_alive}
     class.in-line={@position is not none}
+    class.on-path={game.is_opening and game.forecast.has(id)}
     class.lead={@is_monarch or id == @kingdom.beekeeper}
-    data-name={@person.name}
+    role="img"
+    aria-label={@introduction}
+    data-tip={@introduction}
     transform="translate({place.x} {place.y})"
   >
     <g class="medallion">

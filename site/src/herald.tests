@@ -1,0 +1,19 @@
+import ./calendar { years }
+import ./fixtures { ada, clara, edgar, greta, hilda, ivo, small_kingdom }
+
+test "everyone is told why they're in line or out of it" {
+  var realm = Realm(small_kingdom(4))
+  realm.advance_to(years(71))
+  realm.abdicate()
+  expect [ada, clara, edgar, greta, hilda, ivo].map(id => introduce(realm, id)) == [
+    "Ada, 0–70.",
+    "Clara, age 49. Abdicated, and is barred for good.",
+    "Edgar, age 29. On the throne, for now.",
+    "Greta, age 25. Married abroad, and is barred for good.",
+    "Hilda, age 6. In line, at 1 step from the monarch.",
+    "Ivo, age 4. Too distant, at 5 steps from the monarch.",
+  ]
+}
+
+expect join_routes(["first cousin", "first cousin"]) == "first cousin twice over"
+expect join_routes(["sister", "sister", "second cousin"]) == "sister, and 2 other ways"

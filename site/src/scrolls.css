@@ -1,0 +1,41 @@
+section {
+  display: flex;
+  flex-direction: column;
+  min-height: 0;
+  padding: 0.55rem 0.85rem 0.6rem;
+  border-radius: 4px;
+  background: var(--parchment);
+  box-shadow: inset 0 0 1.6rem #b98c3a55;
+  color: var(--ink);
+  font-size: 0.95rem;
+  line-height: 1.2;
+}
+
+h2 {
+  margin: 0 0 0.35rem;
+  padding-bottom: 0.25rem;
+  border-bottom: 1px solid #a3222f55;
+  color: var(--wax);
+  font-size: 1.1rem;
+  font-variant: small-caps;
+  letter-spacing: 0.03em;
+}
+
+ol, li, p { margin: 0 }
+ol { padding: 0 }
+p, i, small { color: var(--faded-ink) }
+small { font-size: 0.88em; white-space: nowrap }
+
+.law ol { padding-left: 1.7rem; list-style: upper-roman }
+.law li + li { margin-top: 0.25rem }
+.law li::marker { color: var(--wax); font-weight: 700 }
+
+.succession { --miniature-size: 1.55rem }
+.succession ol { overflow: hidden auto; scrollbar-width: thin }
+.succession li { display: flex; align-items: center; gap: 0.4rem; padding: 2px 0; animation: fresh-ink 1.2s }
+.succession li div { flex: 1; line-height: 1 }
+.succession .beekeeper { border-radius: 4px; background: #ffc53d80 }
+.place { min-width: 1rem; color: var(--wax); font-weight: 700; text-align: right }
+.tangled { color: #a32a63 }
+
+@keyframes fresh-ink { from { background: var(--honey) } }

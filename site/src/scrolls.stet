@@ -1,0 +1,37 @@
+// The parchments beside the tree.
+import ./game
+import ./herald
+import ./portrait { Likeness, Miniature }
+
+pub view LawScroll() {
+  live kingdom = game.current.kingdom
+
+  <section class="law">
+    <h2>"The Law of {@kingdom.name}"</h2>
+    <ol>
+      for article in @kingdom.law.articles() { <li>{article}</li> }
+    </ol>
+  </section>
+}
+
+pub view SuccessionScroll() {
+  live claimants = if game.current.court() is some(court) { herald.claimants(court) } else { [] }
+
+  <section class="succession">
+    <h2>"Line of Succession"</h2>
+    if @claimants.is_empty() { <p>"Nobody at all."</p> }
+    <ol tabindex="0" aria-label="Line of succession">
+      for i, claimant in @claimants {
+        <li class.beekeeper={claimant.id == game.current.kingdom.beekeeper}>
+          <span class="place">"{i + 1}"</span>
+          <Miniature of={Likeness(game.current, claimant.id)}/>
+          <div>
+            <b>{claimant.name}</b>" "
+            <i class.tangled={claimant.has_two_routes}>{claimant.relation}</i>
+          </div>
+          <small>{claimant.merit}</small>
+        </li>
+      }
+    </ol>
+  </section>
+}
