@@ -3,7 +3,7 @@ import widgets/shortcuts { Command }
 import widgets/tooltips
 import ./calendar { year_of }
 import ./game
-import ./scrolls { LawScroll, SuccessionScroll }
+import ./scrolls { ChronicleScroll, LawScroll, SuccessionScroll }
 import ./throne { Throne }
 import ./tree { Tree }
 
@@ -45,6 +45,7 @@ view Page() {
     <aside>
       <LawScroll/>
       <SuccessionScroll/>
+      <ChronicleScroll/>
     </aside>
     <tooltips.Tooltips delay={100ms}/>
   </div>

@@ -179,3 +179,19 @@ test "in an opening, a path is drawn through each monarch to come" {
   expect tab.count(css(".hop")) == 3 and is_hop(tab, 1, "Quentin", "Pepin")
   expect is_hop(tab, 2, "Pepin", "Tabitha") and is_hop(tab, 3, "Tabitha", "Ludwig")
 }
+
+test "the chronicle records every reign, down to one of less than a day" {
+  tab = play_for(6.5s)
+  tab.click("Abdicate")
+  wait(200ms)
+  tab.click("Abdicate")
+  tab.click("Abdicate")
+  expect tab.texts(css(".chronicle b")) == [
+    "King Ludwig the Beekeeper",
+    "Queen Tabitha the Draught",
+    "King Pepin the Half-Crowned",
+    "King Quentin the Well-Rested",
+  ]
+  expect tab.texts(css(".chronicle small"))
+    == ["ever after", "less than a day", "73 days", "6 years"]
+}

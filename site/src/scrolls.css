@@ -22,7 +22,7 @@ h2 {
 }
 
 ol, li, p { margin: 0 }
-ol { padding: 0 }
+ol { padding: 0; overflow: hidden auto; scrollbar-width: thin }
 p, i, small { color: var(--faded-ink) }
 small { font-size: 0.88em; white-space: nowrap }
 
@@ -31,11 +31,14 @@ small { font-size: 0.88em; white-space: nowrap }
 .law li::marker { color: var(--wax); font-weight: 700 }
 
 .succession { --miniature-size: 1.55rem }
-.succession ol { overflow: hidden auto; scrollbar-width: thin }
 .succession li { display: flex; align-items: center; gap: 0.4rem; padding: 2px 0; animation: fresh-ink 1.2s }
 .succession li div { flex: 1; line-height: 1 }
 .succession .beekeeper { border-radius: 4px; background: #ffc53d80 }
 .place { min-width: 1rem; color: var(--wax); font-weight: 700; text-align: right }
 .tangled { color: #a32a63 }
+
+.chronicle li { display: grid; grid-template-columns: 1fr auto; column-gap: 0.5rem; padding: 0.2rem 0; animation: fresh-ink 1.2s }
+.chronicle small { color: var(--wax); font-weight: 700 }
+.chronicle i { grid-column: 1 / -1 }
 
 @keyframes fresh-ink { from { background: var(--honey) } }

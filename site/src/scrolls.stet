@@ -1,4 +1,5 @@
 // The parchments beside the tree.
+import ./chronicle
 import ./game
 import ./herald
 import ./portrait { Likeness, Miniature }
@@ -30,6 +31,23 @@ pub view SuccessionScroll() {
             <i class.tangled={claimant.has_two_routes}>{claimant.relation}</i>
           </div>
           <small>{claimant.merit}</small>
+        </li>
+      }
+    </ol>
+  </section>
+}
+
+pub view ChronicleScroll() {
+  live newest_first = chronicle.entries(game.current).reversed()
+
+  <section class="chronicle">
+    <h2>"The Chronicle"</h2>
+    <ol tabindex="0" aria-label="Reigns, newest first">
+      for entry in @newest_first {
+        <li>
+          <b>{entry.monarch}</b>
+          <small>{entry.length}</small>
+          <i>"{entry.year}. {entry.remark}"</i>
         </li>
       }
     </ol>
