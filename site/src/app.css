@@ -18,6 +18,3 @@ h1 { margin: 0; color: var(--honey); font-size: 1.7rem; font-style: italic; whit
 
 main { display: grid; grid-template: minmax(0, 1fr) auto / minmax(0, 1fr); gap: 0.6rem }
 aside { display: grid; grid-template: auto minmax(0, 1fr) minmax(0, 1fr) / minmax(0, 1fr); gap: 0.6rem }
-
-.tapestry { position: relative; border: 3px double #a8863a; border-radius: 10px; background: var(--cloth) }
-.year { position: absolute; top: 0.6rem; left: 1.1rem; margin: 0; font-size: 3rem; line-height: 1 }

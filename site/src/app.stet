@@ -1,11 +1,10 @@
 import icons { Icon }
 import widgets/shortcuts { Command }
 import widgets/tooltips
-import ./calendar { year_of }
 import ./game
 import ./scrolls { ChronicleScroll, LawScroll, SuccessionScroll }
+import ./tapestry { Tapestry }
 import ./throne { Throne }
-import ./tree { Tree }
 
 type Control = press | pause | restart
 
@@ -36,10 +35,7 @@ view Page() {
       <Controls/>
     </header>
     <main>
-      <div class="tapestry">
-        <Tree/>
-        <p class="year">"{year_of(game.current.day)}"</p>
-      </div>
+      <Tapestry/>
       <Throne/>
     </main>
     <aside>

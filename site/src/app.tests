@@ -195,3 +195,17 @@ test "the chronicle records every reign, down to one of less than a day" {
   expect tab.texts(css(".chronicle small"))
     == ["ever after", "less than a day", "73 days", "6 years"]
 }
+
+test "a birth and a death are foretold, and then reported" {
+  tab = play_for(5.1s)
+  expect tab.count(css(".omen")) == 2 and tab.count(css(".omen .birth")) == 1
+  expect tab.count(css(".omen .death")) == 1 and tab.is_visible("Ludwig has 35 years to live")
+  wait(1s)
+  expect tab.count(css(".omen .birth, .omen .death")) == 0
+  expect tab.texts(css(".gazette li")) == [
+    "Pepin is born to Quentin and Tabitha",
+    "Horace dies, aged 56",
+    "Edmund is born to Lavinia",
+    "Alaric is born to Lavinia",
+  ]
+}

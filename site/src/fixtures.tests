@@ -33,12 +33,12 @@ fn wed(person: Person, year: Int, spouse: Spouse) -> Person {
 
 pub fn small_family() -> Family {
   var family = Family()
-  family.add(wed(life("Ada", :female, :unknown, 0, 70, 50), 19, :commoner("baker")))
-  family.add(wed(life("Bruno", :male, :one(ada), 20, 80, 40), 39, :commoner("juggler")))
-  family.add(wed(life("Clara", :female, :one(ada), 22, 90, 60), 41, :commoner("poet")))
+  family.add(wed(life("Ada", :female, :unknown, 0, 70, 50), 19, :commoner("a baker")))
+  family.add(wed(life("Bruno", :male, :one(ada), 20, 80, 40), 39, :commoner("a juggler")))
+  family.add(wed(life("Clara", :female, :one(ada), 22, 90, 60), 41, :commoner("a poet")))
   family.add(wed(life("Dora", :female, :one(bruno), 40, 100, 45), 62, :relative(edgar)))
   family.add(wed(life("Edgar", :male, :one(clara), 42, 100, 70), 62, :relative(dora)))
-  family.add(wed(life("Felix", :male, :one(bruno), 44, 110, 60), 64, :commoner("miller")))
+  family.add(wed(life("Felix", :male, :one(bruno), 44, 110, 60), 64, :commoner("a miller")))
   family.add(wed(life("Greta", :female, :one(clara), 46, 120, 55), 68, :foreigner("Ostrava")))
   family.add(life("Hilda", :female, :two(dora, edgar), 65, 130, 65))
   family.add(life("Ivo", :male, :one(felix), 67, 140, 35))

@@ -15,9 +15,11 @@ const longest_frame_ms = 250.0
 pub var current = Realm(Land.mellifera.kingdom())
 pub var phase = Phase.waiting
 
+pub live kingdom = @current.kingdom
+pub live beekeeper = @kingdom.family.people[@kingdom.beekeeper]
 pub live line: List<Id> = @current.court()?.line() else []
 pub live forecast = @current.forecast()
-pub live is_opening = @forecast.has(@current.kingdom.beekeeper)
+pub live is_opening = @forecast.has(@kingdom.beekeeper)
 pub live is_running = @phase == :running and not @current.is_over()
 
 task pass_time {
@@ -30,7 +32,7 @@ task pass_time {
     last_frame = now
     years_a_second = if @current.seals_left() > 0 { 1.0 } else { hurried_years_a_second }
     day += seconds * years_a_second * F64(days_a_year)
-    @current.advance_to(day.to_int_clamped(0, @current.kingdom.last_day()))
+    @current.advance_to(day.to_int_clamped(0, @kingdom.last_day()))
   }
 }
 
@@ -44,6 +46,6 @@ pub fn toggle_pause() {
 }
 
 pub fn restart() {
-  @current = Realm(@current.kingdom.value)
+  @current = Realm(@kingdom.value)
   @phase = :waiting
 }

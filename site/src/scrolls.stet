@@ -5,12 +5,10 @@ import ./herald
 import ./portrait { Likeness, Miniature }
 
 pub view LawScroll() {
-  live kingdom = game.current.kingdom
-
   <section class="law">
-    <h2>"The Law of {@kingdom.name}"</h2>
+    <h2>"The Law of {game.kingdom.name}"</h2>
     <ol>
-      for article in @kingdom.law.articles() { <li>{article}</li> }
+      for article in game.kingdom.law.articles() { <li>{article}</li> }
     </ol>
   </section>
 }
@@ -23,7 +21,7 @@ pub view SuccessionScroll() {
     if @claimants.is_empty() { <p>"Nobody at all."</p> }
     <ol tabindex="0" aria-label="Line of succession">
       for i, claimant in @claimants {
-        <li class.beekeeper={claimant.id == game.current.kingdom.beekeeper}>
+        <li class.beekeeper={claimant.id == game.kingdom.beekeeper}>
           <span class="place">"{i + 1}"</span>
           <Miniature of={Likeness(game.current, claimant.id)}/>
           <div>

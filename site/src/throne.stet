@@ -10,7 +10,6 @@ live is_dead_end = not game.current.is_over()
   and game.forecast.size < game.current.seals_left()
 
 live has_no_heir = @is_dead_end and game.forecast.is_empty()
-live beekeeper = game.current.person(game.current.kingdom.beekeeper).name
 
 pub view Throne() {
   <section
@@ -44,8 +43,7 @@ pub view Throne() {
 }
 
 view Successor(id: Id, is_crowned: Bool = false) {
-  live kingdom = game.current.kingdom
-  live steps = steps_between(@kingdom.family, id, @kingdom.beekeeper)
+  live steps = steps_between(game.kingdom.family, id, game.kingdom.beekeeper)
 
   <li>
     <Miniature of={Likeness(game.current, id)} is_crowned={is_crowned}/>
@@ -60,7 +58,7 @@ view Seals() {
   live left = game.current.seals_left()
 
   <p class="seals">
-    for seal in 0..game.current.kingdom.seals {
+    for seal in 0..game.kingdom.seals {
       <span class="seal" class.spent={seal >= @left}></span>
     }
     <span>"{@left.with_noun("seal", "seals")} left"</span>
@@ -77,14 +75,14 @@ fn button_label() -> Text {
 
 fn advice() -> Text {
   match game.current.outcome() {
-    some(:crowned) => "{@beekeeper} is crowned."
-    some(:beekeeper_died) => "{@beekeeper} has died uncrowned."
+    some(:crowned) => "{game.beekeeper.name} is crowned."
+    some(:beekeeper_died) => "{game.beekeeper.name} has died uncrowned."
     some(:line_ended) => "The line has ended."
     none if game.current.seals_left() == 0 => "The wax has run out. History takes its course…"
     none if game.is_opening =>
-      "An opening! Abdicate {times(game.forecast.size)} to crown {@beekeeper}."
+      "An opening! Abdicate {times(game.forecast.size)} to crown {game.beekeeper.name}."
     none if @has_no_heir => "There is no heir. To abdicate now would end the line."
-    none => "If each abdicated today, the crown would miss {@beekeeper}:"
+    none => "If each abdicated today, the crown would miss {game.beekeeper.name}:"
   }
 }
 

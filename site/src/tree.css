@@ -42,10 +42,10 @@ marker { fill: var(--honey) }
 .position.first circle { fill: var(--honey) }
 .position text { fill: var(--ink); font: 700 11px var(--font-sans) }
 .ship { animation: appear 0.5s }
-.ship circle { fill: #2f6fb0; stroke: var(--cloth); stroke-width: 1.5 }
-.ship path { fill: #fff }
+.omen:not(.unborn) { translate: 19px -16px }
+.ripple { fill: none; stroke: var(--parchment); stroke-width: 2; animation: ripple 0.7s infinite }
 
-.crown, .swarm, .hop { pointer-events: none }
+.crown, .swarm, .hop, .omen { pointer-events: none }
 .crown { transition: translate 0.3s var(--spring) }
 .orbit { animation: orbit 3s linear infinite }
 .orbit:nth-child(2) { transform: rotate(130deg); animation-duration: 4.1s }
@@ -55,4 +55,5 @@ marker { fill: var(--honey) }
 @keyframes draw { from { stroke-dashoffset: 1 } }
 @keyframes march { to { stroke-dashoffset: -14 } }
 @keyframes sprout { from { scale: 0 } }
+@keyframes ripple { to { scale: 1.7; opacity: 0 } }
 @keyframes orbit { to { rotate: 1turn } }

@@ -1,13 +1,14 @@
 // The family tree, as it stands today.
+import ./emblem { Emblem }
 import ./family { Id }
 import ./game
 import ./herald { introduce }
 import ./layout { Point, arch_path, descent_path }
+import ./news
 import ./portrait { Bee, Crown, Likeness, Portrait }
 
-live kingdom = game.current.kingdom
-live places = layout.arrange(@kingdom.family)
-live born = @kingdom.family.people.count(person => person.born <= game.current.day)
+live places = layout.arrange(game.kingdom.family)
+live born = game.kingdom.family.people.count(person => person.born <= game.current.day)
 
 pub view Tree() {
   <svg
@@ -19,7 +20,8 @@ pub view Tree() {
     for id in 0..@born { <Ties id={id}/> }
     for id in 0..@born { <Relative id={id} place={@places[id]}/> }
     <g><CrownPath/></g>
-    <Swarm place={@places[@kingdom.beekeeper]}/>
+    for id, place in @places key id { <Omen id={id} place={place}/> }
+    <Swarm place={@places[game.kingdom.beekeeper]}/>
     if game.current.monarch is some(id) {
       <g class="crown" style.translate="{@places[id].x}px {@places[id].y}px"><Crown/></g>
     }
@@ -28,7 +30,7 @@ pub view Tree() {
 
 // The lines from someone to their parents, and to an elder cousin whom they've married.
 view Ties(id: Id) {
-  live person = @kingdom.family.people[id]
+  live person = game.kingdom.family.people[id]
 
   for parent in @person.parents.ids() {
     <path
@@ -66,7 +68,7 @@ view CrownPath() {
 }
 
 view Relative(id: Id, place: Point) {
-  live person = @kingdom.family.people[id]
+  live person = game.kingdom.family.people[id]
   live is_alive = @person.is_alive(game.current.day)
   live is_monarch = game.current.monarch == id
   live introduction = introduce(game.current, id)
@@ -77,7 +79,7 @@ view Relative(id: Id, place: Point) {
     class.dead={not @is_alive}
     class.in-line={@position is not none}
     class.on-path={game.is_opening and game.forecast.has(id)}
-    class.lead={@is_monarch or id == @kingdom.beekeeper}
+    class.lead={@is_monarch or id == game.kingdom.beekeeper}
     role="img"
     aria-label={@introduction}
     data-tip={@introduction}
@@ -94,14 +96,22 @@ view Relative(id: Id, place: Point) {
         <text y="4">"{position + 1}"</text>
       </g>
     }
-    if @is_alive and @person.has_married_abroad(game.current.day) { <Ship/> }
+    if @is_alive and @person.has_married_abroad(game.current.day) {
+      <g class="ship" transform="translate(18 13)"><Emblem occasion={:emigration}/></g>
+    }
   </g>
 }
 
-view Ship() {
-  <g class="ship" transform="translate(18 13)">
-    <circle r="10"/>
-    <path d="M -7 2.5 H 7 L 4 6.5 H -4 Z M 0.5 -8 L 6 1 H 0.5 Z M -1 -5 V 1 H -5.5 Z"/>
+view Omen(id: Id, place: Point) {
+  live omen = news.omen(game.kingdom.family.people[id], game.current.day)
+
+  occasion = @omen else return
+
+  <g transform="translate({place.x} {place.y})">
+    <g class="omen" class.unborn={occasion == :birth}>
+      <circle class="ripple" r="10"/>
+      <Emblem occasion={occasion}/>
+    </g>
   </g>
 }
 

@@ -1,0 +1,73 @@
+// What has just happened in the family, and what's about to.
+import ./calendar { Day, years }
+import ./family { Family, Id, Person, Wedding }
+
+pub type Occasion = birth | wedding | emigration | death
+
+pub data Notice { day: Day, occasion: Occasion, key text: Text }
+
+// The family's whole history, in order.
+pub fn notices(family: Family) -> List<Notice> {
+  var all = List<Notice>()
+  for id, person in family.people {
+    all.push(birth_notice(family, person))
+    if person.wedding is some(wedding) and wedding_notice(family, id, wedding) is some(notice) {
+      all.push(notice)
+    }
+
+    all.push(Notice {
+      day: person.dies,
+      occasion: :death,
+      text: "{person.name} dies, aged {person.age(person.dies)}",
+    })
+  }
+
+  all.sorted_by(notice => notice.day)
+}
+
+fn birth_notice(family: Family, child: Person) -> Notice {
+  parents = child.parents.ids().map(id => family.people[id].name).join(" and ")
+  text = if parents.is_empty() {
+    "{child.name} is born"
+  } else {
+    "{child.name} is born to {parents}"
+  }
+
+  Notice { day: child.born, occasion: :birth, text }
+}
+
+// A wedding of cousins is announced once, under the elder's name.
+fn wedding_notice(family: Family, id: Id, wedding: Wedding) -> Notice? {
+  (name, day) = (family.people[id].name, wedding.day)
+  match wedding.spouse {
+    :commoner(trade) => Notice { day, occasion: :wedding, text: "{name} marries {trade}" }
+    :foreigner(country) => Notice {
+      day,
+      occasion: :emigration,
+      text: "{name} marries abroad, in {country}",
+    }
+    :relative(cousin) if id < cousin => Notice {
+      day,
+      occasion: :wedding,
+      text: "{name} marries cousin {family.people[cousin].name}",
+    }
+    :relative(_) => none
+  }
+}
+
+const warning = years(2)
+
+// The player is warned of what's coming, so that an opening can be expected and not just noticed.
+pub fn omen(person: Person, today: Day) -> Occasion? {
+  if today < person.born {
+    return if is_soon(person.born, today) { :birth } else { none }
+  }
+
+  if person.wedding is some(wedding) and is_soon(wedding.day, today) {
+    return if wedding.spouse is :foreigner(_) { :emigration } else { :wedding }
+  }
+
+  if is_soon(person.dies, today) { :death } else { none }
+}
+
+fn is_soon(day: Day, today: Day) -> Bool { today < day <= today + warning }

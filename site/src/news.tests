@@ -1,0 +1,20 @@
+import ./fixtures { dora, greta, small_family }
+
+test "each birth, wedding and death is announced once, in order" {
+  sixties = notices(small_family()).filter(notice => years(60) <= notice.day <= years(70))
+  expect sixties.map(notice => notice.text) == [
+    "Dora marries cousin Edgar",
+    "Felix marries a miller",
+    "Hilda is born to Dora and Edgar",
+    "Ivo is born to Felix",
+    "Greta marries abroad, in Ostrava",
+    "Ada dies, aged 70",
+  ]
+}
+
+test "an omen shows for the two years before its event" {
+  people = small_family().people
+  expect [43, 44, 46, 66, 68, 118, 120].map(year => omen(people[greta], years(year))?.name else "-")
+    == ["-", "birth", "-", "emigration", "-", "death", "-"]
+  expect omen(people[dora], years(61)) == :wedding
+}
