@@ -23,3 +23,12 @@ body { background: var(--deep-cloth) }
 @media (prefers-reduced-motion: reduce) {
   * { animation: none !important; transition: none !important }
 }
+
+dialog {
+  --background: var(--parchment);
+  --card: var(--parchment);
+  --border: #a3222f33;
+  border: 4px double #a8863a;
+  background: var(--parchment);
+  color: var(--ink);
+}

@@ -1,6 +1,7 @@
 import icons { Icon }
 import widgets/shortcuts { Command }
 import widgets/tooltips
+import ./epilogue { Epilogue }
 import ./game
 import ./scrolls { ChronicleScroll, LawScroll, SuccessionScroll }
 import ./tapestry { Tapestry }
@@ -43,6 +44,9 @@ view Page() {
       <SuccessionScroll/>
       <ChronicleScroll/>
     </aside>
+    if game.phase == :epilogue and game.current.outcome() is some(outcome) {
+      <Epilogue outcome={outcome}/>
+    }
     <tooltips.Tooltips delay={100ms}/>
   </div>
 }

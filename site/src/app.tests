@@ -16,6 +16,17 @@ fn play_for(time: Duration) -> BrowserTab {
   tab
 }
 
+fn win_mellifera() -> BrowserTab {
+  tab = play_for(6.5s)
+  for _ in 0..3 {
+    tab.click("Abdicate")
+    wait(400ms)
+  }
+
+  wait(2s)
+  tab
+}
+
 fn year(tab: BrowserTab) -> Text { tab.texts(css(".year")).join("") }
 
 fn forecast(tab: BrowserTab) -> List<Text> { tab.texts(css(".forecast b")) }
@@ -91,9 +102,10 @@ test "taking the opening crowns the beekeeper, and a press too many does no harm
   tab.click("Abdicate")
   expect tab.is_visible("An opening! Abdicate twice to crown Ludwig.")
   for _ in 0..4 { tab.press("space") }
+  expect tab.is_disabled("Abdicate")
   wait(5s)
   expect tab.is_visible("Ludwig is crowned.") and tab.is_visible("3 seals left")
-  expect year(tab) == "1276" and tab.is_disabled("Abdicate")
+  expect year(tab) == "1276"
 }
 
 test "once the seals are spent, the years hurry by until the beekeeper dies" {
@@ -208,4 +220,32 @@ test "a birth and a death are foretold, and then reported" {
     "Edmund is born to Lavinia",
     "Alaric is born to Lavinia",
   ]
+}
+
+test "the epilogue lists every reign, and outlasts a late press" {
+  tab = win_mellifera()
+  tab.press("space")
+  expect tab.is_visible("Long live King Ludwig!")
+  expect tab.is_visible(
+    "In 1277, after 3 abdications, Ludwig is fetched from the hives to rule Mellifera."
+  )
+  expect tab.texts(css("dialog tbody tr > :nth-child(1)")) == ["1270", "1276", "1276", "1277"]
+  expect tab.texts(css("dialog tbody tr > :nth-child(3)"))
+    == ["6 years", "146 days", "146 days", "ever after"]
+}
+
+test "a player who only watches loses, and can see the tree before trying again" {
+  tab = play_for(42s)
+  expect tab.is_visible("Someone must tell the bees")
+  tab.press("escape")
+  expect not tab.is_visible("Someone must tell the bees") and year(tab) == "1310"
+  tab.click("Try again")
+  expect year(tab) == "1270" and tab.is_visible("Begin")
+}
+
+test "starting over just after the end cancels the epilogue" {
+  tab = play_for(40.5s)
+  tab.press("r")
+  wait(3s)
+  expect tab.is_visible("Begin") and tab.count(css("dialog")) == 0
 }

@@ -4,7 +4,7 @@ import ./calendar { days_a_year }
 import ./family { Id }
 import ./realm { Realm }
 
-pub type Phase = waiting | running | paused
+pub type Phase = waiting | running | paused | epilogue | aftermath
 
 // With no seals there's nothing left to decide, so the remaining years hurry by.
 const hurried_years_a_second = 8.0
@@ -36,9 +36,23 @@ task pass_time {
   }
 }
 
+// The wait lets the player see where the crown landed, and stop pressing.
+task open_epilogue {
+  run while @current.is_over()
+
+  await sleep(1.5s)
+  @phase = :epilogue
+}
+
+pub fn close_epilogue() { @phase = :aftermath }
+
 // The one button. Nobody can abdicate while the clock is stopped, so then it starts the clock.
 pub fn press() {
-  if @phase == :running { @current.abdicate() } else { @phase = :running }
+  match @phase {
+    :waiting | :paused => @phase = :running
+    :running => @current.abdicate()
+    :epilogue | :aftermath => restart()
+  }
 }
 
 pub fn toggle_pause() {

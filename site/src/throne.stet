@@ -32,7 +32,7 @@ pub view Throne() {
       <button
         id="abdicate"
         class="plain"
-        disabled={not game.current.can_abdicate()}
+        disabled={game.phase == :running and not game.current.can_abdicate()}
         on.click={game.press()}
       >
         {button_label()}
@@ -70,6 +70,7 @@ fn button_label() -> Text {
     :waiting => "Begin"
     :running => "Abdicate"
     :paused => "Resume"
+    :epilogue | :aftermath => "Try again"
   }
 }
 

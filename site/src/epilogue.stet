@@ -1,0 +1,67 @@
+// How the game ended, with the whole chronicle.
+import extra/data_table
+import widgets/dialog
+import ./calendar { year_of }
+import ./chronicle
+import ./game
+import ./herald { title }
+import ./portrait { Likeness, Miniature }
+import ./realm { Outcome }
+
+pub view Epilogue(outcome: Outcome) {
+  <dialog.AlertDialog class="epilogue" aria-labelledby="verdict" on.close={game.close_epilogue()}>
+    <header>
+      <Miniature
+        of={Likeness(game.current, game.kingdom.beekeeper)}
+        is_crowned={outcome == :crowned}
+      />
+      // The focus starts here, so that a late press of Space doesn't land on a button.
+      <h2 id="verdict" tabindex="-1" autofocus>{headline(outcome)}</h2>
+      <p>{story(outcome)}</p>
+    </header>
+    <Reigns/>
+    <footer>
+      <button class="ghost" on.click={game.close_epilogue()}>"See the tree"</button>
+      <button class="primary" on.click={game.restart()}>"Play again"</button>
+    </footer>
+  </dialog.AlertDialog>
+}
+
+view Reigns() {
+  live columns = [
+    data_table.column("year", "Year"),
+    data_table.column("monarch", "Monarch", sortable: false),
+    data_table.column("days", "Reigned"),
+    data_table.column("remark", "It is written", sortable: false),
+  ]
+  live table = data_table.table(chronicle.entries(game.current), entry => entry.monarch, @columns)
+
+  <data_table.Table table={@table} label="Every reign" cards={false}>
+    view cell(entry, field) {
+      match field {
+        "year" => "{entry.year}"
+        "monarch" => <b>{entry.monarch}</b>
+        "days" => "{entry.length}"
+        else => <i>{entry.remark}</i>
+      }
+    }
+  </data_table.Table>
+}
+
+fn headline(outcome: Outcome) -> Text {
+  match outcome {
+    :crowned => "Long live {title(game.beekeeper)}!"
+    :beekeeper_died => "Someone must tell the bees"
+    :line_ended => "The end of the line"
+  }
+}
+
+fn story(outcome: Outcome) -> Text {
+  (name, year) = (game.beekeeper.name, year_of(game.current.day))
+  abdications = game.current.abdications().with_noun("abdication", "abdications")
+  match outcome {
+    :crowned => "In {year}, after {abdications}, {name} is fetched from the hives to rule {game.kingdom.name}."
+    :beekeeper_died => "{name} dies in {year}, having ruled nothing but forty thousand insects."
+    :line_ended => "In {year} the law runs out of heirs. {game.kingdom.name} passes to a committee, and {name} never hears of it."
+  }
+}
