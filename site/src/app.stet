@@ -1,8 +1,8 @@
-import icons { Icon }
 import widgets/shortcuts { Command }
 import widgets/tooltips
 import ./epilogue { Epilogue }
 import ./game
+import ./masthead { Masthead }
 import ./scrolls { ChronicleScroll, LawScroll, SuccessionScroll }
 import ./tapestry { Tapestry }
 import ./throne { Throne }
@@ -31,10 +31,7 @@ fn hear_key(event: KeyEvent) {
 
 view Page() {
   <div class="page light" on.keydown={hear_key(event)}>
-    <header>
-      <h1>"The Art of Abdicating"</h1>
-      <Controls/>
-    </header>
+    <Masthead/>
     <main>
       <Tapestry/>
       <Throne/>
@@ -48,21 +45,5 @@ view Page() {
       <Epilogue outcome={outcome}/>
     }
     <tooltips.Tooltips delay={100ms}/>
-  </div>
-}
-
-view Controls() {
-  <div class="controls">
-    <button
-      class="plain"
-      aria-label="Pause"
-      disabled={not game.is_running}
-      on.click={game.toggle_pause()}
-    >
-      <Icon name={icons.pause}/>
-    </button>
-    <button class="plain" aria-label="Start over" on.click={game.restart()}>
-      <Icon name={icons.rotate_ccw}/>
-    </button>
   </div>
 }

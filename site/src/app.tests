@@ -27,6 +27,8 @@ fn win_mellifera() -> BrowserTab {
   tab
 }
 
+fn kingdom(name: Str) -> Text { css("nav span", text: name) }
+
 fn year(tab: BrowserTab) -> Text { tab.texts(css(".year")).join("") }
 
 fn forecast(tab: BrowserTab) -> List<Text> { tab.texts(css(".forecast b")) }
@@ -248,4 +250,60 @@ test "starting over just after the end cancels the epilogue" {
   tab.press("r")
   wait(3s)
   expect tab.is_visible("Begin") and tab.count(css("dialog")) == 0
+}
+
+test "a win is remembered, and leads on to the next kingdom" {
+  tab = win_mellifera()
+  tab.click("On to Proboscia")
+  expect tab.is_visible("The Law of Proboscia") and tab.is_visible("Begin")
+  tab.reload()
+  expect tab.count(css("nav :first-child .unearned")) == 0 and tab.count(css("nav .unearned")) == 15
+}
+
+test "a wasteful win earns fewer bees, and doesn't replace a better one" {
+  earlier = each(0, 2)
+  tab = play_for(0s)
+  tab.store(:local, "honours", "\{\"bees_by_land\":\{\"proboscia\":{earlier}}}")
+  tab.click(kingdom("Proboscia"))
+  tab.press("space")
+  wait(11s)
+  for _ in 0..5 { tab.press("space") }
+  wait(2s)
+  expect tab.attribute(css("dialog .bees"), "aria-label") == "1 of 3 bees"
+  expect tab.attribute(css("nav :nth-child(2) .bees"), "aria-label")
+    == "{max(earlier, 1)} of 3 bees"
+}
+
+test "the player is warned before the line ends, and earns nothing by ending it" {
+  tab = play_for(0s)
+  tab.click(kingdom("Spinstria"))
+  tab.click("Begin")
+  expect forecast(tab).last() == "Nobody"
+  while forecast(tab).size > 2 { tab.click("Abdicate") }
+  expect tab.is_visible("There is no heir. To abdicate now would end the line.")
+  expect tab.is_visible("Nobody at all.") and tab.count(css(".tree .crown")) == 1
+  tab.click("Abdicate")
+  wait(2s)
+  expect tab.is_visible("The end of the line") and tab.count(css(".tree .crown")) == 0
+  expect tab.count(css("nav .unearned")) == 18
+}
+
+test "a kingdom can be invented in the middle of a game, and starting over keeps it" {
+  tab = play_for(35s)
+  tab.click("Invent one")
+  invented = tab.screen()
+  expect not tab.is_visible("The Law of Mellifera") and tab.is_visible("5 seals left")
+  tab.click("Begin")
+  wait(3s)
+  tab.press("r")
+  expect tab.screen() == invented
+}
+
+test "moving from a large family to a small one leaves nobody behind" {
+  tab = play_for(0s)
+  tab.click(kingdom("Proboscia"))
+  tab.click("Begin")
+  wait(39s)
+  tab.click(kingdom("Mellifera"))
+  expect tab.count(css(".relative")) == 21 and line(tab)[0] == "Horace"
 }

@@ -5,6 +5,7 @@ import ./calendar { year_of }
 import ./chronicle
 import ./game
 import ./herald { title }
+import ./honours { Bees }
 import ./portrait { Likeness, Miniature }
 import ./realm { Outcome }
 
@@ -18,13 +19,28 @@ pub view Epilogue(outcome: Outcome) {
       // The focus starts here, so that a late press of Space doesn't land on a button.
       <h2 id="verdict" tabindex="-1" autofocus>{headline(outcome)}</h2>
       <p>{story(outcome)}</p>
+      if outcome == :crowned {
+        <Bees count={game.bees_earned}/>
+        <small>
+          "The court astrologer needed {game.plan.size}. Match that for all three bees."
+        </small>
+      }
     </header>
     <Reigns/>
     <footer>
       <button class="ghost" on.click={game.close_epilogue()}>"See the tree"</button>
-      <button class="primary" on.click={game.restart()}>"Play again"</button>
+      <button class.primary={outcome != :crowned} on.click={game.restart()}>"Play again"</button>
+      if outcome == :crowned { <Onward/> }
     </footer>
   </dialog.AlertDialog>
+}
+
+view Onward() {
+  if game.land is some(land) and land.next() is some(next) {
+    <button class="primary" on.click={game.visit(next)}>"On to {next.title}"</button>
+  } else {
+    <button class="primary" on.click={game.invent()}>"Invent a kingdom"</button>
+  }
 }
 
 view Reigns() {

@@ -1,8 +1,10 @@
 // The game that's being played, and its clock.
-import ./atlas { Land }
+import ./astrologer { find_plan }
+import ./atlas { Land, invent_kingdom }
 import ./calendar { days_a_year }
 import ./family { Id }
-import ./realm { Realm }
+import ./honours
+import ./realm { Kingdom, Realm }
 
 pub type Phase = waiting | running | paused | epilogue | aftermath
 
@@ -12,6 +14,8 @@ const hurried_years_a_second = 8.0
 // A hidden tab gets no frames, and mustn't lose decades when it comes back.
 const longest_frame_ms = 250.0
 
+// This is none in an invented kingdom.
+pub var land: Land? = :mellifera
 pub var current = Realm(Land.mellifera.kingdom())
 pub var phase = Phase.waiting
 
@@ -21,6 +25,8 @@ pub live line: List<Id> = @current.court()?.line() else []
 pub live forecast = @current.forecast()
 pub live is_opening = @forecast.has(@kingdom.beekeeper)
 pub live is_running = @phase == :running and not @current.is_over()
+pub live plan = find_plan(@kingdom.value) else panic("the atlas only has kingdoms with a plan")
+pub live bees_earned = honours.bees_for(@current.abdications(), @plan.size)
 
 task pass_time {
   run while @is_running
@@ -36,10 +42,12 @@ task pass_time {
   }
 }
 
-// The wait lets the player see where the crown landed, and stop pressing.
-task open_epilogue {
+task conclude {
   run while @current.is_over()
 
+  if @current.outcome() == :crowned and @land is some(land) { honours.award(land, @bees_earned) }
+
+  // The wait lets the player see where the crown landed, and stop pressing.
   await sleep(1.5s)
   @phase = :epilogue
 }
@@ -59,7 +67,19 @@ pub fn toggle_pause() {
   if @is_running { @phase = :paused } else if @phase == :paused { @phase = :running }
 }
 
-pub fn restart() {
-  @current = Realm(@kingdom.value)
+pub fn restart() { set_up(@kingdom.value) }
+
+pub fn visit(land: Land) {
+  @land = land
+  set_up(land.kingdom())
+}
+
+pub fn invent() {
+  @land = none
+  set_up(invent_kingdom(Random.below(1 << 30)))
+}
+
+fn set_up(take kingdom: Kingdom) {
+  @current = Realm(kingdom)
   @phase = :waiting
 }

@@ -1,0 +1,35 @@
+// The title, the choice of kingdom, and the small buttons.
+import icons { Icon }
+import ./atlas { Land }
+import ./game
+import ./honours { Bees }
+
+pub view Masthead() {
+  <header>
+    <h1>"The Art of Abdicating"</h1>
+    <nav aria-label="Kingdoms">
+      for land in Land.all {
+        <button class="plain" aria-pressed={game.land == land} on.click={game.visit(land)}>
+          <span>{land.title}</span>
+          <Bees count={honours.best(land)}/>
+        </button>
+      }
+      <button class="plain" aria-pressed={game.land is none} on.click={game.invent()}>
+        <span>"Invent one"</span>
+        <Icon name={icons.dices}/>
+      </button>
+    </nav>
+    <div class="controls">
+      <Control label="Pause" disabled={not game.is_running} on.click={game.toggle_pause()}>
+        <Icon name={icons.pause}/>
+      </Control>
+      <Control label="Start over" on.click={game.restart()}>
+        <Icon name={icons.rotate_ccw}/>
+      </Control>
+    </div>
+  </header>
+}
+
+view Control(label: Str, children: view(), ...button) {
+  <button class="plain" aria-label={label} data-tip={label} ...>children()</button>
+}
