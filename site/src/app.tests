@@ -4,7 +4,7 @@
 // 1273), and her children Conrad and Nesta. Lavinia has Oswald in 1271, Alaric in 1273 and Edmund
 // in 1274. In 1273 Quentin marries his second cousin Tabitha, the sister of Ludwig the beekeeper.
 // They have Pepin in the summer of 1275, Jasper early in 1279, and Dagmar in 1287.
-import test_tabs { BrowserTab, css, open_tab, role, wait }
+import test_tabs { BrowserTab, becomes_true, css, open_tab, role, wait }
 
 with test_tabs
 
@@ -306,4 +306,39 @@ test "moving from a large family to a small one leaves nobody behind" {
   wait(39s)
   tab.click(kingdom("Mellifera"))
   expect tab.count(css(".relative")) == 21 and line(tab)[0] == "Horace"
+}
+
+test "the goal is given until the game begins" {
+  tab = open_tab("/")
+  goal = "Crown Ludwig, King Quentin’s beekeeping second cousin."
+  expect tab.is_visible(goal)
+  tab.click("Begin")
+  expect not tab.is_visible(goal)
+}
+
+test "reading the help pauses the game, and its keys don't reach the throne" {
+  tab = play_for(1.5s)
+  tab.click("How to play")
+  tab.press("space")
+  wait(1m)
+  tab.click("Very well")
+  expect year(tab) == "1271" and tab.is_visible("Resume") and tab.is_visible("6 seals left")
+  tab.press("p")
+  wait(1s)
+  expect year(tab) == "1272"
+}
+
+test "after a loss, doing as the astrologer says wins" {
+  tab = play_for(42s)
+  tab.click("Ask the astrologer")
+  expect tab.texts(css(".prophecy b")) == ["1276, 1277, 1278"]
+  tab.click("Begin")
+  for foretold in ["1276", "1277", "1278"] {
+    expect becomes_true(10s, () => year(tab) == foretold)
+    tab.click("Abdicate")
+  }
+
+  wait(2s)
+  tab.click("On to Proboscia")
+  expect tab.count(css(".prophecy")) == 0
 }

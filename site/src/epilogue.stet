@@ -29,8 +29,12 @@ pub view Epilogue(outcome: Outcome) {
     <Reigns/>
     <footer>
       <button class="ghost" on.click={game.close_epilogue()}>"See the tree"</button>
-      <button class.primary={outcome != :crowned} on.click={game.restart()}>"Play again"</button>
-      if outcome == :crowned { <Onward/> }
+      <button on.click={game.restart()}>"Play again"</button>
+      if outcome == :crowned {
+        <Onward/>
+      } else {
+        <button class="primary" on.click={game.restart_with_advice()}>"Ask the astrologer"</button>
+      }
     </footer>
   </dialog.AlertDialog>
 }

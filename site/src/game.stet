@@ -18,6 +18,7 @@ const longest_frame_ms = 250.0
 pub var land: Land? = :mellifera
 pub var current = Realm(Land.mellifera.kingdom())
 pub var phase = Phase.waiting
+pub var is_advised = false
 
 pub live kingdom = @current.kingdom
 pub live beekeeper = @kingdom.family.people[@kingdom.beekeeper]
@@ -63,19 +64,30 @@ pub fn press() {
   }
 }
 
+pub fn pause() {
+  if @is_running { @phase = :paused }
+}
+
 pub fn toggle_pause() {
-  if @is_running { @phase = :paused } else if @phase == :paused { @phase = :running }
+  if @phase == :paused { @phase = :running } else { pause() }
 }
 
 pub fn restart() { set_up(@kingdom.value) }
 
+pub fn restart_with_advice() {
+  @is_advised = true
+  restart()
+}
+
 pub fn visit(land: Land) {
   @land = land
+  @is_advised = false
   set_up(land.kingdom())
 }
 
 pub fn invent() {
   @land = none
+  @is_advised = false
   set_up(invent_kingdom(Random.below(1 << 30)))
 }
 

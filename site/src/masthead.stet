@@ -2,9 +2,17 @@
 import icons { Icon }
 import ./atlas { Land }
 import ./game
+import ./guidance { Help }
 import ./honours { Bees }
 
 pub view Masthead() {
+  var shows_help = false
+
+  fn open_help() {
+    game.pause()
+    @shows_help = true
+  }
+
   <header>
     <h1>"The Art of Abdicating"</h1>
     <nav aria-label="Kingdoms">
@@ -20,14 +28,16 @@ pub view Masthead() {
       </button>
     </nav>
     <div class="controls">
-      <Control label="Pause" disabled={not game.is_running} on.click={game.toggle_pause()}>
+      <Control label="Pause" disabled={not game.is_running} on.click={game.pause()}>
         <Icon name={icons.pause}/>
       </Control>
       <Control label="Start over" on.click={game.restart()}>
         <Icon name={icons.rotate_ccw}/>
       </Control>
+      <Control label="How to play" on.click={open_help()}><Icon name={icons.circle_help}/></Control>
     </div>
   </header>
+  if @shows_help { <Help on.close={@shows_help = false}/> }
 }
 
 view Control(label: Str, children: view(), ...button) {

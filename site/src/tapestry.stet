@@ -2,6 +2,7 @@
 import ./calendar { days_a_year, year_of }
 import ./emblem { InlineEmblem }
 import ./game
+import ./guidance { Prologue }
 import ./news
 import ./tree { Tree }
 
@@ -14,6 +15,7 @@ pub view Tapestry() {
     <Tree/>
     <Almanac/>
     <Gazette/>
+    if game.phase == :waiting { <Prologue/> }
   </div>
 }
 
