@@ -25,8 +25,8 @@ body { background: var(--deep-cloth) }
 }
 
 dialog {
-  --background: var(--parchment);
-  --card: var(--parchment);
+  --secondary: #e8d8b0;
+  --accent: #dfcb9a;
   --border: #a3222f33;
   border: 4px double #a8863a;
   background: var(--parchment);

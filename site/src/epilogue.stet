@@ -22,7 +22,8 @@ pub view Epilogue(outcome: Outcome) {
       if outcome == :crowned {
         <Bees count={game.bees_earned}/>
         <small>
-          "The court astrologer needed {game.plan.size}. Match that for all three bees."
+          "The court astrologer needed {game.plan.size}."
+          if game.current.abdications() > game.plan.size { " Match that for all three bees." }
         </small>
       }
     </header>

@@ -19,3 +19,4 @@ h2 { margin: 0; outline: none; color: var(--wax); font-size: 1.35rem; line-heigh
 
 .help { width: min(40rem, 100vw - 1rem); max-width: none; line-height: 1.35 }
 .help span { display: inline-flex; align-items: center; gap: 0.2em; vertical-align: bottom }
+.help p { margin: 0.7rem 0 0; color: inherit }

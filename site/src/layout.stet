@@ -64,8 +64,8 @@ pub fn descent_path(parent: Point, child: Point) -> Text {
 
 // A bow from the edge of one portrait to the edge of another.
 pub fn arch_path(from: Point, to: Point) -> Text {
-  rise = 44 + (to.x - from.x).abs() / 8
-  sway = (to.y - from.y) * 2 / 3
+  rise = if from.y == to.y { 44 + (to.x - from.x).abs() / 8 } else { 0 }
+  sway = (to.y - from.y) / 2
   bend = Point { x: ((from.x + to.x) / 2 - sway).clamp(0, width), y: (from.y + to.y) / 2 - rise }
   (start, end) = (edge_toward(from, bend), edge_toward(to, bend))
   "M {start.x} {start.y} Q {bend.x} {bend.y} {end.x} {end.y}"

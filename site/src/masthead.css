@@ -5,7 +5,7 @@ button { display: grid; flex: none; place-items: center; width: auto; color: inh
 button:hover:enabled { background: #ffffff1f }
 button:focus-visible { outline: 2px solid var(--parchment); outline-offset: -2px }
 
-nav { --bees-width: 2.5rem; display: flex; gap: 0.15rem; overflow-x: auto; scrollbar-width: thin }
+nav { --bees-width: 3rem; display: flex; gap: 0.15rem; overflow-x: auto; scrollbar-width: thin }
 nav button { grid-template-rows: auto 1rem; padding: 0.2rem 0.7rem; border-radius: 6px; line-height: 1.2 }
 nav button[aria-pressed="true"] { background: #17413a; box-shadow: inset 0 0 0 1px #a8863a; color: var(--honey) }
 

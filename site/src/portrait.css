@@ -32,7 +32,7 @@
 .straw { fill: #fff3cf; stroke: #8a5a12; stroke-width: 0.7 }
 .gold { fill: var(--honey); stroke: #6e4506; stroke-linejoin: round }
 .ruby { fill: var(--wax) }
-.wing { fill: #e9f6ffd0 }
+.wing { fill: #e9f6ffd0; stroke: #6f93ad; stroke-width: 0.4 }
 .stripes { stroke: #20141a; stroke-width: 1.4 }
 
 .miniature { flex: none; width: var(--miniature-size); height: var(--miniature-size); overflow: visible }

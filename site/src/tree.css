@@ -3,6 +3,7 @@ text { text-anchor: middle }
 
 .descent { fill: none; stroke: #6f9a8a; stroke-width: 1.5; stroke-dasharray: 1; animation: draw 0.7s }
 .descent.tangled { stroke: #b9788a }
+.expected { fill: none; stroke: #6f9a8a; stroke-dasharray: 2 4 }
 .marriage {
   fill: none;
   stroke: var(--rose);
@@ -39,8 +40,9 @@ marker { fill: var(--honey) }
 .dead .name { fill: #7c998f; font-style: italic }
 
 .position circle { fill: var(--parchment); stroke: var(--cloth); stroke-width: 1.5 }
-.position.first circle { fill: var(--honey) }
 .position text { fill: var(--ink); font: 700 11px var(--font-sans) }
+.position.first circle { fill: var(--wax); stroke: var(--parchment) }
+.position.first text { fill: #fff }
 .ship { animation: appear 0.5s }
 .omen:not(.unborn) { translate: 19px -16px }
 .ripple { fill: none; stroke: var(--parchment); stroke-width: 2; animation: ripple 0.7s infinite }

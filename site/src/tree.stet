@@ -107,6 +107,12 @@ view Omen(id: Id, place: Point) {
 
   occasion = @omen else return
 
+  if occasion == :birth {
+    for parent in game.kingdom.family.people[id].parents.ids() {
+      <path class="expected" d={descent_path(@places[parent], place)}/>
+    }
+  }
+
   <g transform="translate({place.x} {place.y})">
     <g class="omen" class.unborn={occasion == :birth}>
       <circle class="ripple" r="10"/>
