@@ -342,3 +342,10 @@ test "after a loss, doing as the astrologer says wins" {
   tab.click("On to Proboscia")
   expect tab.count(css(".prophecy")) == 0
 }
+
+test "on a phone, the page fits and the button is on the screen" {
+  tab = open_tab("/")
+  tab.resize(390, 700)
+  button = tab.bounding_box("Begin")
+  expect not tab.overflows_horizontally(css("html")) and button.y + button.height <= 700.0
+}

@@ -53,7 +53,6 @@ view Reigns() {
     data_table.column("year", "Year"),
     data_table.column("monarch", "Monarch", sortable: false),
     data_table.column("days", "Reigned"),
-    data_table.column("remark", "It is written", sortable: false),
   ]
   live table = data_table.table(chronicle.entries(game.current), entry => entry.monarch, @columns)
 
@@ -61,9 +60,8 @@ view Reigns() {
     view cell(entry, field) {
       match field {
         "year" => "{entry.year}"
-        "monarch" => <b>{entry.monarch}</b>
         "days" => "{entry.length}"
-        else => <i>{entry.remark}</i>
+        else => <div class="entry"><b>{entry.monarch}</b><i>{entry.remark}</i></div>
       }
     }
   </data_table.Table>

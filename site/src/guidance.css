@@ -20,3 +20,13 @@ h2 { margin: 0; outline: none; color: var(--wax); font-size: 1.35rem; line-heigh
 .help { width: min(40rem, 100vw - 1rem); max-width: none; line-height: 1.35 }
 .help span { display: inline-flex; align-items: center; gap: 0.2em; vertical-align: bottom }
 .help p { margin: 0.7rem 0 0; color: inherit }
+
+@media (height < 46rem) {
+  .prologue { bottom: 0.3rem; max-width: none; padding: 0.3rem; font-size: 0.92rem }
+  .prologue h2 { font-size: 1.1rem }
+}
+
+@media (width < 64rem) {
+  .prologue { position: static; max-width: none; margin: 0.4rem; padding: 0.5rem; font-size: 0.9rem }
+  .prologue h2 { font-size: 1.05rem }
+}

@@ -11,3 +11,9 @@ nav button[aria-pressed="true"] { background: #17413a; box-shadow: inset 0 0 0 1
 
 .controls { display: flex }
 .controls button { width: 2.3rem; height: 2.3rem; border-radius: 50% }
+
+@media (width < 72rem) {
+  header { flex-wrap: wrap; column-gap: 0 }
+  h1 { font-size: 1.4rem }
+  nav { order: 1; width: 100% }
+}

@@ -1,4 +1,5 @@
 // The tree in its frame, with the date and the news in the corners that it leaves empty.
+import extra/zoomable { Zoomable }
 import ./calendar { days_a_year, year_of }
 import ./emblem { InlineEmblem }
 import ./game
@@ -12,9 +13,11 @@ live history = news.notices(game.kingdom.family)
 
 pub view Tapestry() {
   <div class="tapestry">
-    <Tree/>
     <Almanac/>
     <Gazette/>
+    <div class="picture">
+      <Zoomable label="Family tree" fills={true} most={4.0}><Tree/></Zoomable>
+    </div>
     if game.phase == :waiting { <Prologue/> }
   </div>
 }

@@ -84,3 +84,22 @@ button:focus-visible { outline: 2px solid var(--parchment); outline-offset: 3px 
 .seal.spent { scale: 0.45; filter: grayscale(1) }
 
 @keyframes step-up { from { opacity: 0; translate: 1rem } }
+
+@media (width < 64rem) {
+  .throne { position: sticky; z-index: 2; bottom: 0; order: 1 }
+}
+
+@media (width < 46rem) {
+  .throne {
+    --miniature-size: 2.2rem;
+    grid-template: "advice" "forecast" "power" / minmax(0, 1fr);
+    gap: 0.7rem;
+    padding: 0.5rem 0.5rem 0.8rem;
+  }
+  .advice { font-size: 0.88rem; text-align: center }
+  .forecast { justify-content: center; height: calc(var(--miniature-size) + 1.6rem); font-size: 0.72rem }
+  .power { grid-template-columns: 1fr 8.6rem }
+  button { height: 3.2rem; font-size: 1.45rem }
+  .seals { flex-wrap: wrap; align-content: center; row-gap: 0 }
+  .seals :last-child { width: 100%; text-align: center }
+}
