@@ -349,3 +349,10 @@ test "on a phone, the page fits and the button is on the screen" {
   button = tab.bounding_box("Begin")
   expect not tab.overflows_horizontally(css("html")) and button.y + button.height <= 700.0
 }
+
+test "sound stays off after a reload" {
+  tab = open_tab("/")
+  tab.click("Turn sound off")
+  tab.reload()
+  expect tab.is_visible("Turn sound on")
+}

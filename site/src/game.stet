@@ -5,6 +5,7 @@ import ./calendar { days_a_year }
 import ./family { Id }
 import ./honours
 import ./realm { Kingdom, Realm }
+import ./sound
 
 pub type Phase = waiting | running | paused | epilogue | aftermath
 
@@ -28,6 +29,7 @@ pub live is_opening = @forecast.has(@kingdom.beekeeper)
 pub live is_running = @phase == :running and not @current.is_over()
 pub live plan = find_plan(@kingdom.value) else panic("the atlas only has kingdoms with a plan")
 pub live bees_earned = honours.bees_for(@current.abdications(), @plan.size)
+live reigns_ended = @current.past.size
 
 task pass_time {
   run while @is_running
@@ -43,10 +45,24 @@ task pass_time {
   }
 }
 
+task announce_coronation {
+  restart on @reigns_ended
+
+  if @reigns_ended > 0 and not @current.is_over() { sound.play(:coronation) }
+}
+
+task announce_opening {
+  run while @is_opening
+
+  sound.play(:opening)
+}
+
 task conclude {
   run while @current.is_over()
 
-  if @current.outcome() == :crowned and @land is some(land) { honours.award(land, @bees_earned) }
+  is_won = @current.outcome() == :crowned
+  sound.play(if is_won { :triumph } else { :dirge })
+  if is_won and @land is some(land) { honours.award(land, @bees_earned) }
 
   // The wait lets the player see where the crown landed, and stop pressing.
   await sleep(1.5s)
@@ -57,6 +73,7 @@ pub fn close_epilogue() { @phase = :aftermath }
 
 // The one button. Nobody can abdicate while the clock is stopped, so then it starts the clock.
 pub fn press() {
+  sound.warm_up()
   match @phase {
     :waiting | :paused => @phase = :running
     :running => @current.abdicate()

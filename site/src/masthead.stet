@@ -4,6 +4,7 @@ import ./atlas { Land }
 import ./game
 import ./guidance { Help }
 import ./honours { Bees }
+import ./sound
 
 pub view Masthead() {
   var shows_help = false
@@ -33,6 +34,12 @@ pub view Masthead() {
       </Control>
       <Control label="Start over" on.click={game.restart()}>
         <Icon name={icons.rotate_ccw}/>
+      </Control>
+      <Control
+        label={if sound.is_muted { "Turn sound on" } else { "Turn sound off" }}
+        on.click={sound.toggle()}
+      >
+        <Icon name={if sound.is_muted { icons.volume_x } else { icons.volume_2 }}/>
       </Control>
       <Control label="How to play" on.click={open_help()}><Icon name={icons.circle_help}/></Control>
     </div>
