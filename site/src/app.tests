@@ -8,9 +8,11 @@ import test_tabs { BrowserTab, becomes_true, css, open_tab, role, wait }
 
 with test_tabs
 
+// Sound would move each test to Chromium, which is much slower.
 fn play_for(time: Duration) -> BrowserTab {
   tab = open_tab("/")
   tab.set_frame_rate(10)
+  tab.click("Turn sound off")
   tab.click("Begin")
   wait(time)
   tab
@@ -70,6 +72,7 @@ test "the tree starts with those born so far, and marks the dead and the emigran
 
 test "time waits for the player, and then passes at a year a second" {
   tab = open_tab("/")
+  tab.click("Turn sound off")
   wait(5s)
   expect year(tab) == "1270"
   tab.click("Begin")
@@ -355,4 +358,14 @@ test "sound stays off after a reload" {
   tab.click("Turn sound off")
   tab.reload()
   expect tab.is_visible("Turn sound on")
+}
+
+test "a game can be won with the sound turned on part way through" {
+  set_time_limit(120s)
+  tab = play_for(5s)
+  tab.click("Turn sound on")
+  wait(1s)
+  for _ in 0..3 { tab.press("space") }
+  wait(2s)
+  expect tab.is_visible("Long live King Ludwig!")
 }

@@ -12,9 +12,13 @@ var audio: AudioContext? = none
 live muting = storage.slot("muted", false)
 pub live is_muted = @muting.value
 
-pub fn toggle() { @muting.set(not @is_muted) }
+pub fn toggle() {
+  @muting.set(not @is_muted)
+  warm_up()
+}
 
 pub fn warm_up() {
+  if @is_muted { return }
   if @audio is none and window.supports("AudioContext") { @audio = AudioContext() }
 }
 
