@@ -369,3 +369,12 @@ test "a game can be won with the sound turned on part way through" {
   wait(2s)
   expect tab.is_visible("Long live King Ludwig!")
 }
+
+test "the player is told when the beekeeper has outlived the law's age limit" {
+  tab = play_for(0s)
+  tab.click(kingdom("Proboscia"))
+  tab.click("Begin")
+  warning = "Aldith is now too old to succeed. It’s time to start over."
+  expect not tab.is_visible(warning) and becomes_true(39s, () => tab.is_visible(warning))
+  expect tab.attribute(relative("Aldith"), "data-tip") == "Aldith, age 50. Too old to succeed."
+}
