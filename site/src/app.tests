@@ -375,6 +375,14 @@ test "the player is told when the beekeeper has outlived the law's age limit" {
   tab.click(kingdom("Proboscia"))
   tab.click("Begin")
   warning = "Aldith is now too old to succeed. It’s time to start over."
-  expect not tab.is_visible(warning) and becomes_true(39s, () => tab.is_visible(warning))
+  wait(29s)
+  expect not tab.is_visible(warning)
+  wait(1s)
+  expect tab.is_visible(warning)
   expect tab.attribute(relative("Aldith"), "data-tip") == "Aldith, age 50. Too old to succeed."
+}
+
+test "the page survives random use" {
+  set_time_limit(120s)
+  play_for(0s).run_random_steps(60)
 }

@@ -35,3 +35,11 @@ test "an invented kingdom can be won, but not by waiting" {
   expect wins_by_plan(kingdom, 0) and wins_by_plan(kingdom, 364)
   expect not wins_by_mashing(kingdom, 0)
 }
+
+test "High Muddle has no opening on any day for a player who only waits" {
+  var realm = Realm(Land.high_muddle.kingdom())
+  while not realm.is_over() {
+    expect not realm.forecast().has(realm.kingdom.beekeeper)
+    realm.advance_to(realm.day + 1)
+  }
+}

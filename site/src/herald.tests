@@ -1,5 +1,7 @@
 import ./calendar { years }
 import ./fixtures { ada, clara, edgar, greta, hilda, ivo, small_kingdom }
+import ./law { Law, Preference }
+import ./realm { Kingdom }
 
 test "everyone is told why they're in line or out of it" {
   var realm = Realm(small_kingdom(4))
@@ -17,3 +19,13 @@ test "everyone is told why they're in line or out of it" {
 
 expect join_routes(["first cousin", "first cousin"]) == "first cousin twice over"
 expect join_routes(["sister", "sister", "second cousin"]) == "sister, and 2 other ways"
+
+test "a claimant is shown with the fact that the law ranks by" {
+  merits = Preference.all.map(preference => {
+    realm = Realm(Kingdom { ..small_kingdom(4), law: Law { reach: 4, preference } })
+    heir = claimants(realm.court() else panic("Clara reigns"))[0]
+    "{heir.name}, {heir.merit}"
+  })
+
+  expect merits == ["Ada, 1 step", "Ada, age 66", "Hilda, age 1", "Edgar, 70 mm"]
+}

@@ -51,6 +51,7 @@ pub type Realm {
   claim every reign in @past {
     if reign.exit == :died { reign.ended == @kingdom.family.people[reign.monarch].dies }
   }
+  claim @past.count(reign => reign.exit == :abdicated) <= @kingdom.seals
 
 fn court_of(kingdom: Kingdom, day: Day, monarch: Id, past: [Reign]) -> Court {
   Court { family: kingdom.family, law: kingdom.law, day, monarch, past }
@@ -113,6 +114,7 @@ spec fn continues(now: [Reign], before: [Reign]) -> Bool {
 
 fn Realm.pass_crown(edit self, day: Day, exit: Exit) {
   require @monarch is some(id) and day == if exit == :died { @person(id).dies } else { @day }
+  proved require exit == :died or @seals_left() > 0
 
   monarch = @monarch else return
   heir = court_of(@kingdom.value, day, monarch, @past).heir()
