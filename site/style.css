@@ -12,7 +12,7 @@
   --wax: #a3222f;
   --rose: #f39db4;
   --spring: cubic-bezier(0.3, 1.4, 0.5, 1);
-  --font-sans: "Iowan Old Style", "Palatino Linotype", Palatino, "Book Antiqua", "Liberation Serif", serif;
+  --font-sans: "Iowan Old Style", "Palatino Linotype", Palatino, "Liberation Serif", serif;
   --font-heading: var(--font-sans);
   --font-size: 1rem;
   --radius: 6px;

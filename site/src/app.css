@@ -10,11 +10,21 @@
 }
 
 main { display: grid; grid-template: minmax(0, 1fr) auto / minmax(0, 1fr); gap: 0.6rem }
-aside { display: grid; grid-template: auto minmax(0, 1fr) minmax(0, 1fr) / minmax(0, 1fr); gap: 0.6rem }
+aside {
+  display: grid;
+  grid-template: auto minmax(0, 1fr) minmax(0, 1fr) / minmax(0, 1fr);
+  gap: 0.6rem;
+}
 
 /* In one column, the button stays in reach while the parchments are scrolled to. */
 @media (width < 64rem) {
-  .page { display: flex; flex-direction: column; height: auto; min-height: 100dvh; padding: 0.4rem 0.5rem }
+  .page {
+    display: flex;
+    flex-direction: column;
+    height: auto;
+    min-height: 100dvh;
+    padding: 0.4rem 0.5rem;
+  }
   main { display: contents }
   aside { grid-template-rows: auto 14rem 14rem }
 }

@@ -37,7 +37,7 @@ fn eventful_days(family: Family) -> List<Day> {
   days
 }
 
-// `tried` has each sequence of monarchs that's been reached, since to reach it later gains nothing.
+// `tried` has each sequence of monarchs that's been reached. Only the earliest is followed up.
 type Search { eventful_days: List<Day>, tried: Set<List<Id>> = Set() }
 
 // The futures that follow from one more abdication.

@@ -1,9 +1,35 @@
 .epilogue { width: min(38rem, 100vw - 1rem); max-width: none }
 
-header { --miniature-size: 5rem; --bees-width: 7rem; display: grid; justify-items: center; gap: 0.4rem; padding-top: 0.8rem; text-align: center }
-h2 { margin: 0; outline: none; color: var(--wax); font-size: 2rem; font-style: italic; line-height: 1.1 }
+header {
+  --miniature-size: 5rem;
+  --bees-width: 7rem;
+  display: grid;
+  justify-items: center;
+  gap: 0.4rem;
+  padding-top: 0.8rem;
+  text-align: center;
+}
+h2 {
+  margin: 0;
+  outline: none;
+  color: var(--wax);
+  font-size: 2rem;
+  font-style: italic;
+  line-height: 1.1;
+}
 p { margin: 0 }
-footer { position: sticky; z-index: 3; bottom: 0; padding: 0.3rem; background: var(--parchment); box-shadow: 0 1.6rem var(--parchment); display: flex; flex-wrap: wrap; justify-content: center; gap: 0.5rem }
+footer {
+  position: sticky;
+  z-index: 3;
+  bottom: 0;
+  padding: 0.3rem;
+  background: var(--parchment);
+  box-shadow: 0 1.6rem var(--parchment);
+  display: flex;
+  flex-wrap: wrap;
+  justify-content: center;
+  gap: 0.5rem;
+}
 
 .epilogue :global(:is(table, tr, th, td)) { --row-background: var(--parchment); background: none }
 .epilogue :global(:is(th, td)) { padding: 0.2rem 0.5rem; box-shadow: none }

@@ -13,7 +13,7 @@ pub const most_in_a_generation = 14
 const most_people = 58
 
 const most_years_before_play = 120
-pub const years_of_play = 40
+const years_of_play = 40
 
 // The beekeeper starts at least this far from the throne, which is as far as a second cousin.
 const distant_steps = 6

@@ -14,7 +14,13 @@ h2 { margin: 0; outline: none; color: var(--wax); font-size: 1.35rem; line-heigh
 }
 .prologue p { margin: 0.2rem 0 0; line-height: 1.25; text-wrap: balance }
 
-.prophecy { margin: 0; padding: 0.25rem 1rem; border-radius: 10px; background: #2b2757; text-align: center }
+.prophecy {
+  margin: 0;
+  padding: 0.25rem 1rem;
+  border-radius: 10px;
+  background: #2b2757;
+  text-align: center;
+}
 .prophecy b { color: var(--honey) }
 
 .help { width: min(40rem, 100vw - 1rem); max-width: none; line-height: 1.35 }
@@ -27,6 +33,12 @@ h2 { margin: 0; outline: none; color: var(--wax); font-size: 1.35rem; line-heigh
 }
 
 @media (width < 64rem) {
-  .prologue { position: static; max-width: none; margin: 0.4rem; padding: 0.5rem; font-size: 0.9rem }
+  .prologue {
+    position: static;
+    max-width: none;
+    margin: 0.4rem;
+    padding: 0.5rem;
+    font-size: 0.9rem;
+  }
   .prologue h2 { font-size: 1.05rem }
 }

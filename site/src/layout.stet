@@ -35,6 +35,7 @@ fn below_parents(family: Family, places: [Point], child: Id) -> Int {
 
 // Moves sorted positions apart. It pushes them all one way, then all the other, and takes the mean.
 fn spread(wishes: [Int]) -> List<Int> {
+  // A row that isn't full has a gap to spare, which lets it shift toward the parents.
   gaps = min(wishes.size, most_in_a_generation - 1)
   gap = min(widest_gap, (width - 2 * margin) / max(gaps, 1))
   rightward = push_right(wishes, gap)

@@ -1,4 +1,10 @@
-header { grid-column: 1 / -1; display: flex; align-items: center; justify-content: space-between; gap: 0.3rem 1rem }
+header {
+  grid-column: 1 / -1;
+  display: flex;
+  align-items: center;
+  justify-content: space-between;
+  gap: 0.3rem 1rem;
+}
 h1 { margin: 0; color: var(--honey); font-size: 1.7rem; font-style: italic; white-space: nowrap }
 
 button { display: grid; flex: none; place-items: center; width: auto; color: inherit }
@@ -6,8 +12,17 @@ button:hover:enabled { background: #ffffff1f }
 button:focus-visible { outline: 2px solid var(--parchment); outline-offset: -2px }
 
 nav { --bees-width: 3rem; display: flex; gap: 0.15rem; overflow-x: auto; scrollbar-width: thin }
-nav button { grid-template-rows: auto 1rem; padding: 0.2rem 0.7rem; border-radius: 6px; line-height: 1.2 }
-nav button[aria-pressed="true"] { background: #17413a; box-shadow: inset 0 0 0 1px #a8863a; color: var(--honey) }
+nav button {
+  grid-template-rows: auto 1rem;
+  padding: 0.2rem 0.7rem;
+  border-radius: 6px;
+  line-height: 1.2;
+}
+nav button[aria-pressed="true"] {
+  background: #17413a;
+  box-shadow: inset 0 0 0 1px #a8863a;
+  color: var(--honey);
+}
 
 .controls { display: flex }
 .controls button { width: 2.3rem; height: 2.3rem; border-radius: 50% }

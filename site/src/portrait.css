@@ -35,4 +35,9 @@
 .wing { fill: #e9f6ffd0; stroke: #6f93ad; stroke-width: 0.4 }
 .stripes { stroke: #20141a; stroke-width: 1.4 }
 
-.miniature { flex: none; width: var(--miniature-size); height: var(--miniature-size); overflow: visible }
+.miniature {
+  flex: none;
+  width: var(--miniature-size);
+  height: var(--miniature-size);
+  overflow: visible;
+}

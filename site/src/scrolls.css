@@ -31,13 +31,25 @@ small { font-size: 0.88em; white-space: nowrap }
 .law li::marker { color: var(--wax); font-weight: 700 }
 
 .succession { --miniature-size: 1.55rem }
-.succession li { display: flex; align-items: center; gap: 0.4rem; padding: 2px 0; animation: fresh-ink 1.2s }
+.succession li {
+  display: flex;
+  align-items: center;
+  gap: 0.4rem;
+  padding: 2px 0;
+  animation: fresh-ink 1.2s;
+}
 .succession li div { flex: 1; line-height: 1 }
 .succession .beekeeper { border-radius: 4px; background: #ffc53d80 }
 .place { min-width: 1rem; color: var(--wax); font-weight: 700; text-align: right }
 .tangled { color: #a32a63 }
 
-.chronicle li { display: grid; grid-template-columns: 1fr auto; column-gap: 0.5rem; padding: 0.2rem 0; animation: fresh-ink 1.2s }
+.chronicle li {
+  display: grid;
+  grid-template-columns: 1fr auto;
+  column-gap: 0.5rem;
+  padding: 0.2rem 0;
+  animation: fresh-ink 1.2s;
+}
 .chronicle small { color: var(--wax); font-weight: 700 }
 .chronicle i { grid-column: 1 / -1 }
 

@@ -17,7 +17,14 @@
 .advice { grid-area: advice; margin: 0; font-size: 1.1rem; font-style: italic; line-height: 1.25 }
 .opening .advice { color: var(--honey); font-style: normal; font-weight: 700 }
 
-.forecast { grid-area: forecast; display: flex; height: calc(var(--miniature-size) + 2.3rem); margin: 0; padding: 0; list-style: none }
+.forecast {
+  grid-area: forecast;
+  display: flex;
+  height: calc(var(--miniature-size) + 2.3rem);
+  margin: 0;
+  padding: 0;
+  list-style: none;
+}
 .forecast li {
   position: relative;
   display: flex;
@@ -73,7 +80,14 @@ button:disabled { filter: grayscale(0.8) }
 button:focus-visible { outline: 2px solid var(--parchment); outline-offset: 3px }
 .opening button { background: linear-gradient(#ffdc73, #f2a812); color: var(--ink) }
 
-.seals { display: flex; align-items: center; justify-content: center; gap: 0.3rem; margin: 0; font-size: 0.95rem }
+.seals {
+  display: flex;
+  align-items: center;
+  justify-content: center;
+  gap: 0.3rem;
+  margin: 0;
+  font-size: 0.95rem;
+}
 .seal {
   width: 1.15rem;
   height: 1.15rem;
@@ -97,7 +111,11 @@ button:focus-visible { outline: 2px solid var(--parchment); outline-offset: 3px 
     padding: 0.5rem 0.5rem 0.8rem;
   }
   .advice { font-size: 0.88rem; text-align: center }
-  .forecast { justify-content: center; height: calc(var(--miniature-size) + 1.6rem); font-size: 0.72rem }
+  .forecast {
+    justify-content: center;
+    height: calc(var(--miniature-size) + 1.6rem);
+    font-size: 0.72rem;
+  }
   .power { grid-template-columns: 1fr 8.6rem }
   button { height: 3.2rem; font-size: 1.45rem }
   .seals { flex-wrap: wrap; align-content: center; row-gap: 0 }

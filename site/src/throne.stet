@@ -31,7 +31,6 @@ pub view Throne() {
     </ol>
     <div class="power">
       <button
-        id="abdicate"
         class="plain"
         disabled={game.phase == :running and not game.current.can_abdicate()}
         on.click={game.press()}

@@ -1,7 +1,13 @@
 .tree { display: block; width: 100%; height: 100%; user-select: none }
 text { text-anchor: middle }
 
-.descent { fill: none; stroke: #6f9a8a; stroke-width: 1.5; stroke-dasharray: 1; animation: draw 0.7s }
+.descent {
+  fill: none;
+  stroke: #6f9a8a;
+  stroke-width: 1.5;
+  stroke-dasharray: 1;
+  animation: draw 0.7s;
+}
 .descent.tangled { stroke: #b9788a }
 .expected { fill: none; stroke: #6f9a8a; stroke-dasharray: 2 4 }
 .marriage {
@@ -26,7 +32,14 @@ marker { fill: var(--honey) }
 
 .relative { animation: appear 0.5s }
 .medallion { transition: scale 0.5s; animation: sprout 0.7s var(--spring) }
-.name { fill: #a9c2b8; font-size: 13.5px; stroke: var(--cloth); stroke-width: 4; paint-order: stroke; stroke-linejoin: round }
+.name {
+  fill: #a9c2b8;
+  font-size: 13.5px;
+  stroke: var(--cloth);
+  stroke-width: 4;
+  paint-order: stroke;
+  stroke-linejoin: round;
+}
 
 /* The frame's fill is a shade, which lifts from those who matter today. */
 .frame { fill: #10302b8c; stroke: #4b7468; stroke-width: 2; transition: fill 0.4s, stroke 0.4s }
