@@ -386,3 +386,20 @@ test "the page survives random use" {
   set_time_limit(120s)
   play_for(0s).run_random_steps(60)
 }
+
+test "the crown is drawn on the monarch, and dark glasses on whoever abdicated" {
+  tab = play_for(6s)
+  tab.click("Abdicate")
+  crown = (tab.attribute(css(".tree .crown"), "style") else "").replace("px", " ")
+  expect numbers(crown) == numbers(tab.attribute(relative("Pepin"), "transform"))
+  expect tab.texts(css(".relative:has(path.eye) .name")) == ["Quentin"]
+}
+
+test "a child's lines of descent start under its own parents" {
+  tab = play_for(6s)
+  (parent, child) = each(("Quentin", "Pepin"), ("Tabitha", "Pepin"), ("Emmeline", "Ludwig"))
+  from = numbers(tab.attribute(relative(parent), "transform"))
+  to = numbers(tab.attribute(relative(child), "transform"))
+  ends = "[d^='M {from[0]} {from[1] + 41} '][d$=' {to[0]} {to[1] - 20}']"
+  expect tab.count(css(".descent{ends}")) == 1
+}
