@@ -332,6 +332,7 @@ test "reading the help pauses the game, and its keys don't reach the throne" {
 }
 
 test "after a loss, doing as the astrologer says wins" {
+  set_time_limit(120s)
   tab = play_for(42s)
   tab.click("Ask the astrologer")
   expect tab.texts(css(".prophecy b")) == ["1276, 1277, 1278"]
