@@ -37,6 +37,11 @@ fn forecast(tab: BrowserTab) -> List<Text> { tab.texts(css(".forecast b")) }
 
 fn line(tab: BrowserTab) -> List<Text> { tab.texts(css(".succession b")) }
 
+fn law_in(tab: BrowserTab, land: Str) -> List<Text> {
+  tab.click(kingdom(land))
+  tab.texts(css(".law li"))
+}
+
 fn relative(name: Str) -> Text { css(".relative[data-tip^='{name},']") }
 
 fn numbers(text: Str?) -> List<Int> {
@@ -172,6 +177,39 @@ test "the law is displayed, and the line of succession follows from it" {
     == ["father", "sister", "sister", "aunt", "first cousin", "first cousin"]
   expect tab.texts(css(".succession small"))
     == ["1 step", "2 steps", "2 steps", "3 steps", "4 steps", "4 steps"]
+}
+
+test "each of the other lands displays its own law" {
+  tab = open_tab("/")
+  expect law_in(tab, "Proboscia") == [
+    "The crown passes to living kin within 4 steps of the monarch.",
+    "The longest nose comes first, and between equals, the elder.",
+    "Nobody of 50 or more may succeed.",
+    "Whoever abdicates or marries abroad may never succeed.",
+  ]
+  expect law_in(tab, "Cradlemark") == [
+    "The crown passes to living kin within 4 steps of the monarch.",
+    "The youngest comes first.",
+    "Whoever abdicates or marries abroad may never succeed.",
+  ]
+  expect law_in(tab, "Spinstria") == [
+    "The crown passes to living kin within 4 steps of the monarch.",
+    "The eldest comes first.",
+    "Nobody who has ever married may succeed.",
+    "Whoever abdicates or marries abroad may never succeed.",
+  ]
+  expect law_in(tab, "Vice-Versa") == [
+    "The crown passes to living kin within 3 steps of the monarch.",
+    "The youngest comes first.",
+    "A queen must follow a king, and a king a queen.",
+    "Whoever abdicates or marries abroad may never succeed.",
+  ]
+  expect law_in(tab, "High Muddle") == [
+    "The crown passes to living kin within 4 steps of the monarch.",
+    "The youngest comes first.",
+    "Nobody under 16 may succeed.",
+    "Whoever abdicates or marries abroad may never succeed.",
+  ]
 }
 
 test "a son who is also a cousin is listed once, and a father who abdicated isn't listed" {

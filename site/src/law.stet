@@ -40,4 +40,20 @@ test "a law's articles give its reach, its order and its custom" {
   ]
 }
 
-expect Custom.no_elders.article == "Nobody of {age_of_retirement} or more may succeed."
+test "each order of preference has its own words" {
+  expect Preference.all.map(it => "{it.name}: {it.article}") == [
+    "nearest: The nearest in blood comes first, and between equals, the elder.",
+    "eldest: The eldest comes first.",
+    "youngest: The youngest comes first.",
+    "longest_nose: The longest nose comes first, and between equals, the elder.",
+  ]
+}
+
+test "each custom has its own words" {
+  expect Custom.all.map(it => "{it.name}: {it.article}") == [
+    "no_children: Nobody under {age_of_majority} may succeed.",
+    "no_elders: Nobody of {age_of_retirement} or more may succeed.",
+    "no_spouses: Nobody who has ever married may succeed.",
+    "alternation: A queen must follow a king, and a king a queen.",
+  ]
+}
