@@ -37,6 +37,12 @@ fn forecast(tab: BrowserTab) -> List<Text> { tab.texts(css(".forecast b")) }
 
 fn line(tab: BrowserTab) -> List<Text> { tab.texts(css(".succession b")) }
 
+fn places(tab: BrowserTab) -> List<Text> {
+  (ranks, names) = (tab.texts(css(".succession .place")), line(tab))
+  merits = tab.texts(css(".succession small"))
+  List.filled_by(names.size, i => "{ranks[i]} {names[i]}, {merits[i]}")
+}
+
 fn law_in(tab: BrowserTab, land: Str) -> List<Text> {
   tab.click(kingdom(land))
   tab.texts(css(".law li"))
@@ -209,6 +215,63 @@ test "each of the other lands displays its own law" {
     "The youngest comes first.",
     "Nobody under 16 may succeed.",
     "Whoever abdicates or marries abroad may never succeed.",
+  ]
+}
+
+// Cecily is born in 1243 to King Fulk and his second cousin Frieda, and so has kin on both sides.
+// Her great-aunt Gudrun is within reach, but is over 50.
+test "Proboscia's line runs from the longest nose to the shortest" {
+  tab = play_for(0s)
+  tab.click(kingdom("Proboscia"))
+  expect places(tab) == ["1 Rupert, 49 mm", "2 Humphrey, 33 mm"]
+  tab.click("Begin")
+  wait(2.5s)
+  tab.click("Abdicate")
+  expect places(tab) == [
+    "1 Mungo, 95 mm", "2 Jocasta, 93 mm", "3 Godfrey, 83 mm", "4 Frieda, 56 mm", "5 Rupert, 49 mm",
+    "6 Amabel, 46 mm", "7 Humphrey, 33 mm",
+  ]
+}
+
+// Bertha was born the day after Lettice. She, Sigrid and Edmund are each related by two routes.
+test "Cradlemark's line runs from the youngest to the eldest, to the day" {
+  tab = open_tab("/")
+  tab.click(kingdom("Cradlemark"))
+  expect places(tab) == [
+    "1 Sigrid, age 8", "2 Bertha, age 13", "3 Lettice, age 13", "4 Frieda, age 15",
+    "5 Edmund, age 16", "6 Egbert, age 40", "7 Hester, age 45", "8 Dorcas, age 63",
+    "9 Odile, age 66", "10 Jasper, age 69",
+  ]
+}
+
+// King Albert's mother, brothers and uncles are all older than these, and have all married.
+test "Spinstria's line has only the unmarried, from the eldest to the youngest" {
+  tab = open_tab("/")
+  tab.click(kingdom("Spinstria"))
+  expect places(tab) == [
+    "1 Wystan, age 17", "2 Tancred, age 17", "3 Jasper, age 8", "4 Sigrid, age 6",
+    "5 Cuthbert, age 5", "6 Olga, age 4",
+  ]
+}
+
+// Olga's only brother is the king who abdicates, and her cousin Dagobert is a step too far.
+test "Vice-Versa's line has only women under a king, and none under a queen" {
+  tab = play_for(0s)
+  tab.click(kingdom("Vice-Versa"))
+  expect places(tab)
+    == ["1 Olga, age 9", "2 Gertrude, age 32", "3 Eudora, age 38", "4 Lettice, age 59"]
+  tab.click("Begin")
+  tab.click("Abdicate")
+  expect places(tab).is_empty() and forecast(tab) == ["Olga", "Nobody"]
+}
+
+// King Osbert's daughter, brother and sister are all under 16.
+test "High Muddle's line starts with the youngest adult" {
+  tab = open_tab("/")
+  tab.click(kingdom("High Muddle"))
+  expect places(tab) == [
+    "1 Cordelia, age 21", "2 Agatha, age 27", "3 Muriel, age 32", "4 Nesta, age 42",
+    "5 Alaric, age 42", "6 Lambert, age 43", "7 Aldith, age 58", "8 Griselda, age 64",
   ]
 }
 

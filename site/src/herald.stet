@@ -10,6 +10,9 @@ pub fn title(person: Person) -> Text { "{person.sex.choose("Queen", "King")} {pe
 pub data Claimant { key id: Id, name: Text, relation: Text, has_two_routes: Bool, merit: Text }
 
 pub fn claimants(court: Court) -> List<Claimant> {
+  claim result.map(claimant => claimant.id) == court.line()
+  claim every claimant in result { claimant.name == court.family.people[claimant.id].name }
+
   court.line().map(id => {
     routes = relations(court.family, court.monarch, id)
     Claimant {
