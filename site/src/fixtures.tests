@@ -8,7 +8,8 @@
 //   Felix   Dora = Edgar  Greta
 //     │         │
 //    Ivo      Hilda
-import ./calendar { years }
+import random { Rng }
+import ./calendar { Day, years }
 import ./family { Family, Parents, Person, Sex, Spouse, Wedding }
 import ./law { Law }
 import ./realm { Kingdom }
@@ -57,3 +58,33 @@ pub fn small_kingdom(reach: Int) -> Kingdom {
     seals: 8,
   }
 }
+
+// A family that's odder than any that the game grows. Any two relatives may share a child, noses
+// often tie, and events crowd onto the same few days, which include the first and last of a year.
+pub fn tangled_family(seed: Int) -> Family {
+  var rng = random.new(seed), family = Family(), year = 0
+  for id in 0..rng.between(2, 15) {
+    year += rng.between(1, 5)
+    parents: Parents = match id {
+      0 => :unknown
+      _ if rng.chance(0.4) => :two(rng.below(id), rng.below(id))
+      else => :one(rng.below(id))
+    }
+
+    spouse: Spouse = if rng.chance(0.4) { :foreigner("Ostrava") } else { :commoner("a baker") }
+    wedding = Wedding { day: crowded_day(edit rng, year + rng.between(15, 45)), spouse }
+    family.add(Person {
+      name: "No. {id}",
+      sex: if rng.chance(0.5) { :female } else { :male },
+      parents,
+      born: crowded_day(edit rng, year),
+      dies: crowded_day(edit rng, year + rng.between(30, 60)),
+      wedding: if rng.chance(0.6) { wedding } else { none },
+      nose_mm: rng.between(40, 44),
+    })
+  }
+
+  family
+}
+
+fn crowded_day(edit rng: Rng, year: Int) -> Day { years(year) + [0, 180, 364][rng.below(3)] }

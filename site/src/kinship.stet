@@ -7,7 +7,8 @@ pub fn steps_between(family: Family, a: Id, b: Id) -> Int {
   require family.has(a) and family.has(b)
   decreases a + b
   claim terminates
-  claim result >= 0
+  claim never panics except ["deep recursion"]
+  claim 0 <= result <= a + b
 
   if a == b { return 0 }
 
@@ -32,6 +33,38 @@ spec fn descends(family: Family, person: Id, ancestor: Id, generations: Int) -> 
     :one(parent) => descends(family, parent, ancestor, generations - 1)
     :two(first, second) => descends(family, first, ancestor, generations - 1)
       or descends(family, second, ancestor, generations - 1)
+  }
+}
+
+// Someone is an ancestor of both, and the generations up to them and down again make `steps`.
+spec fn has_route(family: Family, a: Id, b: Id, steps: Int) -> Bool {
+  any ancestor in 0..family.people.size {
+    any up in 0..=steps {
+      descends(family, a, ancestor, up) and descends(family, b, ancestor, steps - up)
+    }
+  }
+}
+
+// Nobody is brought within the law's reach by a route that isn't there. With no_route_is_shorter,
+// this leaves steps_between only one possible answer.
+pub proof fn the_route_is_real(family: Family, a: Id, b: Id) {
+  require family.has(a) and family.has(b)
+  decreases a + b
+  claim has_route(family, a, b, steps_between(family, a, b))
+
+  if a == b {
+    prove descends(family, a, a, 0)
+    return
+  }
+
+  (elder, younger) = (min(a, b), max(a, b))
+  match family.people[younger].parents {
+    :unknown => {}
+    :one(parent) => the_route_is_real(family, elder, parent)
+    :two(first, second) => {
+      the_route_is_real(family, elder, first)
+      the_route_is_real(family, elder, second)
+    }
   }
 }
 

@@ -1,4 +1,5 @@
 import ./fixtures { ada, bruno, clara, dora, edgar, felix, greta, hilda, ivo, small_family }
+import ./model
 
 test "steps are counted through the nearest shared ancestor" {
   family = small_family()
@@ -14,6 +15,17 @@ test "the steps are those of the shortest route, from either end" {
   (a, b) = (each(0..9), each(0..9))
   expect routes(family, b, a).map(route => route.up + route.down).min()
     == steps_between(family, a, b)
+}
+
+test "in any family, the steps and the nearest relation are by the shortest route" (seed: u32) {
+  family = fixtures.tangled_family(seed)
+  for a in family.ids() {
+    for b in family.ids() {
+      shortest = model.steps(family, a, b)
+      expect steps_between(family, a, b) == shortest
+      expect routes(family, a, b).map(route => route.up + route.down).min() == shortest
+    }
+  }
 }
 
 test "relatives have their usual names" {
