@@ -31,7 +31,7 @@ pub type Realm {
   // The crown is never on someone who is dead, unborn or has abdicated.
   claim if @monarch is some(id) {
     @kingdom.family.has(id)
-      and @kingdom.family.people[id].is_alive(@day)
+      and @kingdom.family.people[id].born <= @day < @kingdom.family.people[id].dies
       and every reign in @past { reign.monarch != id }
   }
   // Each reign was followed by the lawful heir's, and the throne is empty only if there was none.
@@ -54,6 +54,13 @@ pub type Realm {
   claim @past.count(reign => reign.exit == :abdicated) <= @kingdom.seals
 
 fn court_of(kingdom: Kingdom, day: Day, monarch: Id, past: [Reign]) -> Court {
+  require kingdom.family.has(monarch)
+  claim never panics
+
+  // Realm's claims call this too, so a slip here would otherwise be in both.
+  claim result.family == kingdom.family and result.law == kingdom.law
+  claim result.day == day and result.monarch == monarch and result.past == past
+
   Court { family: kingdom.family, law: kingdom.law, day, monarch, past }
 }
 
@@ -64,7 +71,14 @@ pub fn Realm.new(take kingdom: Kingdom) -> Realm {
 pub fn Realm.person(self, id: Id) -> read Person { @kingdom.family.people[id] }
 
 // There's no court once the line has ended.
-pub fn Realm.court(self) -> Court? { court_of(@kingdom.value, @day, try @monarch, @past) }
+pub fn Realm.court(self) -> Court? {
+  claim result?.monarch == @monarch
+  claim if result is some(court) {
+    court == court_of(@kingdom.value, @day, court.monarch, @past)
+  }
+
+  court_of(@kingdom.value, @day, try @monarch, @past)
+}
 
 pub fn Realm.heir(self) -> Id? { (try @court()).heir() }
 

@@ -79,12 +79,13 @@ pub fn Court.heir(self) -> Id? {
   @line().first()
 }
 
-// The rest states the law's articles again, for the prover to hold the code above to.
+// The rest states the law's articles again, for the prover to hold the code above to. It calls
+// none of that code's helpers except steps_between, whose answer is proved in kinship.stet.
 
 pub spec fn is_lawful_heir(court: Court, heir: Id?) -> Bool {
   match heir {
     none => every id in 0..court.family.people.size { not may_succeed(court, id) }
-    some(first) => court.family.has(first)
+    some(first) => 0 <= first < court.family.people.size
       and may_succeed(court, first)
       and every id in 0..court.family.people.size {
         if id != first and may_succeed(court, id) { comes_before(court, first, id) }
@@ -94,28 +95,34 @@ pub spec fn is_lawful_heir(court: Court, heir: Id?) -> Bool {
 
 spec fn may_succeed(court: Court, id: Id) -> Bool {
   person = court.family.people[id]
+  (is_married, is_abroad) = match person.wedding {
+    some(wedding) if wedding.day <= court.day => (true, wedding.spouse is :foreigner(_))
+    else => (false, false)
+  }
+
   keeps_custom = match court.law.custom {
     none => true
     some(:no_children) => court.day - person.born >= 16 * 365
     some(:no_elders) => court.day - person.born < 50 * 365
-    some(:no_spouses) => not person.has_married(court.day)
+    some(:no_spouses) => not is_married
     some(:alternation) => person.sex != court.family.people[court.monarch].sex
   }
 
   id != court.monarch
-    and person.is_alive(court.day)
+    and person.born <= court.day < person.dies
     and steps_between(court.family, court.monarch, id) <= court.law.reach
     and keeps_custom
-    and not has_abdicated(court.past, id)
-    and not person.has_married_abroad(court.day)
+    and not is_abroad
+    and every reign in court.past { reign.monarch != id or reign.exit != :abdicated }
 }
 
 spec fn comes_before(court: Court, a: Id, b: Id) -> Bool {
   (first, second) = (court.family.people[a], court.family.people[b])
   is_elder = first.born < second.born
+  steps_to_a = steps_between(court.family, court.monarch, a)
+  steps_to_b = steps_between(court.family, court.monarch, b)
   match court.law.preference {
-    :nearest =>
-      court.steps_to(a) < court.steps_to(b) or (court.steps_to(a) == court.steps_to(b) and is_elder)
+    :nearest => steps_to_a < steps_to_b or (steps_to_a == steps_to_b and is_elder)
     :eldest => is_elder
     :youngest => first.born > second.born
     :longest_nose =>
