@@ -1,12 +1,18 @@
 import widgets/tooltips
+import ./astrologer
 import ./epilogue { Epilogue }
 import ./game
 import ./guidance { Prophecy }
 import ./keys
 import ./masthead { Masthead }
+import ./realm { Realm }
 import ./scrolls { ChronicleScroll, LawScroll, SuccessionScroll }
 import ./tapestry { Tapestry }
 import ./throne { Throne }
+
+// Nothing but the one button makes a monarch abdicate. The forecast and the astrologer work on
+// copies.
+claim never uses Realm.abdicate except [game.press, Realm.forecast, astrologer.find_plan]
 
 view Page() {
   <div class="page light" on.keydown={keys.hear(event)}>

@@ -171,6 +171,17 @@ test "a held key abdicates only once" {
   expect tab.is_visible("5 seals left")
 }
 
+// The button has the focus, so Space could reach it both as a shortcut and as a click.
+test "a click, Space and Enter each end exactly one reign" {
+  tab = play_for(500ms)
+  tab.click("Abdicate")
+  expect forecast(tab)[0] == "Horace" and tab.count(css(".chronicle li")) == 2
+  tab.press("space")
+  expect forecast(tab)[0] == "Lavinia" and tab.count(css(".chronicle li")) == 3
+  tab.press("enter")
+  expect forecast(tab)[0] == "Mabel" and tab.count(css(".chronicle li")) == 4
+}
+
 test "the law is displayed, and the line of succession follows from it" {
   tab = open_tab("/")
   expect tab.texts(css(".law li")) == [

@@ -73,6 +73,8 @@ pub fn close_epilogue() { @phase = :aftermath }
 
 // The one button. Nobody can abdicate while the clock is stopped, so then it starts the clock.
 pub fn press() {
+  claim Realm.abdicate.calls.size <= 1
+
   sound.warm_up()
   match @phase {
     :waiting | :paused => @phase = :running

@@ -43,6 +43,13 @@ pub type Realm {
       )
   }
   claim if @past.is_empty() { @monarch == @kingdom.first_monarch }
+  claim if not @past.is_empty() { @past[0].monarch == @kingdom.first_monarch }
+  // Nobody reigns twice.
+  claim every later in 0..@past.size {
+    every earlier in 0..later { @past[earlier].monarch != @past[later].monarch }
+  }
+  // A win can't be thrown away, by a press too many or by waiting.
+  claim every reign in @past { reign.monarch != @kingdom.beekeeper }
   // Reigns neither overlap nor leave a gap.
   claim every i, reign in @past {
     reign.began == if i == 0 { @kingdom.first_day } else { @past[i - 1].ended }
@@ -65,6 +72,9 @@ fn court_of(kingdom: Kingdom, day: Day, monarch: Id, past: [Reign]) -> Court {
 }
 
 pub fn Realm.new(take kingdom: Kingdom) -> Realm {
+  claim identical(result.kingdom.value, old kingdom)
+  claim result.day == (old kingdom).first_day and result.past.is_empty()
+
   Realm { day: kingdom.first_day, monarch: kingdom.first_monarch, kingdom: Frozen.of(kingdom) }
 }
 
@@ -88,6 +98,12 @@ pub fn Realm.abdications(self) -> Int { @past.count(reign => reign.exit == :abdi
 
 // This is none while the game goes on.
 pub fn Realm.outcome(self) -> Outcome? {
+  spec is_uncrowned = @monarch is some(id) and id != @kingdom.beekeeper
+  spec is_dead = @kingdom.family.people[@kingdom.beekeeper].dies <= @day
+  claim (result == :crowned) == (@monarch == @kingdom.beekeeper)
+  claim (result == :line_ended) == (@monarch is none)
+  claim (result == :beekeeper_died) == (is_uncrowned and is_dead)
+
   if @monarch is none { return :line_ended }
   if @monarch == @kingdom.beekeeper { return :crowned }
   if @day >= @kingdom.last_day() { return :beekeeper_died }
@@ -96,21 +112,44 @@ pub fn Realm.outcome(self) -> Outcome? {
 
 pub fn Realm.is_over(self) -> Bool { @outcome() is not none }
 
-pub fn Realm.seals_left(self) -> Int { @kingdom.seals - @abdications() }
+pub fn Realm.seals_left(self) -> Int {
+  claim result == unused_seals(self)
 
-pub fn Realm.can_abdicate(self) -> Bool { not @is_over() and @seals_left() > 0 }
+  @kingdom.seals - @abdications()
+}
 
+pub fn Realm.can_abdicate(self) -> Bool {
+  claim result == (is_in_play(self) and unused_seals(self) > 0)
+
+  not @is_over() and @seals_left() > 0
+}
+
+// A press that counts ends exactly one reign, which is the monarch's. Any other does nothing.
 pub fn Realm.abdicate(edit self) {
-  claim if not (old self).can_abdicate() { identical(self, old self) }
-  claim if (old self).can_abdicate() and old @monarch is some(id) { has_abdicated(@past, id) }
+  spec counts = is_in_play(old self) and unused_seals(old self) > 0
+  claim if not counts { identical(self, old self) }
+  claim if counts and old @monarch is some(id) { has_abdicated(@past, id) }
+  claim if counts {
+    @past.size == (old @past).size + 1
+      and @past.last() is some(reign)
+      and reign.monarch == old @monarch
+      and reign.ended == @day
+      and reign.exit == :abdicated
+  }
+
+  claim if counts { unused_seals(self) == unused_seals(old self) - 1 }
   claim @day == old @day and continues(@past, old @past)
+  claim identical(@kingdom, old @kingdom)
 
   if @can_abdicate() { @pass_crown(@day, :abdicated) }
 }
 
 // Time stops on the day that the game ends.
 pub fn Realm.advance_to(edit self, day: Day) {
-  claim @is_over() or @day == max(day, old @day)
+  claim if is_in_play(self) { @day == max(day, old @day) }
+  claim if not is_in_play(old self) { identical(self, old self) }
+  claim old @day <= @day <= max(day, old @day)
+  claim identical(@kingdom, old @kingdom)
   claim continues(@past, old @past)
   claim every i in (old @past).size..@past.size { @past[i].exit == :died }
 
@@ -121,6 +160,17 @@ pub fn Realm.advance_to(edit self, day: Day) {
   }
 }
 
+// These two state the rules again, so that the claims don't rest on the code that they check.
+spec fn is_in_play(realm: Realm) -> Bool {
+  realm.monarch is some(id)
+    and id != realm.kingdom.beekeeper
+    and realm.day < realm.kingdom.family.people[realm.kingdom.beekeeper].dies
+}
+
+spec fn unused_seals(realm: Realm) -> Int {
+  realm.kingdom.seals - realm.past.count(reign => reign.exit == :abdicated)
+}
+
 // Nothing is ever struck from the record, so whoever has abdicated is barred for good.
 spec fn continues(now: [Reign], before: [Reign]) -> Bool {
   now.size >= before.size and every i, reign in before { now[i] == reign }
@@ -128,6 +178,7 @@ spec fn continues(now: [Reign], before: [Reign]) -> Bool {
 
 fn Realm.pass_crown(edit self, day: Day, exit: Exit) {
   require @monarch is some(id) and day == if exit == :died { @person(id).dies } else { @day }
+  proved require is_in_play(self)
   proved require exit == :died or @seals_left() > 0
 
   monarch = @monarch else return
