@@ -325,6 +325,20 @@ test "the chronicle records every reign, down to one of less than a day" {
     == ["ever after", "less than a day", "73 days", "6 years"]
 }
 
+// Horace dies in 1275, before Pepin's birth, and leaves the crown to his daughter.
+test "the chronicle has a death in its place between two abdications" {
+  tab = play_for(1.5s)
+  tab.click("Abdicate")
+  wait(6s)
+  tab.click("Abdicate")
+  expect tab.texts(css(".chronicle b")).map(it => Text(it.cut_text(" the ").0))
+    == ["King Oswald", "Queen Lavinia", "King Horace", "King Quentin"]
+  expect tab.texts(css(".chronicle small")) == ["less than a day", "2 years", "3 years", "1 year"]
+  expect tab.texts(css(".chronicle i")).map(it => Text(it.cut('.').0))
+    == ["1277", "1275", "1271", "1270"]
+  expect tab.texts(css(".chronicle i"))[2] == "1271. Died in office, aged 56."
+}
+
 test "a birth and a death are foretold, and then reported" {
   tab = play_for(5.1s)
   expect tab.count(css(".omen")) == 2 and tab.count(css(".omen .birth")) == 1

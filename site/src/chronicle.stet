@@ -1,6 +1,6 @@
 // The record of every reign, however short.
 import fields
-import ./calendar { days_a_year, describe_span, year_of }
+import ./calendar { Day, days_a_year, describe_span, year_of }
 import ./family { Id, Person }
 import ./herald { title }
 import ./law { age_of_majority }
@@ -59,14 +59,35 @@ const adult_exits: List<Text> = [
 
 // The last entry is the reign that's going on, unless the line has ended.
 pub fn entries(realm: Realm) -> List<Entry> {
+  claim result.size == realm.past.size + if realm.monarch is none { 0 } else { 1 }
+  claim every i, reign in realm.past { records(result[i], reign.monarch, reign.began, reign.ended) }
+  claim if realm.monarch is some(id) {
+    began = realm.past.last()?.ended else realm.kingdom.first_day
+    records(result[realm.past.size], id, began, realm.day)
+  }
+
+  // Nobody is written down twice, and no day of the game is left out or counted twice.
+  claim every later in 0..result.size {
+    every earlier in 0..later { result[earlier].id != result[later].id }
+  }
+
+  claim result.sum(entry => entry.days) == realm.day - realm.kingdom.first_day
+
   var written = List<Entry>()
   for number, reign in realm.past {
+    invariant written.sum(entry => entry.days)
+      == if number == 0 { 0 } else { realm.past[number - 1].ended - realm.kingdom.first_day }
+
     turn = year_of(realm.past[0].ended) + number
     written.push(past_entry(reign, realm.person(reign.monarch), turn))
   }
 
   if realm.monarch is some(id) { written.push(present_entry(realm, id)) }
   written
+}
+
+spec fn records(entry: Entry, monarch: Id, began: Day, ended: Day) -> Bool {
+  entry.id == monarch and entry.year == began / 365 and entry.days == ended - began
 }
 
 fn past_entry(reign: Reign, person: Person, turn: Int) -> Entry {

@@ -54,6 +54,7 @@ pub type Realm {
   claim every i, reign in @past {
     reign.began == if i == 0 { @kingdom.first_day } else { @past[i - 1].ended }
   }
+  claim if @monarch is none { @past.last()?.ended == @day }
   claim @kingdom.first_day <= @day and every reign in @past { reign.began <= reign.ended <= @day }
   claim every reign in @past {
     if reign.exit == :died { reign.ended == @kingdom.family.people[reign.monarch].dies }
