@@ -5,6 +5,8 @@
 // in 1274. In 1273 Quentin marries his second cousin Tabitha, the sister of Ludwig the beekeeper.
 // They have Pepin in the summer of 1275, Jasper early in 1279, and Dagmar in 1287.
 import test_tabs { BrowserTab, becomes_true, css, open_tab, role, wait }
+import ./atlas { Land }
+import ./model { Clerk }
 
 with test_tabs
 
@@ -122,6 +124,29 @@ test "taking the opening crowns the beekeeper, and a press too many does no harm
   wait(5s)
   expect tab.is_visible("Ludwig is crowned.") and tab.is_visible("3 seals left")
   expect year(tab) == "1276"
+}
+
+test "in each land, an opening counts down the presses that are left, and the last one wins" {
+  set_time_limit(120s)
+  (land, beekeeper) = each(
+    ("Proboscia", "Aldith"),
+    ("Cradlemark", "Gustav"),
+    ("Spinstria", "Ludmila"),
+    ("Vice-Versa", "Odo"),
+  )
+  tab = play_for(0s)
+  tab.click(kingdom(land))
+  tab.click("Begin")
+  expect becomes_true(40s, () => tab.count(css(".throne.opening")) == 1)
+  faces = forecast(tab)
+  for left in reverse 1..faces.size {
+    times = ["once", "twice", "3 times", "4 times", "5 times", "6 times"][left - 1]
+    expect tab.texts(css(".advice")) == ["An opening! Abdicate {times} to crown {beekeeper}."]
+    tab.click("Abdicate")
+    expect forecast(tab) == faces[faces.size - left..]
+  }
+
+  expect tab.texts(css(".advice")) == ["{beekeeper} is crowned."]
 }
 
 test "once the seals are spent, the years hurry by until the beekeeper dies" {
@@ -284,6 +309,31 @@ test "High Muddle's line starts with the youngest adult" {
     "1 Cordelia, age 21", "2 Agatha, age 27", "3 Muriel, age 32", "4 Nesta, age 42",
     "5 Alaric, age 42", "6 Lambert, age 43", "7 Aldith, age 58", "8 Griselda, age 64",
   ]
+}
+
+test "through a game in each land, the list and the tree's numbers follow the words on the page" {
+  set_time_limit(120s)
+  land = Land.all[each(0..6)].kingdom()
+  tab = play_for(0s)
+  tab.click(kingdom(land.name))
+  var clerk = Clerk(land, tab.texts(css(".law li")))
+  tab.click("Begin")
+  for turn in 0..6 {
+    if turn % 3 == 2 {
+      tab.click("Abdicate")
+      clerk.press()
+    } else {
+      wait(4.2s)
+      clerk.wait(4 * 365 + 73)
+    }
+
+    ids = clerk.line()
+    expect line(tab) == ids.map(id => land.family.people[id].name)
+    expect tab.count(css(".relative .position")) == ids.size
+    for i, name in line(tab) {
+      expect tab.texts(css(".relative[data-tip^='{name},'] .position")) == ["{i + 1}"]
+    }
+  }
 }
 
 test "a son who is also a cousin is listed once, and a father who abdicated isn't listed" {

@@ -11,7 +11,7 @@
 import random { Rng }
 import ./calendar { Day, years }
 import ./family { Family, Parents, Person, Sex, Spouse, Wedding }
-import ./law { Law }
+import ./law { Custom, Law, Preference }
 import ./realm { Kingdom }
 
 pub const ada = 0
@@ -85,6 +85,26 @@ pub fn tangled_family(seed: Int) -> Family {
   }
 
   family
+}
+
+// A tangled family under any law. Play starts at someone's birth, so it may be late in a year.
+pub fn tangled_kingdom(seed: Int) -> Kingdom {
+  var rng = random.stream(seed, 1)
+  family = tangled_family(seed)
+  first_monarch = rng.below(family.people.size)
+  Kingdom {
+    name: "Testonia",
+    law: Law {
+      reach: rng.between(1, 5),
+      preference: Preference.all[rng.below(Preference.all.size)],
+      custom: if rng.chance(0.7) { rng.choice(Custom.all) } else { none },
+    },
+    first_day: family.people[first_monarch].born,
+    first_monarch,
+    beekeeper: rng.below(family.people.size),
+    seals: rng.between(1, 6),
+    family,
+  }
 }
 
 fn crowded_day(edit rng: Rng, year: Int) -> Day { years(year) + [0, 180, 364][rng.below(3)] }

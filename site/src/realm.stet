@@ -147,6 +147,7 @@ pub fn Realm.abdicate(edit self) {
 
 // Time stops on the day that the game ends.
 pub fn Realm.advance_to(edit self, day: Day) {
+  claim terminates
   claim if is_in_play(self) { @day == max(day, old @day) }
   claim if not is_in_play(old self) { identical(self, old self) }
   claim old @day <= @day <= max(day, old @day)
@@ -192,11 +193,65 @@ fn Realm.pass_crown(edit self, day: Day, exit: Exit) {
 // Those who would be crowned in turn, if each abdicated today. It stops at the beekeeper, at the
 // last seal, or at someone who has no heir.
 pub fn Realm.forecast(self) -> List<Id> {
+  claim terminates
+  claim every i, id in result { after_presses(self, i + 1).monarch == id }
+
+  // "An opening! Abdicate 3 times": that many presses win, and no fewer do.
+  spec is_opening = result.has(@kingdom.beekeeper)
+  claim if is_opening {
+    after_presses(self, result.size).monarch == @kingdom.beekeeper
+  }
+
+  claim every fewer in 0..result.size { is_in_play(after_presses(self, fewer)) }
+
+  // Otherwise it goes on to the last seal, or to the press that would end the line.
+  claim unused_seals(after_presses(self, result.size)) == unused_seals(self) - result.size
+  claim if is_in_play(self) and not is_opening and result.size < unused_seals(self) {
+    after_presses(self, result.size + 1).monarch is none
+  }
+
   var future = copy self, crowned = List<Id>()
+  spec var presses = 0
   while future.can_abdicate() {
+    decreases unused_seals(future)
+    invariant identical(future, after_presses(self, presses))
+    invariant presses == crowned.size + if future.monarch is none and presses > 0 { 1 } else { 0 }
+    invariant unused_seals(future) == unused_seals(self) - presses
+    invariant identical(future.kingdom, @kingdom)
+    invariant every i, id in crowned { after_presses(self, i + 1).monarch == id }
+    invariant every fewer in 0..presses { is_in_play(after_presses(self, fewer)) }
+
+    spec presses += 1
     future.abdicate()
     if future.monarch is some(id) { crowned.push(id) }
   }
 
   crowned
+}
+
+// If any number of presses would win today, the forecast says so.
+pub proof fn no_opening_is_missed(realm: Realm, presses: Int) {
+  require is_in_play(realm) and presses >= 0
+  decreases presses
+  claim if after_presses(realm, presses) returns pressed and realm.forecast() returns foreseen {
+    if pressed.monarch == realm.kingdom.beekeeper { foreseen.has(realm.kingdom.beekeeper) }
+  }
+
+  // For the induction: the forecast doesn't stop while a press would still count.
+  claim if after_presses(realm, presses) returns pressed and realm.forecast() returns foreseen {
+    if is_in_play(pressed) and unused_seals(pressed) > 0 { presses <= foreseen.size }
+  }
+
+  if presses > 0 { no_opening_is_missed(realm, presses - 1) }
+}
+
+// For the claims above: the game after the button has really been pressed so many times today.
+fn after_presses(realm: Realm, presses: Int) -> Realm {
+  decreases max(presses, 0)
+  claim identical(result.kingdom, realm.kingdom)
+
+  if presses <= 0 { return copy realm }
+  var pressed = after_presses(realm, presses - 1)
+  pressed.abdicate()
+  pressed
 }

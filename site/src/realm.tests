@@ -1,5 +1,7 @@
+import random
 import ./calendar { years }
 import ./fixtures { ada, bruno, clara, dora, edgar, felix, greta, hilda, ivo, small_kingdom }
+import ./model { Clerk }
 
 fn realm_in(year: Int, reach: Int = 4) -> Realm {
   var realm = Realm(small_kingdom(reach))
@@ -77,4 +79,25 @@ test "abdications use up the seals, and deaths don't" {
   expect realm.seals_left() == 2 and realm.forecast() == [hilda, dora]
   for _ in 0..3 { realm.abdicate() }
   expect realm.seals_left() == 0 and realm.monarch == dora and not realm.is_over()
+}
+
+// The waits land on, just before and just after the days on which a tangled family's events fall.
+test "a whole game goes as a clerk would run it from the displayed law" (seed: u32) {
+  kingdom = fixtures.tangled_kingdom(seed)
+  var realm = Realm(kingdom), clerk = Clerk(kingdom, kingdom.law.articles())
+  var rng = random.stream(seed, 2)
+  for _ in 0..60 {
+    if rng.chance(0.1) {
+      realm.abdicate()
+      clerk.press()
+    } else {
+      day = years(realm.day / 365 + rng.below(4)) + [0, 1, 179, 180, 363, 364][rng.below(6)]
+      realm.advance_to(day)
+      clerk.wait(day - clerk.day)
+    }
+
+    expect (realm.day, realm.monarch, realm.past) == (clerk.day, clerk.monarch, clerk.reigns)
+    expect (realm.court()?.line() else []) == clerk.line()
+    expect realm.seals_left() == clerk.seals and realm.is_over() != clerk.is_playing()
+  }
 }
