@@ -523,6 +523,18 @@ test "after a loss, doing as the astrologer says wins" {
   expect tab.count(css(".prophecy")) == 0
 }
 
+// The astrologer's years are 1276, 1277 and 1278.
+test "the advice wins with a press at the end of one year and another at the start of the next" {
+  tab = play_for(6.9s)
+  for (foretold, pause) in [("1276", 100ms), ("1277", 1.9s), ("1278", 0s)] {
+    expect year(tab) == foretold
+    tab.click("Abdicate")
+    wait(pause)
+  }
+
+  expect tab.is_visible("Ludwig is crowned.")
+}
+
 test "on a phone, the page fits and the button is on the screen" {
   tab = open_tab("/")
   tab.resize(390, 700)

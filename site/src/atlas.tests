@@ -1,4 +1,5 @@
 import ./calendar { years }
+import ./fixtures { always_wins }
 
 fn wins_by_plan(kingdom: Kingdom, day_of_year: Int) -> Bool {
   var realm = Realm(kingdom)
@@ -22,6 +23,11 @@ test "the astrologer's plan wins each land, however early or late in each year i
   expect wins_by_plan(Land.all[each(0..6)].kingdom(), each(0, 90, 180, 270, 364))
 }
 
+test "the plan wins each land with every mix of early and late presses" {
+  kingdom = Land.all[each(0..6)].kingdom()
+  expect always_wins(Realm(kingdom), find_plan(kingdom) else [], [0, 90, 180, 270, 364])
+}
+
 test "no land is won by waiting, or by pressing only at the start" {
   expect not wins_by_mashing(Land.all[each(0..6)].kingdom(), each(0..7))
 }
@@ -33,6 +39,7 @@ test "an opening comes by itself in every land but the last, where it has to be 
 test "an invented kingdom can be won, but not by waiting" {
   kingdom = invent_kingdom(each(0..20))
   expect wins_by_plan(kingdom, 0) and wins_by_plan(kingdom, 364)
+  expect always_wins(Realm(kingdom), find_plan(kingdom) else [], [0, 180, 364])
   expect not wins_by_mashing(kingdom, 0)
 }
 

@@ -12,7 +12,7 @@ import random { Rng }
 import ./calendar { Day, years }
 import ./family { Family, Parents, Person, Sex, Spouse, Wedding }
 import ./law { Custom, Law, Preference }
-import ./realm { Kingdom }
+import ./realm { Kingdom, Realm }
 
 pub const ada = 0
 pub const bruno = 1
@@ -108,3 +108,19 @@ pub fn tangled_kingdom(seed: Int) -> Kingdom {
 }
 
 fn crowded_day(edit rng: Rng, year: Int) -> Day { years(year) + [0, 180, 364][rng.below(3)] }
+
+// Tries each press on each of these days of its year, whichever days the other presses are on.
+pub fn always_wins(realm: Realm, plan: [Int], days_of_year: [Int]) -> Bool {
+  year = plan.first() else {
+    var waited = copy realm
+    waited.advance_to(realm.kingdom.last_day())
+    return waited.outcome() == :crowned
+  }
+
+  days_of_year.all(day => {
+    var pressed = copy realm
+    pressed.advance_to(years(year) + day)
+    pressed.abdicate()
+    always_wins(pressed, plan[1..], days_of_year)
+  })
+}
