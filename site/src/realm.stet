@@ -54,14 +54,24 @@ pub type Realm {
   claim every i, reign in @past {
     reign.began == if i == 0 { @kingdom.first_day } else { @past[i - 1].ended }
   }
+  claim every later in 0..@past.size {
+    every earlier in 0..later { @past[earlier].ended <= @past[later].ended }
+  }
   claim if @monarch is none { @past.last()?.ended == @day }
   claim @kingdom.first_day <= @day and every reign in @past { reign.began <= reign.ended <= @day }
+  // Nobody reigns on after their death.
   claim every reign in @past {
     if reign.exit == :died { reign.ended == @kingdom.family.people[reign.monarch].dies }
   }
+  claim every reign in @past {
+    if reign.exit == :abdicated { reign.ended < @kingdom.family.people[reign.monarch].dies }
+  }
+  // Time never runs on past the beekeeper's death.
+  claim @day <= @kingdom.family.people[@kingdom.beekeeper].dies
+    or (@day == @kingdom.first_day and @past.is_empty())
   claim @past.count(reign => reign.exit == :abdicated) <= @kingdom.seals
 
-fn court_of(kingdom: Kingdom, day: Day, monarch: Id, past: [Reign]) -> Court {
+pub fn court_of(kingdom: Kingdom, day: Day, monarch: Id, past: [Reign]) -> Court {
   require kingdom.family.has(monarch)
   claim never panics
 
@@ -138,6 +148,7 @@ pub fn Realm.abdicate(edit self) {
       and reign.exit == :abdicated
   }
 
+  claim if counts { @monarch == (old self).heir() }
   claim if counts { unused_seals(self) == unused_seals(old self) - 1 }
   claim @day == old @day and continues(@past, old @past)
   claim identical(@kingdom, old @kingdom)
@@ -154,6 +165,8 @@ pub fn Realm.advance_to(edit self, day: Day) {
   claim identical(@kingdom, old @kingdom)
   claim continues(@past, old @past)
   claim every i in (old @past).size..@past.size { @past[i].exit == :died }
+  claim unused_seals(self) == unused_seals(old self)
+  claim ruler(self, (old @past).size) == old @monarch
 
   while @day < day and not @is_over() and @monarch is some(monarch) {
     stop = min(day, @kingdom.last_day())
@@ -163,7 +176,7 @@ pub fn Realm.advance_to(edit self, day: Day) {
 }
 
 // These two state the rules again, so that the claims don't rest on the code that they check.
-spec fn is_in_play(realm: Realm) -> Bool {
+pub spec fn is_in_play(realm: Realm) -> Bool {
   realm.monarch is some(id)
     and id != realm.kingdom.beekeeper
     and realm.day < realm.kingdom.family.people[realm.kingdom.beekeeper].dies
@@ -173,6 +186,11 @@ spec fn unused_seals(realm: Realm) -> Int {
   realm.kingdom.seals - realm.past.count(reign => reign.exit == :abdicated)
 }
 
+// Who had the crown after so many reigns had ended.
+pub spec fn ruler(realm: Realm, ended: Int) -> Id? {
+  if 0 <= ended < realm.past.size { realm.past[ended].monarch } else { realm.monarch }
+}
+
 // Nothing is ever struck from the record, so whoever has abdicated is barred for good.
 spec fn continues(now: [Reign], before: [Reign]) -> Bool {
   now.size >= before.size and every i, reign in before { now[i] == reign }
@@ -180,7 +198,7 @@ spec fn continues(now: [Reign], before: [Reign]) -> Bool {
 
 fn Realm.pass_crown(edit self, day: Day, exit: Exit) {
   require @monarch is some(id) and day == if exit == :died { @person(id).dies } else { @day }
-  proved require is_in_play(self)
+  proved require is_in_play(self) and day <= @kingdom.last_day()
   proved require exit == :died or @seals_left() > 0
 
   monarch = @monarch else return
