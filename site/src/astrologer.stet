@@ -43,7 +43,6 @@ fn wins_by_waiting(future: Future) -> Bool {
 
   var realm = copy future.realm
   realm.advance_to(realm.kingdom.last_day())
-  prove rehearses(realm, future.plan)
   prove if realm.outcome() == :crowned { cannot_lose(future.plan, realm.kingdom.value) } by {
     a_won_rehearsal_is_enough(realm, future.plan)
   }
@@ -77,7 +76,6 @@ fn Search.branch(edit self, future: Future) -> List<Future> {
   var realm = copy future.realm, branches = List<Future>()
   while realm.can_abdicate() {
     invariant is_between_years(realm, future.plan)
-    invariant identical(realm.kingdom, future.realm.kingdom)
 
     year = year_of(realm.day)
     var after = copy realm

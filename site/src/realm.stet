@@ -234,10 +234,6 @@ pub fn Realm.forecast(self) -> List<Id> {
     decreases unused_seals(future)
     invariant identical(future, after_presses(self, presses))
     invariant presses == crowned.size + if future.monarch is none and presses > 0 { 1 } else { 0 }
-    invariant unused_seals(future) == unused_seals(self) - presses
-    invariant identical(future.kingdom, @kingdom)
-    invariant every i, id in crowned { after_presses(self, i + 1).monarch == id }
-    invariant every fewer in 0..presses { is_in_play(after_presses(self, fewer)) }
 
     spec presses += 1
     future.abdicate()

@@ -140,7 +140,6 @@ pub proof fn a_steady_year_can_be_added(before: Realm, after: Realm, plan: [Int]
     and is_steady(before.kingdom.value, before.day, reign.monarch, before.past, after.monarch)
   claim rehearses(after, longer)
 
-  prove every i in 0..=before.past.size { after.past[..i] == before.past[..i] }
   prove after.past[..before.past.size] == before.past
   prove stays_within(after, longer)
   prove is_abdication(after.past[before.past.size], before.day / 365)
@@ -199,8 +198,6 @@ proof fn a_reign_ends_alike(game: Realm, rehearsal: Realm, plan: [Int], i: Int) 
   require is_replay(game, rehearsal, plan) and 0 <= i < game.past.size
   require agree(game, rehearsal, i) and ruler(game, i) == ruler(rehearsal, i)
   claim agree(game, rehearsal, i + 1)
-
-  prove i < rehearsal.past.size
 
   (real, rehearsed) = (game.past[i], rehearsal.past[i])
 

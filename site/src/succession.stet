@@ -157,8 +157,4 @@ pub proof fn a_quiet_day_keeps_the_heir(yesterday: Court, today: Court, heir: Id
   require yesterday.day + 1 == today.day and is_lawful_heir(yesterday, heir)
   require every person in today.family.people { not is_turning_point(person, today.day) }
   claim is_lawful_heir(today, heir)
-
-  prove every id in 0..today.family.people.size {
-    may_succeed(today, id) == may_succeed(yesterday, id)
-  }
 }
