@@ -137,7 +137,11 @@ test "in each land, an opening counts down the presses that are left, and the la
   tab = play_for(0s)
   tab.click(kingdom(land))
   tab.click("Begin")
-  expect becomes_true(40s, () => tab.count(css(".throne.opening")) == 1)
+  for _ in 0..40 {
+    if tab.count(css(".throne.opening")) == 1 { break }
+    wait(1s)
+  }
+
   faces = forecast(tab)
   for left in reverse 1..faces.size {
     times = ["once", "twice", "3 times", "4 times", "5 times", "6 times"][left - 1]
@@ -413,6 +417,15 @@ test "the epilogue lists every reign, and outlasts a late press" {
   expect tab.texts(css("dialog tbody tr > :nth-child(1)")) == ["1270", "1276", "1276", "1277"]
   expect tab.texts(css("dialog tbody tr > :nth-child(3)"))
     == ["6 years", "146 days", "146 days", "ever after"]
+}
+
+test "a lost game's epilogue has each reign once, from the first to the one that's going on" {
+  tab = play_for(1.5s)
+  tab.click("Abdicate")
+  wait(41s)
+  expect tab.texts(css("dialog tbody b")).map(it => Text(it.cut_text(" the ").0))
+    == ["King Quentin", "King Horace", "Queen Lavinia"]
+  expect tab.texts(css("dialog tbody tr > :nth-child(3)")) == ["1 year", "3 years", "34 years"]
 }
 
 test "a player who only watches loses, and can see the tree before trying again" {

@@ -1,6 +1,6 @@
 import ./calendar { years }
 import ./fixtures { ada, clara, edgar, greta, hilda, ivo, small_kingdom }
-import ./law { Law, Preference }
+import ./law { Custom, Law, Preference }
 import ./realm { Kingdom }
 
 test "everyone is told why they're in line or out of it" {
@@ -14,6 +14,26 @@ test "everyone is told why they're in line or out of it" {
     "Greta, age 25. Married abroad, and is barred for good.",
     "Hilda, age 6. In line, at 1 step from the monarch.",
     "Ivo, age 4. Too distant, at 5 steps from the monarch.",
+  ]
+}
+
+test "someone whom a custom passes over is told which" {
+  cases: List<(Custom, Id)> = [
+    (:no_children, hilda),
+    (:no_elders, ada),
+    (:no_spouses, edgar),
+    (:alternation, greta),
+  ]
+  reasons = cases.map(((custom, id)) => {
+    law = Law { reach: 4, preference: :nearest, custom }
+    introduce(Realm(Kingdom { ..small_kingdom(4), law }), id)
+  })
+
+  expect reasons == [
+    "Hilda, age 1. Too young to succeed.",
+    "Ada, age 66. Too old to succeed.",
+    "Edgar, age 24. Barred for having married.",
+    "Greta, age 20. Passed over, being of the monarch's sex.",
   ]
 }
 
