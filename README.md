@@ -37,21 +37,39 @@ Decided here, where the brief is silent:
 
 These hold for every family, law and timing of presses, for calls that return.
 
+**The crown** (realm.stet)
+
 - The monarch is alive, and has never reigned before. No reign is struck from the record, so whoever abdicates is never crowned again.
 - Each reign begins on the day that the one before ended. It goes to the person whom the law put first on that day, and the throne is empty only if the law allowed nobody.
-- The line of succession has everyone whom the law allows and nobody else, in the law's order, with each person once.
 - Time alone ends a reign only on the day of the monarch's death, and there are never more abdications than seals.
-- Nobody is counted as more steps away than any route through a shared ancestor makes them.
+- While the game goes on and a seal is left, abdicating ends exactly one reign, which is the monarch's, and takes one seal. Otherwise it changes nothing. A crowned beekeeper never loses the crown.
+- Only the big button's code can abdicate, and it does so at most once each time that it runs (app.stet, game.stet). This rests on Stet's experimental model of a page.
 
-"The law" there is the second statement of it, at the end of succession.stet. That shares with the code the helpers that count steps and that say who has married or abdicated.
+**The law** (succession.stet, kinship.stet, herald.stet)
+
+- The line of succession has everyone whom the law allows and nobody else, in the law's order, with each person once. The rows that the page is given have those people's names, in that order.
+- A count of steps is that of a real route through a shared ancestor, and no such route is shorter.
+
+"The law" there is the second statement of it, in succession.stet, and not the displayed words. The only helper that it shares with the code is the count of steps.
+
+**What the player is told** (realm.stet, chronicle.stet, astrologer.stet, rehearsal.stet)
+
+- Each face in the forecast is whoever so many abdications would crown today. In an opening, that many win and no fewer do, and if any number would win today, there's an opening. Otherwise the forecast runs to the last seal, or to the abdication that would end the line. It promises nothing about tomorrow, so an opening can close between two presses.
+- The chronicle has every reign once and in order, with whose it was, its first year and its length in days. The lengths add up to the days played.
+- A player who abdicates once in each of the astrologer's years, on any day of each, and in no other year, can't lose. Those years are in order, none is before the game's first, and there are seals enough for them.
 
 ## What's only tested
 
-- Those helpers, including that the count of steps is that of a real route.
-- That the law's displayed words match what's applied.
-- That a kingdom can be won by the astrologer's plan, and not by waiting. This is tried on the six and on 20 invented ones, and the page offers an invented one only after finding a plan for it. The plan isn't always the shortest.
-- How families grow, the names of relations, the forecast, the chronicle, the news and the layout.
-- All that the page draws and its controls, against answers worked out by hand. No test listens to the sound.
+- That the law's displayed words match what's applied. Every article is read back, and a plain model (model.tests) runs the succession from those words alone. It's compared with the game in generated kingdoms, and with the page in each of the six.
+- That the astrologer finds a plan, and that waiting doesn't win. This is tried on the six and on 20 invented ones. The plan isn't always the shortest.
+- That a click, Space or Enter counts as one press, and that a press abdicates only while the clock runs.
+- How families grow, the names of relations, the chronicle's wording, the news and the layout.
+- All that the page draws and its controls, against answers worked out by hand. That includes how it shows the line, the forecast, the chronicle and the plan. No test listens to the sound.
+
+## What's checked as it runs
+
+- The page offers an invented kingdom only after finding a plan for it that takes at least two abdications.
+- Each child is born after everyone before it, to parents who are already in the family. A kingdom's first monarch is alive on its first day, and the astrologer needs that day to be in year 0 or later. The proofs take these as given.
 
 ## The code
 
@@ -61,6 +79,7 @@ It's in site/src, where each view's styles and each file's tests sit beside it.
 |-|-|
 | The rules | calendar, family, kinship, law, succession, realm |
 | Making kingdoms | names, genealogy, astrologer, atlas |
+| The proof of the astrologer's plan | rehearsal |
 | Words and positions | herald, chronicle, news, layout |
 | State | game, honours, keys, sound |
 | Views | app, masthead, tapestry, tree, portrait, emblem, throne, scrolls, guidance, epilogue |
