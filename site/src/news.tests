@@ -18,3 +18,8 @@ test "an omen shows for the two years before its event" {
     == ["-", "birth", "-", "emigration", "-", "death", "-"]
   expect omen(people[dora], years(61)) == :wedding
 }
+
+test "a death is foretold two years ahead, even if a wedding comes first" {
+  bride = Person { ..small_family().people[dora], dies: years(63) }
+  expect omen(bride, years(61)) == :death
+}
