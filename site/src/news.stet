@@ -59,6 +59,10 @@ const warning = years(2)
 
 // The player is warned of what's coming, so that an opening can be expected and not just noticed.
 pub fn omen(person: Person, today: Day) -> Occasion? {
+  claim every occasion: Occasion {
+    (result == occasion) == (day_of(person, occasion) is some(day) and 0 < day - today <= 2 * 365)
+  }
+
   if today < person.born {
     return if is_soon(person.born, today) { :birth } else { none }
   }
@@ -71,3 +75,13 @@ pub fn omen(person: Person, today: Day) -> Occasion? {
 }
 
 fn is_soon(day: Day, today: Day) -> Bool { today < day <= today + warning }
+
+spec fn day_of(person: Person, occasion: Occasion) -> Day? {
+  is_abroad = person.wedding?.spouse is some(:foreigner(_))
+  match occasion {
+    :birth => person.born
+    :wedding => if is_abroad { none } else { person.wedding?.day }
+    :emigration => if is_abroad { person.wedding?.day } else { none }
+    :death => person.dies
+  }
+}
