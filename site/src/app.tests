@@ -407,6 +407,17 @@ test "a birth and a death are foretold, and then reported" {
   ]
 }
 
+// The six lands have no such life. In this kingdom, Eudora marries in 1365 and dies in 1367.
+test "someone who is soon to marry and to die has both omens, side by side" {
+  set_time_limit(120s)
+  tab = play_for(0s)
+  for _ in 0..13 { tab.click("Invent one") }
+  tab.click("Begin")
+  wait(3.5s)
+  wedding = tab.bounding_box(css(".omen:has(+ .omen) .wedding"))
+  expect not wedding.overlaps(tab.bounding_box(css(".omen + .omen .death")))
+}
+
 test "the epilogue lists every reign, and outlasts a late press" {
   tab = win_mellifera()
   tab.press("space")

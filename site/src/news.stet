@@ -58,20 +58,19 @@ fn wedding_notice(family: Family, id: Id, wedding: Wedding) -> Notice? {
 const warning = years(2)
 
 // The player is warned of what's coming, so that an opening can be expected and not just noticed.
-pub fn omen(person: Person, today: Day) -> Occasion? {
+pub fn omens(person: Person, today: Day) -> List<Occasion> {
   claim every occasion: Occasion {
-    (result == occasion) == (day_of(person, occasion) is some(day) and 0 < day - today <= 2 * 365)
+    result.has(occasion) == (day_of(person, occasion) is some(day) and 0 < day - today <= 2 * 365)
   }
 
-  if today < person.born {
-    return if is_soon(person.born, today) { :birth } else { none }
-  }
-
+  var coming = List<Occasion>()
+  if is_soon(person.born, today) { coming.push(:birth) }
   if person.wedding is some(wedding) and is_soon(wedding.day, today) {
-    return if wedding.spouse is :foreigner(_) { :emigration } else { :wedding }
+    coming.push(if wedding.spouse is :foreigner(_) { :emigration } else { :wedding })
   }
 
-  if is_soon(person.dies, today) { :death } else { none }
+  if is_soon(person.dies, today) { coming.push(:death) }
+  coming
 }
 
 fn is_soon(day: Day, today: Day) -> Bool { today < day <= today + warning }

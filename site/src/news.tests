@@ -14,12 +14,12 @@ test "each birth, wedding and death is announced once, in order" {
 
 test "an omen shows for the two years before its event" {
   people = small_family().people
-  expect [43, 44, 46, 66, 68, 118, 120].map(year => omen(people[greta], years(year))?.name else "-")
-    == ["-", "birth", "-", "emigration", "-", "death", "-"]
-  expect omen(people[dora], years(61)) == :wedding
+  expect [43, 44, 46, 66, 68, 118, 120].map(year => omens(people[greta], years(year)))
+    == [[], [:birth], [], [:emigration], [], [:death], []]
+  expect omens(people[dora], years(61)) == [:wedding]
 }
 
 test "a death is foretold two years ahead, even if a wedding comes first" {
   bride = Person { ..small_family().people[dora], dies: years(63) }
-  expect omen(bride, years(61)) == :death
+  expect omens(bride, years(61)) == [:wedding, :death]
 }

@@ -58,6 +58,7 @@ marker { fill: var(--honey) }
 .position.first text { fill: #fff }
 .ship { animation: appear 0.5s }
 .omen:not(.unborn) { translate: 19px -16px }
+.omen + .omen { translate: 23px 6px }
 .ripple { fill: none; stroke: var(--parchment); stroke-width: 2; animation: ripple 0.7s infinite }
 
 .crown, .swarm, .hop, .omen { pointer-events: none }

@@ -20,7 +20,7 @@ pub view Tree() {
     for id in 0..@born { <Ties id={id}/> }
     for id in 0..@born { <Relative id={id} place={@places[id]}/> }
     <g><CrownPath/></g>
-    for id, place in @places key id { <Omen id={id} place={place}/> }
+    for id, place in @places key id { <Omens id={id} place={place}/> }
     <Swarm place={@places[game.kingdom.beekeeper]}/>
     if game.current.monarch is some(id) {
       <g class="crown" style.translate="{@places[id].x}px {@places[id].y}px"><Crown/></g>
@@ -102,22 +102,24 @@ view Relative(id: Id, place: Point) {
   </g>
 }
 
-view Omen(id: Id, place: Point) {
-  live omen = news.omen(game.kingdom.family.people[id], game.current.day)
+view Omens(id: Id, place: Point) {
+  live omens = news.omens(game.kingdom.family.people[id], game.current.day)
 
-  occasion = @omen else return
+  if @omens.is_empty() { return }
 
-  if occasion == :birth {
+  if @omens.has(:birth) {
     for parent in game.kingdom.family.people[id].parents.ids() {
       <path class="expected" d={descent_path(@places[parent], place)}/>
     }
   }
 
   <g transform="translate({place.x} {place.y})">
-    <g class="omen" class.unborn={occasion == :birth}>
-      <circle class="ripple" r="10"/>
-      <Emblem occasion={occasion}/>
-    </g>
+    for occasion in @omens {
+      <g class="omen" class.unborn={occasion == :birth}>
+        <circle class="ripple" r="10"/>
+        <Emblem occasion={occasion}/>
+      </g>
+    }
   </g>
 }
 
