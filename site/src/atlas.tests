@@ -50,3 +50,8 @@ test "High Muddle has no opening on any day for a player who only waits" {
     realm.advance_to(realm.day + 1)
   }
 }
+
+// The first monarch's death leads to the same two heirs, but too late for them to be of use.
+test "the astrologer tries an abdication even if a later death would crown the same heir" {
+  expect find_plan(invent_kingdom(619)) == some([1576, 1577, 1578])
+}
