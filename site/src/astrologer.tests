@@ -26,3 +26,36 @@ test "a year isn't advised if the heir changes on its very last day" {
   family.set_death(felix, years(101) - 1)
   expect find_plan(Kingdom { ..small_kingdom(3), family, seals: 1 }) is none
 }
+
+// All that matters to the rest of a game, apart from the day: who reigns, and who has abdicated.
+fn standing(realm: Realm) -> (Id?, List<Id>) {
+  (realm.monarch, realm.past.filter(it => it.exit == :abdicated).map(it => it.monarch).sorted())
+}
+
+// A tangled family's events all fall on day 0, 180 or 364 of a year.
+fn may_press_all_year(realm: Realm) -> Bool {
+  realm.can_abdicate() and [180, 364].all(day => {
+    var later = copy realm
+    later.advance_to(years(year_of(realm.day)) + day)
+    later.monarch == realm.monarch and later.heir() == realm.heir()
+  })
+}
+
+// Plays every game at once, a year at a time, both with a press and without.
+fn fewest_presses(kingdom: Kingdom) -> Int? {
+  var games: List<Realm> = [Realm(kingdom)]
+  for year in year_of(kingdom.first_day)..=year_of(kingdom.last_day()) {
+    var pressed = games.filter(may_press_all_year)
+    for edit game in pressed { game.abdicate() }
+    games += pressed
+    for edit game in games { game.advance_to(years(year + 1)) }
+    games = Map.of(games, game => (standing(game), game)).values()
+  }
+
+  games.filter(game => game.outcome() == :crowned).map(game => game.abdications()).min()
+}
+
+test "a plan is found if steady years can win, and none of those is shorter" {
+  kingdom = tangled_kingdom(each(0..2000))
+  expect find_plan(kingdom).map(plan => Int(plan.size)) == fewest_presses(kingdom)
+}
