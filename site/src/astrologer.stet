@@ -8,6 +8,7 @@ import ./rehearsal {
   a_steady_year_can_be_added, a_won_rehearsal_is_enough, cannot_lose, covers, is_between_years,
   is_in_order, is_steady, only_eventful_days_matter, rehearses, would_succeed,
 }
+import ./succession { Exit }
 
 type Future { realm: Realm, plan: List<Int> }
   claim is_between_years(@realm, @plan)
@@ -64,8 +65,11 @@ fn eventful_days(family: Family) -> List<Day> {
   days
 }
 
-// `tried` has each sequence of monarchs that's been reached. Only the earliest is followed up.
-type Search { eventful_days: List<Day>, tried: Set<List<Id>> = Set() }
+// Who has left the throne and how, and who has it now.
+data History { exits: List<(Id, Exit)>, monarch: Id }
+
+// Only the earliest way to each history is followed up, since it can wait to become any later one.
+type Search { eventful_days: List<Day>, tried: Set<History> = Set() }
 
 // The futures that follow from one more abdication.
 fn Search.branch(edit self, future: Future) -> List<Future> {
@@ -81,9 +85,9 @@ fn Search.branch(edit self, future: Future) -> List<Future> {
     var after = copy realm
     after.abdicate()
     if after.monarch is some(heir) {
-      monarchs = after.past.map(reign => reign.monarch) + [heir]
-      if not @tried.has(monarchs) and @is_steady_all_year(realm) {
-        @tried.add(monarchs)
+      history = History { exits: after.past.map(it => (it.monarch, it.exit)), monarch: heir }
+      if not @tried.has(history) and @is_steady_all_year(realm) {
+        @tried.add(history)
         plan = future.plan + [year]
         proof a_steady_year_can_be_added(realm, after, future.plan, plan)
         branches.push(after_the_year(after, plan))
