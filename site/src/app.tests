@@ -430,6 +430,21 @@ test "the epilogue lists every reign, and outlasts a late press" {
     == ["6 years", "146 days", "146 days", "ever after"]
 }
 
+fn sort_reigns(tab: BrowserTab, column: Str) -> List<Text> {
+  tab.click(css("th button", showing: column))
+  tab.texts(css("dialog tbody b")).map(it => Text(it.words().list()[1]))
+}
+
+test "a reign that lasts ever after is sorted as the longest" {
+  expect sort_reigns(win_mellifera(), "Reigned") == ["Pepin", "Tabitha", "Quentin", "Ludwig"]
+}
+
+test "with the newest reign first, two of the same year are in that order too" {
+  tab = win_mellifera()
+  expect sort_reigns(tab, "Year") == ["Quentin", "Pepin", "Tabitha", "Ludwig"]
+  expect sort_reigns(tab, "Year") == ["Ludwig", "Tabitha", "Pepin", "Quentin"]
+}
+
 test "a lost game's epilogue has each reign once, from the first to the one that's going on" {
   tab = play_for(1.5s)
   tab.click("Abdicate")
