@@ -445,6 +445,36 @@ test "with the newest reign first, two of the same year are in that order too" {
   expect sort_reigns(tab, "Year") == ["Ludwig", "Tabitha", "Pepin", "Quentin"]
 }
 
+fn days_shown(length: Text) -> Int {
+  match length.words().list() {
+    ["less", "than", "a", "day"] => 0
+    [_, "day" | "days"] => numbers(length)[0]
+    [_, "year" | "years"] => numbers(length)[0] * 365
+    ["ever", "after"] => Int.max_value()
+    else => panic("that isn't the length of a reign")
+  }
+}
+
+test "in won and lost games, each column sorts by what it shows, both ways" {
+  set_time_limit(120s)
+  tab = play_for(each(1.5s, 6.5s))
+  pause = each(0s, 200ms)
+  for turn in 0..6 {
+    tab.press("space")
+    wait(pause * (turn % 3))
+  }
+
+  wait(7s)
+  newest_first = tab.texts(css(".chronicle b")).map(it => Text(it.words().list()[1]))
+  expect sort_reigns(tab, "Year") == newest_first.reversed()
+  expect sort_reigns(tab, "Year") == newest_first
+  for direction in [1, -1] {
+    expect sort_reigns(tab, "Reigned").sorted() == newest_first.sorted()
+    days = tab.texts(css("dialog tbody tr > :nth-child(3)")).map(it => direction * days_shown(it))
+    expect days == days.sorted()
+  }
+}
+
 test "a lost game's epilogue has each reign once, from the first to the one that's going on" {
   tab = play_for(1.5s)
   tab.click("Abdicate")
