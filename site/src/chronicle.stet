@@ -1,5 +1,4 @@
 // The record of every reign, however short.
-import fields
 import ./calendar { Day, days_a_year, describe_span, year_of }
 import ./family { Id, Person }
 import ./herald { title }
@@ -8,7 +7,6 @@ import ./realm { Realm }
 import ./succession { Reign }
 
 pub data Entry { key id: Id, year: Int, monarch: Text, days: Int, length: Text, remark: Text }
-pub Entry is fields.Fields
 
 // In these lists, a game takes one after another, so a joke isn't soon repeated.
 const instant_epithets: List<Text> = [

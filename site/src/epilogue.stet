@@ -1,5 +1,6 @@
 // How the game ended, with the whole chronicle.
 import extra/data_table
+import fields
 import widgets/dialog
 import ./calendar { year_of }
 import ./chronicle
@@ -48,18 +49,30 @@ view Onward() {
   }
 }
 
+// What an entry is sorted by. Many reigns share a year, and the beekeeper's lasts ever after.
+data Row { number: Int, monarch: Text, days: Int }
+Row is fields.Fields
+
 view Reigns() {
+  live entries = chronicle.entries(game.current)
+  live rows = List.filled_by(@entries.size, number => {
+    entry = @entries[number]
+    days = if entry.id == game.kingdom.beekeeper { Int.max_value() } else { entry.days }
+    Row { number, monarch: entry.monarch, days }
+  })
+
   live columns = [
-    data_table.column("year", "Year"),
+    data_table.column("number", "Year"),
     data_table.column("monarch", "Monarch", sortable: false),
     data_table.column("days", "Reigned"),
   ]
-  live table = data_table.table(chronicle.entries(game.current), entry => entry.monarch, @columns)
+  live table = data_table.table(@rows, row => row.monarch, @columns)
 
   <data_table.Table table={@table} label="Every reign" cards={false}>
-    view cell(entry, field) {
+    view cell(row, field) {
+      entry = @entries[row.number]
       match field {
-        "year" => "{entry.year}"
+        "number" => "{entry.year}"
         "days" => "{entry.length}"
         else => <div class="entry"><b>{entry.monarch}</b><i>{entry.remark}</i></div>
       }
