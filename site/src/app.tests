@@ -355,6 +355,13 @@ test "pointing at someone says why they aren't in line" {
   expect tab.texts(role(:tooltip)) == ["Ludwig, age 18. Too distant, at 6 steps from the monarch."]
 }
 
+test "an heir who dies under the pointer is no longer said to be in line" {
+  tab = play_for(1s)
+  tab.hover(relative("Horace"))
+  wait(6s)
+  expect tab.texts(role(:tooltip)) == ["Horace, 1218–1275."]
+}
+
 test "in an opening, a path is drawn through each monarch to come" {
   tab = play_for(5s)
   expect tab.count(css(".hop")) == 1 and is_hop(tab, 1, "Quentin", "Horace")
