@@ -362,6 +362,17 @@ test "an heir who dies under the pointer is no longer said to be in line" {
   expect tab.texts(role(:tooltip)) == ["Horace, 1218–1275."]
 }
 
+test "whoever is pointed at is described as they are now, through years, presses and a restart" {
+  set_time_limit(120s)
+  target = relative(each("Quentin", "Horace", "Mabel", "Tabitha", "Ludwig", "Fulk"))
+  tab = play_for(0s)
+  tab.hover(target)
+  for step in ["wait", "wait", "wait", "space", "space", "wait", "p", "r"] {
+    if step == "wait" { wait(2s) } else { tab.press(step) }
+    expect tab.texts(role(:tooltip)) == [tab.name_of(target)]
+  }
+}
+
 test "in an opening, a path is drawn through each monarch to come" {
   tab = play_for(5s)
   expect tab.count(css(".hop")) == 1 and is_hop(tab, 1, "Quentin", "Horace")
