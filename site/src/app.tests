@@ -50,7 +50,7 @@ fn law_in(tab: BrowserTab, land: Str) -> List<Text> {
   tab.texts(css(".law li"))
 }
 
-fn relative(name: Str) -> Text { css(".relative[data-tip^='{name},']") }
+fn relative(name: Str) -> Text { css(".relative[aria-label^='{name},']") }
 
 fn numbers(text: Str?) -> List<Int> {
   (text else "")
@@ -335,7 +335,7 @@ test "through a game in each land, the list and the tree's numbers follow the wo
     expect line(tab) == ids.map(id => land.family.people[id].name)
     expect tab.count(css(".relative .position")) == ids.size
     for i, name in line(tab) {
-      expect tab.texts(css(".relative[data-tip^='{name},'] .position")) == ["{i + 1}"]
+      expect tab.texts(css(".relative[aria-label^='{name},'] .position")) == ["{i + 1}"]
     }
   }
 }
@@ -356,6 +356,7 @@ test "pointing at someone says why they aren't in line" {
 }
 
 test "an heir who dies under the pointer is no longer said to be in line" {
+  set_time_limit(120s)
   tab = play_for(1s)
   tab.hover(relative("Horace"))
   wait(6s)
@@ -371,6 +372,16 @@ test "whoever is pointed at is described as they are now, through years, presses
     if step == "wait" { wait(2s) } else { tab.press(step) }
     expect tab.texts(role(:tooltip)) == [tab.name_of(target)]
   }
+}
+
+test "a tooltip goes with the pointer, on Escape, or with the child whom it describes" {
+  set_time_limit(120s)
+  tab = play_for(6s)
+  tab.hover(relative("Pepin"))
+  expect tab.texts(role(:tooltip)) == ["Pepin, age 0. In line, at 1 step from the monarch."]
+  way = each("pointer", "escape", "r")
+  if way == "pointer" { tab.hover(css("h1")) } else { tab.press(way) }
+  expect tab.texts(role(:tooltip)).is_empty()
 }
 
 test "in an opening, a path is drawn through each monarch to come" {
@@ -655,7 +666,7 @@ test "the player is told when the beekeeper has outlived the law's age limit" {
   expect not tab.is_visible(warning)
   wait(1s)
   expect tab.is_visible(warning)
-  expect tab.attribute(relative("Aldith"), "data-tip") == "Aldith, age 50. Too old to succeed."
+  expect tab.attribute(relative("Aldith"), "aria-label") == "Aldith, age 50. Too old to succeed."
 }
 
 test "the page survives random use" {

@@ -5,7 +5,7 @@ import ./emblem { InlineEmblem }
 import ./game
 import ./guidance { Prologue }
 import ./news
-import ./tree { Tree }
+import ./tree { Introduction, Tree }
 
 const notices_shown = 4
 
@@ -18,6 +18,7 @@ pub view Tapestry() {
     <div class="picture">
       <Zoomable label="Family tree" fills={true} most={4.0}><Tree/></Zoomable>
     </div>
+    <Introduction/>
     if game.phase == :waiting { <Prologue/> }
   </div>
 }

@@ -1,4 +1,5 @@
 // The family tree, as it stands today.
+import widgets/floating
 import ./emblem { Emblem }
 import ./family { Id }
 import ./game
@@ -9,6 +10,16 @@ import ./portrait { Bee, Crown, Likeness, Portrait }
 
 live places = layout.arrange(game.kingdom.family)
 live born = game.kingdom.family.people.count(person => person.born <= game.current.day)
+
+// The relative whose tooltip is showing.
+var inspected: Id? = none
+
+// Starting over takes children off the tree, and the pointer is then never heard to leave them.
+task forget_the_unborn {
+  run while @inspected is some(id) and id >= @born
+
+  @inspected = none
+}
 
 pub view Tree() {
   <svg
@@ -26,6 +37,27 @@ pub view Tree() {
       <g class="crown" style.translate="{@places[id].x}px {@places[id].y}px"><Crown/></g>
     }
   </svg>
+}
+
+// A `data-tip` would keep the words that it opened with, which are out of date within a second.
+pub view Introduction() {
+  task dismiss {
+    run while @inspected is not none
+
+    await Window.wait_for_key("Escape")
+    @inspected = none
+  }
+
+  if @inspected is some(id) and id < @born {
+    <floating.Panel
+      key={id}
+      id="introduction"
+      anchor={:element("#relative-{id}")}
+      placement={floating.Placement { align: :center }}
+    >
+      <div role="tooltip">{introduce(game.current, id)}</div>
+    </floating.Panel>
+  }
 }
 
 // The lines from someone to their parents, and to an elder cousin whom they've married.
@@ -75,6 +107,7 @@ view Relative(id: Id, place: Point) {
   live position = game.line.find(id)
 
   <g
+    id="relative-{id}"
     class="relative"
     class.dead={not @is_alive}
     class.in-line={@position is not none}
@@ -82,8 +115,9 @@ view Relative(id: Id, place: Point) {
     class.lead={@is_monarch or id == game.kingdom.beekeeper}
     role="img"
     aria-label={@introduction}
-    data-tip={@introduction}
     transform="translate({place.x} {place.y})"
+    on.pointerenter={@inspected = id}
+    on.pointerleave={if @inspected == id { @inspected = none }}
   >
     <g class="medallion">
       <Portrait of={Likeness(game.current, id)}/>
