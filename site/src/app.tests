@@ -384,6 +384,19 @@ test "a tooltip goes with the pointer, on Escape, or with the child whom it desc
   expect tab.texts(role(:tooltip)).is_empty()
 }
 
+fn tab_into_tree(tab: BrowserTab) {
+  tab.focus("How to play")
+  for _ in 0..5 {
+    if tab.count(css(".relative:focus")) == 0 { tab.press("tab") }
+  }
+}
+
+test "a player with no mouse can find out why the beekeeper isn't in line" {
+  tab = open_tab("/")
+  if each("keys", "finger") == "keys" { tab_into_tree(tab) } else { tab.tap(relative("Ludwig")) }
+  expect tab.texts(role(:tooltip)) == ["Ludwig, age 18. Too distant, at 6 steps from the monarch."]
+}
+
 test "in an opening, a path is drawn through each monarch to come" {
   tab = play_for(5s)
   expect tab.count(css(".hop")) == 1 and is_hop(tab, 1, "Quentin", "Horace")
