@@ -397,6 +397,27 @@ test "a player with no mouse can find out why the beekeeper isn't in line" {
   expect tab.texts(role(:tooltip)) == ["Ludwig, age 18. Too distant, at 6 steps from the monarch."]
 }
 
+test "the keyboard reaches the words of everyone on the tree, including those born in play" {
+  set_time_limit(120s)
+  (land, time) = each(("Mellifera", 6s), ("Cradlemark", 0s))
+  tab = play_for(0s)
+  tab.click(kingdom(land))
+  tab.click("Begin")
+  wait(time)
+  tab.press("p")
+  tab_into_tree(tab)
+  var told = Set<Text>()
+  everyone = tab.count(css(".tree [aria-label]"))
+  for _ in 0..everyone {
+    tab.press("right")
+    for words in tab.texts(role(:tooltip)) {
+      if tab.count(css(".tree [aria-label=\"{words}\"]")) == 1 { told.add(words) }
+    }
+  }
+
+  expect told.size == everyone and everyone > 20
+}
+
 test "in an opening, a path is drawn through each monarch to come" {
   tab = play_for(5s)
   expect tab.count(css(".hop")) == 1 and is_hop(tab, 1, "Quentin", "Horace")
