@@ -30,7 +30,8 @@ text { text-anchor: middle }
 .hop.open { stroke-width: 4 }
 marker { fill: var(--honey) }
 
-.relative { animation: appear 0.5s }
+.relative { outline: none; animation: appear 0.5s }
+.relative:focus-visible { outline: 2px solid var(--parchment) }
 .medallion { transition: scale 0.5s; animation: sprout 0.7s var(--spring) }
 .name {
   fill: #a9c2b8;

@@ -1,5 +1,6 @@
 // The family tree, as it stands today.
 import widgets/floating
+import widgets/list_keys
 import ./emblem { Emblem }
 import ./family { Id }
 import ./game
@@ -114,10 +115,14 @@ view Relative(id: Id, place: Point) {
     class.on-path={game.is_opening and game.forecast.has(id)}
     class.lead={@is_monarch or id == game.kingdom.beekeeper}
     role="img"
+    tabindex={if id == (@inspected else game.kingdom.beekeeper) { 0 } else { -1 }}
     aria-label={@introduction}
     transform="translate({place.x} {place.y})"
     on.pointerenter={@inspected = id}
-    on.pointerleave={if @inspected == id { @inspected = none }}
+    on.pointerleave={look_away_from(id)}
+    on.focus={@inspected = id}
+    on.blur={look_away_from(id)}
+    on.keydown={move_focus(id, event)}
   >
     <g class="medallion">
       <Portrait of={Likeness(game.current, id)}/>
@@ -134,6 +139,22 @@ view Relative(id: Id, place: Point) {
       <g class="ship" transform="translate(18 13)"><Emblem occasion={:emigration}/></g>
     }
   </g>
+}
+
+fn look_away_from(id: Id) {
+  if @inspected == id { @inspected = none }
+}
+
+// The tree is one stop for Tab. Left and Right go along each generation, and on to the next.
+fn move_focus(from: Id, event: KeyEvent) {
+  if event.alt or event.ctrl or event.meta { return }
+  move = list_keys.move_for(event.key, :row) else return
+  event.prevent_default()
+  event.stop_propagation()
+  order = List.filled_by(@born, id => id).sorted_by(id => (@places[id].y, @places[id].x))
+  if list_keys.item_after(move, order.find(from), order.size, :wrap, _ => true) is some(next) {
+    Window.focus("relative-{order[next]}")
+  }
 }
 
 view Omens(id: Id, place: Point) {
