@@ -674,6 +674,21 @@ test "on a phone, the page fits and the button is on the screen" {
   expect not tab.overflows_horizontally(css("html")) and button.y + button.height <= 700.0
 }
 
+// Whether there's a space between each of a row's labels and the next.
+fn are_apart(tab: BrowserTab, labels: Str) -> Bool {
+  boxes = tab.bounding_boxes(css(labels))
+  List
+    .filled_by(boxes.size - 1, i => boxes[i + 1].x - boxes[i].x - boxes[i].width)
+    .all(gap => gap >= 2.0)
+}
+
+test "on a tablet, the forecast's steps don't run together" {
+  tab = open_tab("/")
+  tab.resize(1024, 768)
+  wait(1s)
+  expect are_apart(tab, ".forecast small")
+}
+
 test "sound stays off after a reload" {
   tab = open_tab("/")
   tab.click("Turn sound off")
