@@ -689,6 +689,19 @@ test "on a tablet, the forecast's steps don't run together" {
   expect are_apart(tab, ".forecast small")
 }
 
+// The widths include the narrowest of each layout.
+test "at any width, the page fits and the longest forecast's labels stay apart" {
+  set_time_limit(120s)
+  tab = open_tab("/")
+  tab.set_reduced_motion(true)
+  expect forecast(tab).size == 7
+  for width in 320..1400 by 32 {
+    tab.resize(width, 768)
+    expect are_apart(tab, ".forecast b") and are_apart(tab, ".forecast small")
+    expect not tab.overflows_horizontally(css("html"))
+  }
+}
+
 test "sound stays off after a reload" {
   tab = open_tab("/")
   tab.click("Turn sound off")
