@@ -19,6 +19,7 @@
 
 .forecast {
   grid-area: forecast;
+  container-type: inline-size;
   display: flex;
   height: calc(var(--miniature-size) + 2.3rem);
   margin: 0;
@@ -33,6 +34,7 @@
   align-items: center;
   min-width: 0;
   margin: 0;
+  font-size: min(1em, 3.3cqi); /* Seven long names have to fit. */
   line-height: 1.15;
   white-space: nowrap;
   animation: step-up 0.25s;
