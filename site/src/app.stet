@@ -13,6 +13,7 @@ import ./throne { Throne }
 // Nothing but the one button makes a monarch abdicate. The forecast and the astrologer work on
 // copies.
 claim never uses Realm.abdicate except [game.press, Realm.forecast, astrologer.find_plan]
+claim never uses game.press except [Throne, keys.hear]
 
 view Page() {
   <div class="page light" on.keydown={keys.hear(event)}>

@@ -71,6 +71,12 @@ pub fn entries(realm: Realm) -> List<Entry> {
 
   claim result.sum(entry => entry.days) == realm.day - realm.kingdom.first_day
 
+  // A reader sees only the words, so they have to be about the same person and the same days.
+  claim every entry in result {
+    entry.monarch.starts_with(title(realm.kingdom.family.people[entry.id]))
+      and (entry.id == realm.kingdom.beekeeper or entry.length == describe_span(entry.days))
+  }
+
   var written = List<Entry>()
   for number, reign in realm.past {
     invariant written.sum(entry => entry.days)

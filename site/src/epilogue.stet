@@ -1,6 +1,6 @@
 // How the game ended, with the whole chronicle.
-import extra/data_table
 import fields
+import extra/data_table
 import widgets/dialog
 import ./calendar { year_of }
 import ./chronicle

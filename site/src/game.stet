@@ -74,13 +74,15 @@ pub fn close_epilogue() { @phase = :aftermath }
 // The one button. Nobody can abdicate while the clock is stopped, so then it starts the clock.
 pub fn press() {
   claim Realm.abdicate.calls.size <= 1
+  claim if old @phase != :running { Realm.abdicate never called }
 
-  sound.warm_up()
   match @phase {
     :waiting | :paused => @phase = :running
     :running => @current.abdicate()
     :epilogue | :aftermath => restart()
   }
+
+  sound.warm_up()
 }
 
 pub fn pause() {
