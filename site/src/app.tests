@@ -627,6 +627,13 @@ test "the goal is given until the game begins" {
   expect not tab.is_visible(goal)
 }
 
+test "a shared child is no route between cousins, and the help says which routes count" {
+  tab = play_for(6s)
+  expect tab.name_of(relative("Tabitha")).ends_with("Too distant, at 6 steps from the monarch.")
+  tab.click("How to play")
+  expect tab.has_text(css("dialog"), "by the shortest route through a shared ancestor")
+}
+
 test "reading the help pauses the game, and its keys don't reach the throne" {
   tab = play_for(1.5s)
   tab.click("How to play")
