@@ -10,7 +10,7 @@ It's written in Stet, whose pages are experimental. It has been tried only in Ch
 
 ## How to play
 
-Press the button, or Space, to begin and then to abdicate. P pauses, and R starts over. Space always means the big button, so use Enter on the others.
+Press the button, or Space, to begin and then to abdicate. P pauses, and R starts over. Space always means the big button, so use Enter on the others. To see where someone stands, point at them, tap them, or Tab to the beekeeper and use ← and →.
 
 The law counts steps of blood from whoever reigns, so each monarch has a different line of succession. The faces beside the button show where the crown would go if each abdicated today. They turn gold when a birth, a wedding or a death opens a path to the beekeeper. You can also move the crown early, to make an opening of your own.
 
@@ -33,6 +33,15 @@ Decided here, where the brief is silent:
 - Marrying abroad bars someone from succeeding, but doesn't unseat a monarch.
 - Nobody can abdicate while the game is paused.
 
+## Open questions
+
+The brief doesn't settle these, so they're as they were built.
+
+- **Should abdications be limited?** The seals aren't in the brief. The alternative is any number of presses, with only the bees to discourage them.
+- **May a golden opening end the line?** It's about today only. In about one invented kingdom in seven, there's a moment when following one at six presses a second ends the line. None was found in the six lands, for a player who had only waited until then. The page could hide an opening that's about to close.
+- **May one press win an invented kingdom?** In about one in a hundred, a press at a time that the astrologer doesn't try is enough. Those could be rejected.
+- **Should the whole tree fit a short window?** On a phone held sideways, the button's panel covers the living generations until the page is scrolled. Fitting them would make the names too small to read.
+
 ## What's proved
 
 These hold for every family, law and timing of presses, for calls that return.
@@ -43,7 +52,7 @@ These hold for every family, law and timing of presses, for calls that return.
 - Each reign begins on the day that the one before ended. It goes to the person whom the law put first on that day, and the throne is empty only if the law allowed nobody.
 - Time alone ends a reign only on the day of the monarch's death, and there are never more abdications than seals.
 - While the game goes on and a seal is left, abdicating ends exactly one reign, which is the monarch's, and takes one seal. Otherwise it changes nothing. A crowned beekeeper never loses the crown.
-- Only the big button's code can abdicate, and it does so at most once each time that it runs (app.stet, game.stet). This rests on Stet's experimental model of a page.
+- Only the big button's code can abdicate, and only its panel and the shortcuts can run that code. It abdicates at most once each time, and never before the game begins or while it's paused (app.stet, game.stet). This rests on Stet's experimental model of a page.
 
 **The law** (succession.stet, kinship.stet, herald.stet)
 
@@ -52,19 +61,20 @@ These hold for every family, law and timing of presses, for calls that return.
 
 "The law" there is the second statement of it, in succession.stet, and not the displayed words. The only helper that it shares with the code is the count of steps.
 
-**What the player is told** (realm.stet, chronicle.stet, astrologer.stet, rehearsal.stet)
+**What the player is told** (realm.stet, chronicle.stet, news.stet, astrologer.stet, rehearsal.stet)
 
 - Each face in the forecast is whoever so many abdications would crown today. In an opening, that many win and no fewer do, and if any number would win today, there's an opening. Otherwise the forecast runs to the last seal, or to the abdication that would end the line. It promises nothing about tomorrow, so an opening can close between two presses.
-- The chronicle has every reign once and in order, with whose it was, its first year and its length in days. The lengths add up to the days played.
+- The chronicle has every reign once and in order, with whose it was, its first year and its length in days. The lengths add up to the days played. Each entry's words are made from that person's title and, except for the beekeeper's, from that length.
+- Each birth, wedding and death has an omen for just the two years before it, whatever else is coming.
 - A player who abdicates once in each of the astrologer's years, on any day of each, and in no other year, can't lose. Those years are in order, none is before the game's first, and there are seals enough for them.
 
 ## What's only tested
 
-- That the law's displayed words match what's applied. Every article is read back, and a plain model (model.tests) runs the succession from those words alone. It's compared with the game in generated kingdoms, and with the page in each of the six.
-- That the astrologer finds a plan, and that waiting doesn't win. This is tried on the six and on 20 invented ones. The plan isn't always the shortest.
-- That a click, Space or Enter counts as one press, and that a press abdicates only while the clock runs.
+- That the law's displayed words match what's applied. Every article is read back, and a plain model (model.tests) runs the succession from those words, counting steps as the help describes. It's compared with the game in generated kingdoms, and with the page in each of the six.
+- That the astrologer finds a plan, and that waiting doesn't win. This is tried on the six and on 20 invented ones. On 2,000 small kingdoms, it's also compared with playing every game: no plan is shorter, among those that press once a year in years whose monarch and heir don't change. A quicker hand may do better.
+- That a click, Space or Enter counts as one press, and that a press does abdicate while the clock runs.
 - How families grow, the names of relations, the chronicle's wording, the news and the layout.
-- All that the page draws and its controls, against answers worked out by hand. That includes how it shows the line, the forecast, the chronicle and the plan. No test listens to the sound.
+- All that the page draws and its controls, against answers worked out by hand. That includes how it shows the line, the forecast, the chronicle, the omens and the plan. No test listens to the sound.
 
 ## What's checked as it runs
 
@@ -84,8 +94,9 @@ It's in site/src, where each view's styles and each file's tests sit beside it.
 | State | game, honours, keys, sound |
 | Views | app, masthead, tapestry, tree, portrait, emblem, throne, scrolls, guidance, epilogue |
 
-It uses Stet's look, icons, dialog, tooltips, shortcuts, data_table and zoomable, and leaves these:
+It uses Stet's look, icons, dialog, tooltips, floating, list_keys, shortcuts, data_table and zoomable, and leaves these:
 
 - tree_view draws an outline in which each item has one parent, and a child of cousins has two.
 - tabs selects as the arrow keys move, and choosing a kingdom abandons the game.
+- tooltips isn't used on the tree, since a tooltip keeps the words that it opened with.
 - toasts would cover the tree, since news comes about once a second.

@@ -45,7 +45,8 @@ pub fn invent_kingdom(seed: Int) -> Kingdom {
   }
 }
 
-// There has to be an opening, but not at once or for long, and one press mustn't be enough.
+// A few years have to start with an opening, though none of the first four, and the astrologer has
+// to need more than one press.
 fn is_worth_playing(kingdom: Kingdom) -> Bool {
   openings = years_with_openings(kingdom)
   2 <= openings.size <= 12
