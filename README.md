@@ -33,14 +33,15 @@ Decided here, where the brief is silent:
 - Marrying abroad bars someone from succeeding, but doesn't unseat a monarch.
 - Nobody can abdicate while the game is paused.
 
-## Open questions
+Decided by the owner:
 
-The brief doesn't settle these, so they're as they were built.
-
-- **Should abdications be limited?** The seals aren't in the brief. The alternative is any number of presses, with only the bees to discourage them.
-- **May a golden opening end the line?** It's about today only. In about one invented kingdom in seven, there's a moment when following one at six presses a second ends the line. None was found in the six lands, for a player who had only waited until then. The page could hide an opening that's about to close.
-- **May one press win an invented kingdom?** In about one in a hundred, a press at a time that the astrologer doesn't try is enough. Those could be rejected.
-- **Should the whole tree fit a short window?** On a phone held sideways, the button's panel covers the living generations until the page is scrolled. Fitting them would make the names too small to read.
+- Seals stay: abdications are limited.
+- One well-timed press may win an invented kingdom.
+- A golden opening is about today only, so following one too late may end the line. None is hidden, and the help says that an opening can close between two presses.
+- The whole tree fits a short window.
+- Every tooltip but the founder's ends by naming the parents who are on the tree, in the order that the news does. While it shows, the lines to those parents stand out.
+- The monarch's and the beekeeper's names on the tree are at least 10 pixels high, and clear of other names. Other names may be left out until zooming makes room.
+- The gold arrow never strikes through a name, and the year and the news can be read over a zoomed tree.
 
 ## What's proved
 
