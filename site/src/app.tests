@@ -634,6 +634,12 @@ test "a shared child is no route between cousins, and the help says which routes
   expect tab.has_text(css("dialog"), "by the shortest route through a shared ancestor")
 }
 
+test "the help warns that an opening may not last" {
+  tab = open_tab("/")
+  tab.click("How to play")
+  expect tab.has_text(css("dialog"), "it can close between two presses")
+}
+
 test "reading the help pauses the game, and its keys don't reach the throne" {
   tab = play_for(1.5s)
   tab.click("How to play")
