@@ -171,6 +171,61 @@ test "a pause stops the clock, and the next press resumes without abdicating" {
   expect year(tab) == "1273" and tab.is_visible("6 seals left")
 }
 
+fn has_reign(tab: BrowserTab, monarch: Str, seals: Int) -> Bool {
+  forecast(tab)[0] == monarch and tab.is_visible("{seals.with_noun("seal", "seals")} left")
+}
+
+fn big_button() -> Text { css(".power button") }
+
+test "a double click, two taps or two presses of Space on Begin only start the clock" {
+  tab = play_for(0s)
+  tab.click(kingdom("High Muddle"))
+  first_year = year(tab)
+  way = each("mouse", "finger", "space")
+  if way == "mouse" {
+    tab.double_click("Begin")
+  } else {
+    for _ in 0..2 {
+      if way == "finger" { tab.tap(big_button()) } else { tab.press("space") }
+      wait(200ms)
+    }
+  }
+
+  wait(1.2s)
+  expect year(tab) != first_year and has_reign(tab, "Osbert", 3)
+}
+
+test "a press that's ignored after Begin doesn't lengthen the wait" {
+  tab = play_for(300ms)
+  tab.click("Abdicate")
+  expect has_reign(tab, "Quentin", 6)
+  wait(300ms)
+  tab.click("Abdicate")
+  expect has_reign(tab, "Horace", 5)
+}
+
+test "a double click on Resume is free, and quick presses after it all count" {
+  tab = play_for(6.2s)
+  tab.click("Pause")
+  tab.double_click("Resume")
+  expect has_reign(tab, "Quentin", 6)
+  wait(500ms)
+  for i, heir in ["Pepin", "Tabitha", "Ludwig"] {
+    tab.click("Abdicate")
+    expect has_reign(tab, heir, 5 - i)
+    wait(100ms)
+  }
+
+  wait(2s)
+  expect tab.attribute(css("dialog .bees"), "aria-label") == "3 of 3 bees"
+}
+
+test "there's no wait after resuming with P" {
+  tab = play_for(2s)
+  for key in ["p", "p", "space"] { tab.press(key) }
+  expect has_reign(tab, "Horace", 5)
+}
+
 test "no years go by in a hidden tab" {
   tab = play_for(2.2s)
   tab.hide()
