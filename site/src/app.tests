@@ -226,6 +226,46 @@ test "there's no wait after resuming with P" {
   expect has_reign(tab, "Horace", 5)
 }
 
+type Gesture = click | tap | space | enter | p | r | wait_100 | wait_299 | wait_400
+
+// Mellifera has no opening in its first five years, so only the seals can run out.
+test "however the controls are used, just the presses that are meant to abdicate take a seal" (
+  gestures: List<Gesture>,
+) {
+  set_time_limit(120s)
+  tab = play_for(0s)
+  var is_running = true, seals = 6, now = 0s, played = 0s, started: Duration? = 0s
+  for gesture in gestures {
+    if seals == 0 or played > 4.5s { return }
+    match gesture {
+      :click => tab.click(big_button())
+      :tap => tab.tap(big_button())
+      :enter => tab.press_in(big_button(), "enter")
+      :space | :p | :r => tab.press(gesture.name)
+      else => {}
+    }
+
+    match gesture {
+      :click | :tap | :space | :enter => if not is_running {
+        (is_running, started) = (true, now)
+      } else if started is not some(start) or now - start >= 400ms {
+        seals -= 1
+      }
+      :p => if not tab.is_visible("Begin") { (is_running, started) = (not is_running, none) }
+      :r => (is_running, seals, played) = (false, 6, 0s)
+      else => {
+        time = Duration.from_ms(numbers(gesture.name.replace("_", " "))[0])
+        wait(time)
+        now += time
+        if is_running { played += time }
+      }
+    }
+
+    expect tab.count(css(".seal.spent")) == 6 - seals
+    expect (tab.texts(big_button()) == ["Abdicate"]) == is_running
+  }
+}
+
 test "no years go by in a hidden tab" {
   tab = play_for(2.2s)
   tab.hide()
