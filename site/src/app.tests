@@ -4,6 +4,7 @@
 // 1273), and her children Conrad and Nesta. Lavinia has Oswald in 1271, Alaric in 1273 and Edmund
 // in 1274. In 1273 Quentin marries his second cousin Tabitha, the sister of Ludwig the beekeeper.
 // They have Pepin in the summer of 1275, Jasper early in 1279, and Dagmar in 1287.
+import random
 import test_tabs { BrowserTab, becomes_true, css, open_tab, role, wait }
 import ./atlas { Land }
 import ./model { Clerk }
@@ -154,7 +155,7 @@ test "in each land, an opening counts down the presses that are left, and the la
 }
 
 test "once the seals are spent, the years hurry by until the beekeeper dies" {
-  tab = play_for(0s)
+  tab = play_for(400ms)
   for _ in 0..6 { tab.click("Abdicate") }
   expect tab.is_disabled("Abdicate") and tab.count(css(".seal.spent")) == 6
   wait(6s)
@@ -226,27 +227,23 @@ test "there's no wait after resuming with P" {
   expect has_reign(tab, "Horace", 5)
 }
 
-type Gesture = click | tap | space | enter | p | r | wait_100 | wait_299 | wait_400
+type Gesture = click | space | enter | p | r | wait_100 | wait_299 | wait_400
 
-// Mellifera has no opening in its first five years, so only the seals can run out.
-test "however the controls are used, just the presses that are meant to abdicate take a seal" (
-  gestures: List<Gesture>,
-) {
-  set_time_limit(120s)
+// Mellifera has no opening in its first five years, so a game starts over before it can end.
+fn check_seals(gestures: [Gesture], by_finger: Bool = false) {
   tab = play_for(0s)
   var is_running = true, seals = 6, now = 0s, played = 0s, started: Duration? = 0s
-  for gesture in gestures {
-    if seals == 0 or played > 4.5s { return }
+  for drawn in gestures {
+    gesture: Gesture = if seals == 0 or played > 4.5s { :r } else { drawn }
     match gesture {
-      :click => tab.click(big_button())
-      :tap => tab.tap(big_button())
+      :click => if by_finger { tab.tap(big_button()) } else { tab.click(big_button()) }
       :enter => tab.press_in(big_button(), "enter")
       :space | :p | :r => tab.press(gesture.name)
       else => {}
     }
 
     match gesture {
-      :click | :tap | :space | :enter => if not is_running {
+      :click | :space | :enter => if not is_running {
         (is_running, started) = (true, now)
       } else if started is not some(start) or now - start >= 400ms {
         seals -= 1
@@ -264,6 +261,22 @@ test "however the controls are used, just the presses that are meant to abdicate
     expect tab.count(css(".seal.spent")) == 6 - seals
     expect (tab.texts(big_button()) == ["Abdicate"]) == is_running
   }
+}
+
+test "however the controls are used, only a press that's meant to abdicate takes a seal" {
+  set_time_limit(120s)
+  var rng = random.new(each(0..6))
+  check_seals(List.filled_by(80, _ => Gesture.all[rng.below(Gesture.all.size)]))
+}
+
+// A finger needs Chromium, which is too slow for generated gestures.
+test "by mouse or finger, the wait is exactly 0.4 seconds, and ends if the clock stops" {
+  set_time_limit(120s)
+  gestures: List<Gesture> = [
+    :click, :wait_100, :wait_299, :click, :r, :click, :wait_400, :click, :click, :p, :click, :click,
+    :p, :click, :click, :p, :p, :click,
+  ]
+  check_seals(gestures, by_finger: each(false, true))
 }
 
 test "no years go by in a hidden tab" {
@@ -396,6 +409,7 @@ test "Vice-Versa's line has only women under a king, and none under a queen" {
   expect places(tab)
     == ["1 Olga, age 9", "2 Gertrude, age 32", "3 Eudora, age 38", "4 Lettice, age 59"]
   tab.click("Begin")
+  wait(400ms)
   tab.click("Abdicate")
   expect places(tab).is_empty() and forecast(tab) == ["Olga", "Nobody"]
 }
@@ -684,6 +698,7 @@ test "the player is warned before the line ends, and earns nothing by ending it"
   tab = play_for(0s)
   tab.click(kingdom("Spinstria"))
   tab.click("Begin")
+  wait(400ms)
   expect forecast(tab).last() == "Nobody"
   while forecast(tab).size > 2 { tab.click("Abdicate") }
   expect tab.is_visible("There is no heir. To abdicate now would end the line.")

@@ -7,7 +7,11 @@ import ./honours
 import ./realm { Kingdom, Realm }
 import ./sound
 
-pub type Phase = waiting | running | paused | epilogue | aftermath
+// While the clock runs, the button does nothing until `ready`.
+pub type Phase = waiting | running(ready: MonotonicTime) | paused | epilogue | aftermath
+
+// The second half of a double click on Begin or Resume isn't meant as an abdication.
+const double_click = 400ms
 
 // With no seals there's nothing left to decide, so the remaining years hurry by.
 const hurried_years_a_second = 8.0
@@ -26,7 +30,7 @@ pub live beekeeper = @kingdom.family.people[@kingdom.beekeeper]
 pub live line: List<Id> = @current.court()?.line() else []
 pub live forecast = @current.forecast()
 pub live is_opening = @forecast.has(@kingdom.beekeeper)
-pub live is_running = @phase == :running and not @current.is_over()
+pub live is_running = @phase is :running(_) and not @current.is_over()
 pub live plan = find_plan(@kingdom.value) else panic("the atlas only has kingdoms with a plan")
 pub live bees_earned = honours.bees_for(@current.abdications(), @plan.size)
 live reigns_ended = @current.past.size
@@ -73,16 +77,27 @@ pub fn close_epilogue() { @phase = :aftermath }
 
 // The one button. Nobody can abdicate while the clock is stopped, so then it starts the clock.
 pub fn press() {
-  claim Realm.abdicate.calls.size <= 1
-  claim if old @phase != :running { Realm.abdicate never called }
+  claim respond.calls.size == 1
+  claim never uses Realm.abdicate except [respond]
+
+  // This can be slow the first time, and mustn't use up the wait.
+  sound.warm_up()
+  respond(Clock.monotonic())
+}
+
+fn respond(now: MonotonicTime) {
+  spec counts = old @phase is :running(ready) and now >= ready
+  claim if counts { Realm.abdicate.calls.size == 1 } else { Realm.abdicate never called }
+  claim if old @phase is :waiting | :paused { @phase == :running(now + 400ms) }
+
+  // No press lengthens the wait, and an abdication doesn't start one.
+  claim if old @phase is :running(_) { @phase == old @phase }
 
   match @phase {
-    :waiting | :paused => @phase = :running
-    :running => @current.abdicate()
+    :waiting | :paused => @phase = :running(now + double_click)
+    :running(ready) => if now >= ready { @current.abdicate() }
     :epilogue | :aftermath => restart()
   }
-
-  sound.warm_up()
 }
 
 pub fn pause() {
@@ -90,7 +105,9 @@ pub fn pause() {
 }
 
 pub fn toggle_pause() {
-  if @phase == :paused { @phase = :running } else { pause() }
+  claim if old @phase == :paused { @phase == :running(MonotonicTime.distant_past()) }
+
+  if @phase == :paused { @phase = :running(MonotonicTime.distant_past()) } else { pause() }
 }
 
 pub fn restart() { set_up(@kingdom.value) }

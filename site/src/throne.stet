@@ -32,7 +32,7 @@ pub view Throne() {
     <div class="power">
       <button
         class="plain"
-        disabled={game.phase == :running and not game.current.can_abdicate()}
+        disabled={game.phase is :running(_) and not game.current.can_abdicate()}
         on.click={game.press()}
       >
         {button_label()}
@@ -68,7 +68,7 @@ view Seals() {
 fn button_label() -> Text {
   match game.phase {
     :waiting => "Begin"
-    :running => "Abdicate"
+    :running(_) => "Abdicate"
     :paused => "Resume"
     :epilogue | :aftermath => "Try again"
   }
