@@ -12,7 +12,7 @@ import ./model { Clerk }
 with test_tabs
 
 // Sound would move each test to Chromium, which is much slower.
-fn play_for(time: Duration) -> BrowserTab {
+pub fn play_for(time: Duration) -> BrowserTab {
   tab = open_tab("/")
   tab.set_frame_rate(10)
   tab.click("Turn sound off")
@@ -32,9 +32,9 @@ fn win_mellifera() -> BrowserTab {
   tab
 }
 
-fn kingdom(name: Str) -> Text { css("nav span", text: name) }
+pub fn kingdom(name: Str) -> Text { css("nav span", text: name) }
 
-fn year(tab: BrowserTab) -> Text { tab.texts(css(".year")).join("") }
+pub fn year(tab: BrowserTab) -> Text { tab.texts(css(".year")).join("") }
 
 fn forecast(tab: BrowserTab) -> List<Text> { tab.texts(css(".forecast b")) }
 
@@ -51,9 +51,9 @@ fn law_in(tab: BrowserTab, land: Str) -> List<Text> {
   tab.texts(css(".law li"))
 }
 
-fn relative(name: Str) -> Text { css(".relative[aria-label^='{name},']") }
+pub fn relative(name: Str) -> Text { css(".relative[aria-label^='{name},']") }
 
-fn numbers(text: Str?) -> List<Int> {
+pub fn numbers(text: Str?) -> List<Int> {
   (text else "")
     .replace("(", " ")
     .replace(")", " ")
@@ -176,7 +176,7 @@ fn has_reign(tab: BrowserTab, monarch: Str, seals: Int) -> Bool {
   forecast(tab)[0] == monarch and tab.is_visible("{seals.with_noun("seal", "seals")} left")
 }
 
-fn big_button() -> Text { css(".power button") }
+pub fn big_button() -> Text { css(".power button") }
 
 test "a double click, two taps or two presses of Space on Begin only start the clock" {
   tab = play_for(0s)
@@ -493,7 +493,7 @@ test "a tooltip goes with the pointer, on Escape, or with the child whom it desc
   expect tab.texts(role(:tooltip)).is_empty()
 }
 
-fn tab_into_tree(tab: BrowserTab) {
+pub fn tab_into_tree(tab: BrowserTab) {
   tab.focus("How to play")
   for _ in 0..5 {
     if tab.count(css(".relative:focus")) == 0 { tab.press("tab") }
