@@ -55,3 +55,68 @@ test "on a phone held sideways, all six generations of Proboscia are in view" {
   expect year(tab) == "1279" and tab.count(css(".relative[aria-label^='Fergus,']")) == 1
   expect_in_view(tab, 844, 390, ".relative .frame")
 }
+
+// Everything that's needed to play is in the window, and nothing covers anything else.
+fn expect_playable(tab: BrowserTab, width: Int, height: Int) {
+  faces = tab.bounding_boxes(css(".relative .frame"))
+  expect_in_view(tab, width, height, ".year, .tree, .prologue, .prophecy")
+  frame = tab.bounding_box(css(".picture"))
+  expect faces.all(face => is_inside(face, frame) and face.height >= 10.0)
+  expect are_clear(faces, boxes(tab, ".almanac, .gazette li, .picture button, .prophecy"))
+
+  panel = tab.bounding_box(css(".throne"))
+  expect boxes(tab, ".throne :is(.advice, li, b, small, button, .seals span)")
+    .all(part => is_inside(part, panel))
+  parts = boxes(tab, ".year, .prologue, .prophecy, .advice, .forecast :is(b, small), .power > *")
+  expect every i, part in parts { are_clear([part], parts[..i]) }
+  expect not tab.overflows_horizontally(css("html"))
+}
+
+// The smallest windows, and those on each side of where the layout changes.
+fn try_every_window(tab: BrowserTab) {
+  for width in [360, 500, 640, 735, 736, 1023, 1024, 1152, 1280, 1920] {
+    for height in [360, 480, 607, 608, 640, 736, 1100] {
+      if width < 640 and height < 640 { continue }
+      tab.resize(width, height)
+      expect_playable(tab, width, height)
+    }
+  }
+}
+
+test "in any window, there's room for the goal and the astrologer's years together" {
+  set_time_limit(4m)
+  tab = open_at(1366, 768)
+  tab.click(kingdom(each("Mellifera", "High Muddle")))
+  tab.click("Begin")
+  wait(42s)
+  tab.click("Ask the astrologer")
+  expect tab.is_visible(css(".prologue")) and tab.is_visible(css(".prophecy"))
+  try_every_window(tab)
+}
+
+test "in any window, there's room for a full tree" {
+  set_time_limit(4m)
+  tab = open_at(1366, 768)
+  tab.click(kingdom("Proboscia"))
+  tab.click("Begin")
+  wait(38.5s)
+  try_every_window(tab)
+}
+
+// Some of these windows are smaller than any that's promised to fit.
+test "however far the page is scrolled, the panel stays off the tree" {
+  set_time_limit(120s)
+  (width, height) = each((360, 640), (640, 360), (1000, 650), (1280, 400), (568, 320), (320, 256))
+  tab = open_at(width, height)
+  for _ in 0..4 {
+    expect are_clear(boxes(tab, ".tree"), boxes(tab, ".throne"))
+    if width >= 360 and height >= 360 {
+      expect 0.0 <= tab.bounding_box(css(".power")).y < F64(height - 50)
+    }
+
+    tab.scroll_by(css(".page"), 0.0, 150.0)
+    wait(250ms)
+  }
+
+  expect height == 400 or tab.bounding_box(css("header")).y < 0.0
+}
