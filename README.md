@@ -40,7 +40,8 @@ Decided by the owner:
 - Outside that wait, each press while the clock runs and a seal is left abdicates exactly once.
 - One well-timed press may win an invented kingdom.
 - A golden opening is about today only, so following one too late may end the line. None is hidden, and the help says that an opening can close between two presses.
-- The whole tree fits a short window.
+- The whole tree fits a short window. From 360 by 640 upright, or 640 by 360 sideways, the year, the unzoomed tree, the forecast, the button and the seals are in view without scrolling. So is the goal before the game begins, and the astrologer's years once asked for. None covers another, except that the goal may lie over the tree's foot. The parchments may need scrolling to.
+- The button's panel never hides the family.
 - Every tooltip but the founder's ends by naming the parents who are on the tree, in the order that the news does. While it shows, the lines to those parents stand out.
 - The monarch's and the beekeeper's names on the tree are at least 10 pixels high, and clear of other names. Other names may be left out until zooming makes room.
 - The gold arrow never strikes through a name, and the year and the news can be read over a zoomed tree.
@@ -76,6 +77,7 @@ These hold for every family, law and timing of presses, for calls that return.
 - That the law's displayed words match what's applied. Every article is read back, and a plain model (model.tests) runs the succession from those words, counting steps as the help describes. It's compared with the game in generated kingdoms, and with the page in each of the six.
 - That the astrologer finds a plan, and that waiting doesn't win. This is tried on the six and on 20 invented ones. On 2,000 small kingdoms, it's also compared with playing every game: no plan is shorter, among those that press once a year in years whose monarch and heir don't change. A quicker hand may do better.
 - That a click, a tap, Space or Enter counts as one press, and that the press is timed by the real clock. A model counts the seals through generated runs of presses, pauses and restarts.
+- What's in view, and that nothing covers anything else. It's measured in 64 windows from 360 to 1920 wide and 360 to 1100 high, with Chromium's default text size.
 - How families grow, the names of relations, the chronicle's wording, the news and the layout.
 - All that the page draws and its controls, against answers worked out by hand. That includes how it shows the line, the forecast, the chronicle, the omens and the plan. No test listens to the sound.
 

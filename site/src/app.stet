@@ -19,8 +19,10 @@ view Page() {
   <div class="page light" on.keydown={keys.hear(event)}>
     <Masthead/>
     <main>
-      <Tapestry/>
-      if game.is_advised { <Prophecy/> }
+      <div class="stage">
+        <Tapestry/>
+        if game.is_advised { <Prophecy/> }
+      </div>
       <Throne/>
     </main>
     <aside>

@@ -1,17 +1,17 @@
 h2 { margin: 0; outline: none; color: var(--wax); font-size: 1.35rem; line-height: 1.2 }
 
 .prologue {
-  position: absolute;
-  inset: auto 1rem 0.7rem;
-  max-width: 42rem;
-  margin: auto;
-  padding: 0.55rem 1.2rem;
+  grid-area: goal;
+  margin: 0.3rem;
+  padding: 0.3rem;
   border-radius: 4px;
   background: var(--parchment);
   box-shadow: inset 0 0 1.6rem #b98c3a55, 0 4px 1rem #0008;
   color: var(--ink);
+  font-size: 0.92rem;
   text-align: center;
 }
+.prologue h2 { font-size: 1.1rem }
 .prologue p { margin: 0.2rem 0 0; line-height: 1.25; text-wrap: balance }
 
 .prophecy {
@@ -21,24 +21,26 @@ h2 { margin: 0; outline: none; color: var(--wax); font-size: 1.35rem; line-heigh
   background: #2b2757;
   text-align: center;
 }
-.prophecy b { color: var(--honey) }
+.prophecy b { color: var(--honey); white-space: nowrap }
 
 .help { width: min(40rem, 100vw - 1rem); max-width: none; line-height: 1.35 }
 .help span { display: inline-flex; align-items: center; gap: 0.2em; vertical-align: bottom }
 .help p { margin: 0.7rem 0 0; color: inherit }
 
-@media (height < 46rem) {
-  .prologue { bottom: 0.3rem; max-width: none; padding: 0.3rem; font-size: 0.92rem }
-  .prologue h2 { font-size: 1.1rem }
+/* The goal lies over the foot of a large tree, where few have been born yet. */
+@media (width >= 80rem) and (height >= 40rem) {
+  .prologue { position: absolute; inset: auto 1rem 0.3rem; grid-area: auto; margin: auto }
 }
 
-@media (width < 64rem) {
-  .prologue {
-    position: static;
-    max-width: none;
-    margin: 0.4rem;
-    padding: 0.5rem;
-    font-size: 0.9rem;
-  }
-  .prologue h2 { font-size: 1.05rem }
+@media (width >= 80rem) and (height >= 46rem) {
+  .prologue { bottom: 0.7rem; max-width: 42rem; padding: 0.55rem 1.2rem; font-size: 1rem }
+  .prologue h2 { font-size: 1.35rem }
+}
+
+@media (height < 46rem) and (width < 46rem), (height < 38rem) {
+  .prologue, .prophecy { font-size: 0.78rem }
+  .prologue { position: relative; margin-top: -1.3rem } /* Over the sixth generation's row. */
+  .prologue h2 { font-size: 0.92rem }
+  .prologue p { margin-top: 0.1rem; line-height: 1.15 }
+  .prophecy { padding: 0.15rem 0.4rem; line-height: 1.15 }
 }

@@ -7,7 +7,6 @@ import ./herald { title }
 import ./keys
 import ./kinship { relations }
 
-// This lies over the foot of the tree, where few have been born yet.
 pub view Prologue() {
   live monarch = game.current.person(game.kingdom.first_monarch)
   live relation =

@@ -32,3 +32,14 @@ nav button[aria-pressed="true"] {
   h1 { font-size: 1.4rem }
   nav { order: 1; width: 100% }
 }
+
+@media (height < 46rem) and (width < 72rem), (height < 38rem) {
+  nav { --bees-width: 2.4rem }
+  nav button { grid-template-rows: auto 0.8rem; padding: 0.1rem 0.5rem; font-size: 0.88rem }
+}
+
+@media (height < 38rem) and (width >= 34rem), (height < 46rem) and (46rem <= width < 72rem) {
+  header { flex-wrap: nowrap; column-gap: 0.5rem; height: var(--masthead-height) }
+  h1 { font-size: 1.1rem }
+  nav { order: 0; width: auto }
+}

@@ -1,5 +1,12 @@
 .tapestry {
   position: relative;
+  display: grid;
+  flex: auto;
+  grid-template:
+    "almanac gazette" auto
+    "picture picture" minmax(0, 1fr)
+    "goal goal" auto / auto minmax(0, 1fr);
+  min-height: 0;
   border: 3px double #a8863a;
   border-radius: 10px;
   background:
@@ -9,24 +16,26 @@
     var(--cloth);
 }
 
-.picture { height: 100% }
+.picture { grid-area: picture; position: relative }
+.picture > :global(*) { position: absolute; inset: 0 }
 
 /* The zoom buttons go at the top, where the tree is narrow and they cover nobody. */
-.picture :global(div:has(> button)) { inset: 0.7rem auto auto 13rem }
+.picture :global(div:has(> button)) { inset: 0 auto auto 0.4rem }
 .picture :global(button) { border: none; background: #17413a; color: var(--parchment) }
 
 p, ul, li { margin: 0 }
 
-.almanac, .gazette {
-  position: absolute;
-  z-index: 1;
-  top: 0.7rem;
-  font-size: 0.92rem;
-  pointer-events: none;
+.almanac, .gazette { padding: 0.3rem 0.7rem; font-size: 0.92rem; line-height: 1.25 }
+.almanac {
+  grid-area: almanac;
+  display: grid;
+  grid-template-columns: auto 1fr;
+  column-gap: 0.8rem;
+  align-content: start;
+  align-items: end;
 }
-.almanac { left: 1.1rem }
-.year { font-size: 3rem; font-variant-numeric: tabular-nums; line-height: 1 }
-.candle { width: 10.5rem; margin: 0.2rem 0; border-radius: 3px; background: #ffffff1f }
+.year { grid-row: span 2; font-size: 2.3rem; font-variant-numeric: tabular-nums; line-height: 1 }
+.candle { margin: 0.2rem 0; border-radius: 3px; background: #ffffff1f }
 .candle div {
   height: 5px;
   border-radius: inherit;
@@ -34,12 +43,13 @@ p, ul, li { margin: 0 }
   transition: width 0.4s linear;
 }
 
-.gazette { right: 0.9rem; padding: 0 }
+.gazette { grid-area: gazette }
 .gazette li {
   display: flex;
   align-items: center;
   justify-content: end;
   gap: 0.4rem;
+  white-space: nowrap;
   animation: announce 0.5s;
 }
 .gazette li + li { opacity: 0.65 }
@@ -50,16 +60,50 @@ p, ul, li { margin: 0 }
   .gazette li:nth-child(n + 4) { display: none }
 }
 
+/* A large tree leaves room for the date and the news in its corners. */
+@media (width >= 80rem) and (height >= 40rem) {
+  .almanac, .gazette {
+    position: absolute;
+    z-index: 1;
+    top: 0.4rem;
+    grid-area: auto;
+    display: block;
+    line-height: inherit;
+    pointer-events: none;
+  }
+  .almanac { left: 0.4rem }
+  .gazette { right: 0.2rem }
+  .year { font-size: 3rem }
+  .candle { width: 10.5rem }
+  .picture :global(div:has(> button)) { inset: 0.7rem auto auto 14rem }
+}
+
 @media (width < 64rem) {
-  .picture { height: auto; aspect-ratio: 1000 / 570 }
+  .picture::before { content: ""; display: block; aspect-ratio: 1000 / 570 }
 }
 
 @media (width < 46rem) {
-  .almanac, .gazette { position: static; padding: 0.4rem 0.7rem 0 }
-  .almanac { display: grid; grid-template-columns: auto 1fr; column-gap: 0.8rem; align-items: end }
-  .year { grid-row: span 2; font-size: 2.3rem }
-  .candle { width: auto }
-  .picture :global(div:has(> button)) { inset: 0 auto auto 0.4rem }
-  .gazette li { justify-content: center; white-space: nowrap }
+  .tapestry {
+    grid-template: "almanac" "gazette" "picture" minmax(0, 1fr) "goal" / minmax(0, 1fr);
+  }
+  .gazette { padding-block: 0 0.1rem }
+  .gazette li { justify-content: center }
+  .gazette li + li { display: none }
+}
+
+/* The words go underneath, which also leaves room for a tooltip below the youngest. */
+@media (height < 38rem) and (width >= 34rem) {
+  .tapestry {
+    grid-template:
+      "picture picture" minmax(0, 1fr)
+      "goal goal" auto
+      "almanac gazette" auto / auto minmax(0, 1fr);
+  }
+  .picture :global(div:has(> button)) { inset: 0.2rem auto auto 0.2rem }
+  .almanac, .gazette { padding: 0.1rem 0.4rem 0.2rem; font-size: 0.75rem }
+  .almanac { column-gap: 0.4rem }
+  .year { font-size: 1.8rem }
+  .gazette { align-self: center; padding-left: 0; line-height: 1.1 }
+  .gazette li { justify-content: end; text-align: end; white-space: normal }
   .gazette li + li { display: none }
 }

@@ -1,4 +1,4 @@
-// The tree in its frame, with the date and the news in the corners that it leaves empty.
+// The tree in its frame, with the date and the news.
 import extra/zoomable { Zoomable }
 import ./calendar { days_a_year, year_of }
 import ./emblem { InlineEmblem }

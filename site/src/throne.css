@@ -101,11 +101,17 @@ button:focus-visible { outline: 2px solid var(--parchment); outline-offset: 3px 
 
 @keyframes step-up { from { opacity: 0; translate: 1rem } }
 
-@media (width < 64rem) {
-  .throne { position: sticky; z-index: 2; bottom: 0; order: 1 }
+@media (width < 64rem) and (height >= 34rem) {
+  .throne {
+    position: sticky;
+    z-index: 2;
+    bottom: var(--gap);
+    order: 1;
+    outline: var(--gap) solid var(--deep-cloth);
+  }
 }
 
-@media (width < 46rem) {
+@media (width < 46rem), (height < 38rem) {
   .throne {
     --miniature-size: 2.2rem;
     grid-template: "advice" "forecast" "power" / minmax(0, 1fr);
@@ -122,4 +128,37 @@ button:focus-visible { outline: 2px solid var(--parchment); outline-offset: 3px 
   button { height: 3.2rem; font-size: 1.45rem }
   .seals { flex-wrap: wrap; align-content: center; row-gap: 0 }
   .seals :last-child { width: 100%; text-align: center }
+}
+
+/* Beside the tree, the forecast has two rows. */
+@media (height < 38rem) and (width >= 34rem) {
+  .throne {
+    --miniature-size: clamp(2.2rem, 9vh, 2.9rem);
+    grid-template-rows: minmax(3.4rem, auto) auto auto;
+    align-content: space-evenly;
+    gap: 0.5rem;
+    padding: 0.4rem 0.3rem;
+  }
+  .advice { align-self: center }
+  .forecast {
+    flex-wrap: wrap;
+    justify-content: start;
+    align-content: start;
+    height: calc(2 * var(--miniature-size) + 3.8rem);
+    margin-top: 0.2rem;
+  }
+  .forecast li { flex-basis: 25%; height: 50%; font-size: min(1.1em, 5.4cqi) }
+  .power { grid-template-columns: 1fr; gap: 0.6rem; padding: 0 0.3rem }
+  .seals { gap: 0.2rem; font-size: 0.88rem }
+  .seals :last-child { width: auto }
+  .seal { width: 1rem; height: 1rem }
+}
+
+@media (height < 38rem) and (34rem <= width < 64rem) {
+  .throne {
+    position: sticky;
+    inset: var(--gap) auto auto;
+    grid-area: 2 / 2 / -1;
+    height: calc(100dvh - var(--masthead-height) - 3 * var(--gap));
+  }
 }
