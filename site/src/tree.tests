@@ -1,5 +1,5 @@
 import test_tabs { BrowserTab, css, role, wait }
-import ./app { kingdom, relative, tab_into_tree }
+import ./app { relative, tab_into_tree }
 import ./window { is_inside, open_at }
 
 with test_tabs
@@ -24,4 +24,43 @@ test "a zoomed tree moves to show whoever the keyboard reaches" {
   expect tab.is_focused(relative("Tabitha"))
   expect is_framed(tab, face("Tabitha")) and zoom_of(tab) == "4.00"
   expect is_framed(tab, role(:tooltip))
+}
+
+// The pointer rests on the tree, so other faces pass under it.
+test "at any zoom, the keyboard's relative is in the frame and described, and the page stays put" {
+  set_time_limit(4m)
+  (width, height, clicks) = each((1366, 768, 2), (360, 640, 2), (844, 390, 1))
+  tab = open_at(width, height)
+  tab.click("Begin")
+  wait(10s)
+  tab.press("p")
+  for _ in 0..clicks { tab.click("Zoom in") }
+  zoom = zoom_of(tab)
+  tab.hover(css(".picture"))
+  tab_into_tree(tab)
+  for _ in 0..tab.count(css(".relative")) {
+    wait(250ms)
+    expect is_framed(tab, css(".relative:focus .frame")) and zoom_of(tab) == zoom
+    expect tab.texts(role(:tooltip)) == [tab.name_of(css(".relative:focus"))]
+    expect tab.bounding_box(css("header")).y >= 0.0
+    tab.press("left")
+  }
+}
+
+test "pointing at someone, clicking or tapping describes them and moves nothing" {
+  set_time_limit(120s)
+  tab = open_at(1366, 768)
+  tab.click("Zoom in")
+  tab_into_tree(tab)
+  tab.press("left")
+  before = tab.bounding_box(css(".tree"))
+  match each("point", "click", "tap") {
+    "point" => tab.hover(face("Fulk"))
+    "click" => tab.click(face("Fulk"))
+    else => tab.tap(face("Fulk"))
+  }
+
+  wait(1s)
+  expect tab.texts(role(:tooltip)) == [tab.name_of(relative("Fulk"))]
+  expect tab.bounding_box(css(".tree")) == before
 }
