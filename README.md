@@ -42,6 +42,7 @@ Decided by the owner:
 - A golden opening is about today only, so following one too late may end the line. None is hidden, and the help says that an opening can close between two presses.
 - The whole tree fits a short window. From 360 by 640 upright, or 640 by 360 sideways, the year, the unzoomed tree, the forecast, the button and the seals are in view without scrolling. So is the goal before the game begins, and the astrologer's years once asked for. None covers another, except that the goal may lie over the tree's foot. The parchments may need scrolling to.
 - The button's panel never hides the family.
+- When the keyboard reaches a relative, a zoomed tree moves to show that face, at the same zoom. Pointing at someone moves nothing.
 - Every tooltip but the founder's ends by naming the parents who are on the tree, in the order that the news does. While it shows, the lines to those parents stand out.
 - The monarch's and the beekeeper's names on the tree are at least 10 pixels high, and clear of other names. Other names may be left out until zooming makes room.
 - The gold arrow never strikes through a name, and the year and the news can be read over a zoomed tree.

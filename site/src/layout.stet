@@ -57,6 +57,18 @@ fn push_right(wishes: [Int], gap: Int) -> List<Int> {
 
 fn mirror(positions: [Int]) -> List<Int> { positions.reversed().map(x => width - x) }
 
+// How far across and down a frame a place is, from 0 to 1, when the drawing is fitted in its middle.
+pub fn share_of_frame(place: Point, frame_width: F64, frame_height: F64) -> (F64, F64) {
+  scale = min(frame_width / F64(width), frame_height / F64(height))
+  (
+    0.5 + F64(place.x - width / 2) * scale / frame_width,
+    0.5 + F64(place.y - height / 2) * scale / frame_height,
+  )
+}
+
+expect share_of_frame(Point { x: 0, y: 0 }, 2000.0, 570.0) == (0.25, 0.0)
+expect share_of_frame(Point { x: 1000, y: 570 }, 500.0, 570.0) == (1.0, 0.75)
+
 // The path from under a parent's name to the top of a child's portrait.
 pub fn descent_path(parent: Point, child: Point) -> Text {
   (start, end) = (parent.y + 41, child.y - 20)

@@ -1,11 +1,10 @@
 // The tree in its frame, with the date and the news.
-import extra/zoomable { Zoomable }
 import ./calendar { days_a_year, year_of }
 import ./emblem { InlineEmblem }
 import ./game
 import ./guidance { Prologue }
 import ./news
-import ./tree { Introduction, Tree }
+import ./tree { Introduction, ZoomableTree }
 
 const notices_shown = 4
 
@@ -15,9 +14,7 @@ pub view Tapestry() {
   <div class="tapestry">
     <Almanac/>
     <Gazette/>
-    <div class="picture">
-      <Zoomable label="Family tree" fills={true} most={4.0}><Tree/></Zoomable>
-    </div>
+    <div class="picture"><ZoomableTree/></div>
     <Introduction/>
     if game.phase == :waiting { <Prologue/> }
   </div>

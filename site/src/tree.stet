@@ -1,4 +1,6 @@
 // The family tree, as it stands today.
+import page
+import extra/zoomable { Zoom, Zoomable }
 import widgets/floating
 import widgets/list_keys
 import ./emblem { Emblem }
@@ -15,6 +17,11 @@ live born = game.kingdom.family.people.count(person => person.born <= game.curre
 // The relative whose tooltip is showing.
 var inspected: Id? = none
 
+var zoom = Zoom.new()
+
+// When the keyboard moves the tree, faces pass under the pointer, and nobody is pointing at those.
+var is_pointer_idle = false
+
 // Starting over takes children off the tree, and the pointer is then never heard to leave them.
 task forget_the_unborn {
   run while @inspected is some(id) and id >= @born
@@ -22,7 +29,13 @@ task forget_the_unborn {
   @inspected = none
 }
 
-pub view Tree() {
+pub view ZoomableTree() {
+  <Zoomable id="tree-frame" label="Family tree" fills={true} most={4.0} zoom={edit @zoom}>
+    <Tree/>
+  </Zoomable>
+}
+
+view Tree() {
   <svg
     class="tree"
     viewBox="0 0 {layout.width} {layout.height}"
@@ -118,9 +131,13 @@ view Relative(id: Id, place: Point) {
     tabindex={if id == (@inspected else game.kingdom.beekeeper) { 0 } else { -1 }}
     aria-label={@introduction}
     transform="translate({place.x} {place.y})"
-    on.pointerenter={@inspected = id}
-    on.pointerleave={look_away_from(id)}
-    on.focus={@inspected = id}
+    on.pointerenter={if not @is_pointer_idle { inspect(id) }}
+    on.pointermove={if @is_pointer_idle { inspect(id) }}
+    on.pointerleave={if not @is_pointer_idle { look_away_from(id) }}
+    on.focus={
+      inspect(id)
+      follow_keyboard_to(id)
+    }
     on.blur={look_away_from(id)}
     on.keydown={move_focus(id, event)}
   >
@@ -139,6 +156,30 @@ view Relative(id: Id, place: Point) {
       <g class="ship" transform="translate(18 13)"><Emblem occasion={:emigration}/></g>
     }
   </g>
+}
+
+fn inspect(id: Id) {
+  @inspected = id
+  @is_pointer_idle = false
+}
+
+// A click or a tap gives the focus too, but without its ring.
+fn follow_keyboard_to(id: Id) {
+  if @zoom.scale == 1.0 or not page.exists("#relative-{id}:focus-visible") { return }
+  frame = page.rect(".tree") else return
+  (x, y) = layout.share_of_frame(@places[id], frame.width, frame.height)
+  @zoom = Zoom.new(scale: @zoom.scale, x: x, y: y)
+  @is_pointer_idle = true
+  undo_scroll()
+}
+
+// The browser scrolls the page toward where the face was, before the tree has moved.
+action undo_scroll() {
+  restart if running
+
+  _ = await Window.next_frame()
+  Window.scroll("html", 0, 0)
+  Window.scroll_into_view("tree-frame")
 }
 
 fn look_away_from(id: Id) {

@@ -35,16 +35,31 @@ test "at any zoom, the keyboard's relative is in the frame and described, and th
   wait(10s)
   tab.press("p")
   for _ in 0..clicks { tab.click("Zoom in") }
-  zoom = zoom_of(tab)
+  scale = zoom_of(tab)
   tab.hover(css(".picture"))
   tab_into_tree(tab)
   for _ in 0..tab.count(css(".relative")) {
     wait(250ms)
-    expect is_framed(tab, css(".relative:focus .frame")) and zoom_of(tab) == zoom
+    expect is_framed(tab, css(".relative:focus .frame")) and zoom_of(tab) == scale
     expect tab.texts(role(:tooltip)) == [tab.name_of(css(".relative:focus"))]
     expect tab.bounding_box(css("header")).y >= 0.0
     tab.press("left")
   }
+}
+
+test "Tab comes back to a beekeeper who is far below the frame" {
+  set_time_limit(120s)
+  tab = open_at(844, 390)
+  tab.set_reduced_motion(false)
+  for _ in 0..2 { tab.click("Zoom in") }
+  tab_into_tree(tab)
+  tab.press("home")
+  wait(1s)
+  expect is_framed(tab, face("Clovis")) and not is_framed(tab, face("Ludwig"))
+  tab_into_tree(tab)
+  wait(1s)
+  expect is_framed(tab, face("Ludwig")) and is_framed(tab, role(:tooltip))
+  expect tab.bounding_box(css("header")).y >= 0.0
 }
 
 test "pointing at someone, clicking or tapping describes them and moves nothing" {
