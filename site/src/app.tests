@@ -461,7 +461,8 @@ test "pointing at someone says why they aren't in line" {
   tab = open_tab("/")
   tab.hover(relative("Ludwig"))
   wait(1s)
-  expect tab.texts(role(:tooltip)) == ["Ludwig, age 18. Too distant, at 6 steps from the monarch."]
+  expect tab.texts(role(:tooltip))
+    == ["Ludwig, age 18. Too distant, at 6 steps from the monarch. Child of Emmeline."]
 }
 
 test "an heir who dies under the pointer is no longer said to be in line" {
@@ -469,7 +470,7 @@ test "an heir who dies under the pointer is no longer said to be in line" {
   tab = play_for(1s)
   tab.hover(relative("Horace"))
   wait(6s)
-  expect tab.texts(role(:tooltip)) == ["Horace, 1218–1275."]
+  expect tab.texts(role(:tooltip)) == ["Horace, 1218–1275. Child of Sigmund."]
 }
 
 test "whoever is pointed at is described as they are now, through years, presses and a restart" {
@@ -487,7 +488,8 @@ test "a tooltip goes with the pointer, on Escape, or with the child whom it desc
   set_time_limit(120s)
   tab = play_for(6s)
   tab.hover(relative("Pepin"))
-  expect tab.texts(role(:tooltip)) == ["Pepin, age 0. In line, at 1 step from the monarch."]
+  expect tab.texts(role(:tooltip))
+    == ["Pepin, age 0. In line, at 1 step from the monarch. Child of Quentin and Tabitha."]
   way = each("pointer", "escape", "r")
   if way == "pointer" { tab.hover(css("h1")) } else { tab.press(way) }
   expect tab.texts(role(:tooltip)).is_empty()
@@ -503,7 +505,8 @@ pub fn tab_into_tree(tab: BrowserTab) {
 test "a player with no mouse can find out why the beekeeper isn't in line" {
   tab = open_tab("/")
   if each("keys", "finger") == "keys" { tab_into_tree(tab) } else { tab.tap(relative("Ludwig")) }
-  expect tab.texts(role(:tooltip)) == ["Ludwig, age 18. Too distant, at 6 steps from the monarch."]
+  expect tab.texts(role(:tooltip))
+    == ["Ludwig, age 18. Too distant, at 6 steps from the monarch. Child of Emmeline."]
 }
 
 test "the keyboard reaches the words of everyone on the tree, including those born in play" {
@@ -739,7 +742,8 @@ test "the goal is given until the game begins" {
 
 test "a shared child is no route between cousins, and the help says which routes count" {
   tab = play_for(6s)
-  expect tab.name_of(relative("Tabitha")).ends_with("Too distant, at 6 steps from the monarch.")
+  expect tab.name_of(relative("Tabitha"))
+    .ends_with("Too distant, at 6 steps from the monarch. Child of Emmeline.")
   tab.click("How to play")
   expect tab.has_text(css("dialog"), "by the shortest route through a shared ancestor")
 }
@@ -851,7 +855,8 @@ test "the player is told when the beekeeper has outlived the law's age limit" {
   expect not tab.is_visible(warning)
   wait(1s)
   expect tab.is_visible(warning)
-  expect tab.attribute(relative("Aldith"), "aria-label") == "Aldith, age 50. Too old to succeed."
+  expect tab.attribute(relative("Aldith"), "aria-label")
+    == "Aldith, age 50. Too old to succeed. Child of Gudrun."
 }
 
 test "the page survives random use" {

@@ -84,6 +84,12 @@ pub fn Family.set_wedding(edit self, id: Id, take wedding: Wedding) {
 
 pub fn Family.set_death(edit self, id: Id, day: Day) { @people[id].dies = day }
 
+// As in "Dora and Edgar". This is none for the founder.
+pub fn Family.name_parents(self, child: Person) -> Text? {
+  if child.parents == :unknown { return none }
+  child.parents.ids().map(id => @people[id].name).join(" and ")
+}
+
 // The founder's generation is 0.
 pub fn Family.generation(self, id: Id) -> Int {
   match @people[id].parents {

@@ -44,6 +44,11 @@ fn merit(court: Court, id: Id) -> Text {
 }
 
 pub fn introduce(realm: Realm, id: Id) -> Text {
+  parents = realm.kingdom.family.name_parents(realm.person(id)) else return standing(realm, id)
+  "{standing(realm, id)} Child of {parents}."
+}
+
+fn standing(realm: Realm, id: Id) -> Text {
   person = realm.person(id)
   if not person.is_alive(realm.day) {
     return "{person.name}, {year_of(person.born)}–{year_of(person.dies)}."

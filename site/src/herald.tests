@@ -1,6 +1,8 @@
+import ./atlas { Land }
 import ./calendar { years }
 import ./fixtures { ada, clara, edgar, greta, hilda, ivo, small_kingdom }
 import ./law { Custom, Law, Preference }
+import ./news { notices }
 import ./realm { Kingdom }
 
 test "everyone is told why they're in line or out of it" {
@@ -9,11 +11,11 @@ test "everyone is told why they're in line or out of it" {
   realm.abdicate()
   expect [ada, clara, edgar, greta, hilda, ivo].map(id => introduce(realm, id)) == [
     "Ada, 0–70.",
-    "Clara, age 49. Abdicated, and is barred for good.",
-    "Edgar, age 29. On the throne, for now.",
-    "Greta, age 25. Married abroad, and is barred for good.",
-    "Hilda, age 6. In line, at 1 step from the monarch.",
-    "Ivo, age 4. Too distant, at 5 steps from the monarch.",
+    "Clara, age 49. Abdicated, and is barred for good. Child of Ada.",
+    "Edgar, age 29. On the throne, for now. Child of Clara.",
+    "Greta, age 25. Married abroad, and is barred for good. Child of Clara.",
+    "Hilda, age 6. In line, at 1 step from the monarch. Child of Dora and Edgar.",
+    "Ivo, age 4. Too distant, at 5 steps from the monarch. Child of Felix.",
   ]
 }
 
@@ -30,11 +32,21 @@ test "someone whom a custom passes over is told which" {
   })
 
   expect reasons == [
-    "Hilda, age 1. Too young to succeed.",
+    "Hilda, age 1. Too young to succeed. Child of Dora and Edgar.",
     "Ada, age 66. Too old to succeed.",
-    "Edgar, age 24. Barred for having married.",
-    "Greta, age 20. Passed over, being of the monarch's sex.",
+    "Edgar, age 24. Barred for having married. Child of Clara.",
+    "Greta, age 20. Passed over, being of the monarch's sex. Child of Clara.",
   ]
+}
+
+test "in each land, everyone's parents are named as the news of their birth named them" {
+  var realm = Realm(Land.all[each(0..6)].kingdom())
+  realm.advance_to(realm.kingdom.last_day())
+  births = notices(realm.kingdom.family).filter(notice => notice.occasion == :birth)
+  for id, birth in births {
+    expect introduce(realm, id).cut_text(". Child of ").1.map(it => Text(it))
+      == birth.text.cut_text(" is born to ").1.map(it => "{it}.")
+  }
 }
 
 expect join_routes(["first cousin", "first cousin"]) == "first cousin twice over"

@@ -57,7 +57,8 @@ fn push_right(wishes: [Int], gap: Int) -> List<Int> {
 
 fn mirror(positions: [Int]) -> List<Int> { positions.reversed().map(x => width - x) }
 
-// How far across and down a frame a place is, from 0 to 1, when the drawing is fitted in its middle.
+// How far across and down a frame a place is, from 0 to 1, when the drawing is fitted in its
+// middle.
 pub fn share_of_frame(place: Point, frame_width: F64, frame_height: F64) -> (F64, F64) {
   scale = min(frame_width / F64(width), frame_height / F64(height))
   (

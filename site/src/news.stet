@@ -26,11 +26,10 @@ pub fn notices(family: Family) -> List<Notice> {
 }
 
 fn birth_notice(family: Family, child: Person) -> Notice {
-  parents = child.parents.ids().map(id => family.people[id].name).join(" and ")
-  text = if parents.is_empty() {
-    "{child.name} is born"
-  } else {
+  text = if family.name_parents(child) is some(parents) {
     "{child.name} is born to {parents}"
+  } else {
+    "{child.name} is born"
   }
 
   Notice { day: child.born, occasion: :birth, text }

@@ -23,6 +23,9 @@
 .picture :global(div:has(> button)) { inset: 0 auto auto 0.4rem }
 .picture :global(button) { border: none; background: #17413a; color: var(--parchment) }
 
+/* A tooltip may lie over the big button, and mustn't take a press. */
+.tapestry :global(#introduction) { pointer-events: none }
+
 p, ul, li { margin: 0 }
 
 .almanac, .gazette { padding: 0.3rem 0.7rem; font-size: 0.92rem; line-height: 1.25 }
@@ -100,6 +103,7 @@ p, ul, li { margin: 0 }
       "almanac gazette" auto / auto minmax(0, 1fr);
   }
   .picture :global(div:has(> button)) { inset: 0.2rem auto auto 0.2rem }
+  .tapestry :global([role="tooltip"]) { padding: 0.1rem 0.4rem; font-size: 0.8rem; line-height: 1.1 }
   .almanac, .gazette { padding: 0.1rem 0.4rem 0.2rem; font-size: 0.75rem }
   .almanac { column-gap: 0.4rem }
   .year { font-size: 1.8rem }

@@ -9,6 +9,8 @@ text { text-anchor: middle }
   animation: draw 0.7s;
 }
 .descent.tangled { stroke: #b9788a }
+.descent.traced { stroke: #fff; stroke-width: 4 }
+.tree:has(.traced) :is(.descent:not(.traced), .expected, .marriage) { opacity: 0.35 }
 .expected { fill: none; stroke: #6f9a8a; stroke-dasharray: 2 4 }
 .marriage {
   fill: none;

@@ -67,7 +67,7 @@ pub view Introduction() {
       key={id}
       id="introduction"
       anchor={:element("#relative-{id}")}
-      placement={floating.Placement { align: :center }}
+      placement={floating.Placement { align: :center, gap: 2, window_padding: 2 }}
     >
       <div role="tooltip">{introduce(game.current, id)}</div>
     </floating.Panel>
@@ -82,6 +82,7 @@ view Ties(id: Id) {
     <path
       class="descent"
       class.tangled={@person.parents is :two(_, _)}
+      class.traced={@inspected == id}
       pathLength="1"
       d={descent_path(@places[parent], @places[id])}
     />

@@ -1,6 +1,6 @@
 import test_tabs { BrowserTab, css, role, wait }
-import ./app { relative, tab_into_tree }
-import ./window { is_inside, open_at }
+import ./app { kingdom, numbers, play_for, relative, tab_into_tree }
+import ./window { are_clear, boxes, is_inside, open_at }
 
 with test_tabs
 
@@ -24,6 +24,8 @@ test "a zoomed tree moves to show whoever the keyboard reaches" {
   expect tab.is_focused(relative("Tabitha"))
   expect is_framed(tab, face("Tabitha")) and zoom_of(tab) == "4.00"
   expect is_framed(tab, role(:tooltip))
+  expect tab.texts(role(:tooltip))
+    == ["Tabitha, age 16. Too distant, at 6 steps from the monarch. Child of Emmeline."]
 }
 
 // The pointer rests on the tree, so other faces pass under it.
@@ -42,6 +44,7 @@ test "at any zoom, the keyboard's relative is in the frame and described, and th
     wait(250ms)
     expect is_framed(tab, css(".relative:focus .frame")) and zoom_of(tab) == scale
     expect tab.texts(role(:tooltip)) == [tab.name_of(css(".relative:focus"))]
+    expect are_clear(boxes(tab, ".traced"), boxes(tab, "#introduction"))
     expect tab.bounding_box(css("header")).y >= 0.0
     tab.press("left")
   }
@@ -59,6 +62,7 @@ test "Tab comes back to a beekeeper who is far below the frame" {
   tab_into_tree(tab)
   wait(1s)
   expect is_framed(tab, face("Ludwig")) and is_framed(tab, role(:tooltip))
+  expect are_clear(boxes(tab, ".traced"), boxes(tab, "#introduction"))
   expect tab.bounding_box(css("header")).y >= 0.0
 }
 
@@ -78,4 +82,46 @@ test "pointing at someone, clicking or tapping describes them and moves nothing"
   wait(1s)
   expect tab.texts(role(:tooltip)) == [tab.name_of(relative("Fulk"))]
   expect tab.bounding_box(css(".tree")) == before
+}
+
+fn are_traced(tab: BrowserTab, child: Str, parents: [Str]) -> Bool {
+  to = numbers(tab.attribute(relative(child), "transform"))
+  tab.count(css(".traced")) == parents.size and parents.all(parent => {
+    from = numbers(tab.attribute(relative(parent), "transform"))
+    tab.count(css(".traced[d^='M {from[0]} {from[1] + 41} '][d$=' {to[0]} {to[1] - 20}']")) == 1
+  })
+}
+
+test "a tooltip names the parents, and just the lines to them stand out while it shows" {
+  set_time_limit(120s)
+  tab = play_for(6s)
+  tab.hover(face("Pepin"))
+  expect tab.texts(role(:tooltip))
+    == ["Pepin, age 0. In line, at 1 step from the monarch. Child of Quentin and Tabitha."]
+  expect are_traced(tab, "Pepin", ["Quentin", "Tabitha"])
+  tab.hover(face("Clovis"))
+  expect tab.texts(role(:tooltip)) == ["Clovis, 1157–1231."] and are_traced(tab, "Clovis", [])
+  tab.hover(face("Horace"))
+  expect tab.texts(role(:tooltip)) == ["Horace, 1218–1275. Child of Sigmund."]
+  expect are_traced(tab, "Horace", ["Sigmund"])
+  tab.press("escape")
+  expect are_traced(tab, "Horace", [])
+}
+
+test "the youngest generation's tooltips don't cover the lines to their parents" {
+  set_time_limit(120s)
+  tab = open_at(1366, 768)
+  tab.click(kingdom("Proboscia"))
+  tab.click("Begin")
+  wait(37.5s)
+  tab.press("p")
+  for (width, height) in [(1366, 768), (360, 640), (640, 360), (844, 390), (1280, 560)] {
+    tab.hover(css("h1"))
+    tab.resize(width, height)
+    tab.hover(face("Rowena"))
+    wait(250ms)
+    expect tab.has_text(role(:tooltip), "Child of Winifred and Ethelred.")
+    expect are_traced(tab, "Rowena", ["Winifred", "Ethelred"])
+    expect are_clear(boxes(tab, ".traced"), boxes(tab, "#introduction"))
+  }
 }
