@@ -17,7 +17,7 @@
 }
 
 .picture { grid-area: picture; position: relative }
-.picture > :global(*) { position: absolute; inset: 0 }
+.picture > :global(*) { position: absolute; inset: 0; container-type: size }
 
 /* The zoom buttons go at the top, where the tree is narrow and they cover nobody. */
 .picture :global(div:has(> button)) { inset: 0 auto auto 0.4rem }

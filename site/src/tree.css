@@ -1,4 +1,16 @@
-.tree { display: block; width: 100%; height: 100%; user-select: none }
+@property --unit { syntax: "<length>"; inherits: true; initial-value: 1px }
+
+/* The canvas's em is drawn 100 pixels long at any zoom, so a query in ems asks how large it looks. */
+.canvas { container-type: size; width: 100cqw; height: 100cqh; font-size: calc(100px / var(--zoom)) }
+.tree {
+  --unit: calc(min(100cqw / 1000, 100cqh / 570) * var(--zoom)); /* How long the drawing's unit looks. */
+  display: block;
+  width: 100%;
+  height: 100%;
+  /* The leads' names look at least 10.8 pixels high. The tangent divides one length by another. */
+  font-size: clamp(13.5px, 1px * tan(atan2(10.8px, var(--unit))), 60px);
+  user-select: none;
+}
 text { text-anchor: middle }
 
 .descent {
@@ -50,7 +62,17 @@ marker { fill: var(--honey) }
 :is(.in-line, .on-path) .name { fill: var(--parchment) }
 .lead .medallion { scale: 1.12 }
 .lead .frame { fill: transparent; stroke: var(--honey); stroke-width: 3 }
-.lead .name { fill: var(--honey); font-weight: 700 }
+.lead .name {
+  --wish: clamp(var(--from), var(--x) - var(--width) / 2, var(--to) - var(--width));
+  --start: clamp(var(--before), var(--wish), 1000px - var(--after) - var(--width));
+  fill: var(--honey);
+  font-size: 1em;
+  font-weight: 700;
+  stroke-width: 0.3em;
+  /* It grows downward, as far as the picture's foot allows, and sideways within its Berth. */
+  translate: calc(var(--start) + var(--width) / 2 - var(--x))
+    min(0.7 * (1em - 13.5px), 533px - var(--y) - 0.3em);
+}
 .dead .medallion { scale: 0.8; filter: saturate(0.45) }
 .dead .frame { fill: #10302bb8; stroke: #3a5a51 }
 .dead .name { fill: #7c998f; font-style: italic }
@@ -69,6 +91,18 @@ marker { fill: var(--honey) }
 .orbit { animation: orbit 3s linear infinite }
 .orbit:nth-child(2) { transform: rotate(130deg); animation-duration: 4.1s }
 .orbit:nth-child(3) { transform: rotate(250deg); animation-duration: 5.3s }
+
+/* Below 0.8 of its size, the leads' names grow. Below 0.55, the others are too small to read.
+   Neither happens in a large window, and saying so spares most tests from needing Chromium. */
+@media (width < 80rem), (height < 50rem) {
+  @container (width < 8em) or (height < 4.56em) {
+    .crowded { display: none }
+  }
+
+  @container (width < 5.5em) or (height < 3.135em) {
+    .relative:not(.lead) .name { display: none }
+  }
+}
 
 @keyframes appear { from { opacity: 0 } }
 @keyframes draw { from { stroke-dashoffset: 1 } }

@@ -8,11 +8,16 @@ import ./family { Id }
 import ./game
 import ./herald { introduce }
 import ./layout { Point, arch_path, descent_path }
+import ./lettering { Berth, Label }
 import ./news
 import ./portrait { Bee, Crown, Likeness, Portrait }
 
 live places = layout.arrange(game.kingdom.family)
 live born = game.kingdom.family.people.count(person => person.born <= game.current.day)
+
+live leads = [game.current.monarch else game.kingdom.beekeeper, game.kingdom.beekeeper].map(
+  id => Label(game.kingdom.family.people[id].name, @places[id])
+)
 
 // The relative whose tooltip is showing.
 var inspected: Id? = none
@@ -31,7 +36,7 @@ task forget_the_unborn {
 
 pub view ZoomableTree() {
   <Zoomable id="tree-frame" label="Family tree" fills={true} most={4.0} zoom={edit @zoom}>
-    <Tree/>
+    <div class="canvas" style.--zoom="{@zoom.scale}"><Tree/></div>
   </Zoomable>
 }
 
@@ -146,7 +151,7 @@ view Relative(id: Id, place: Point) {
       <Portrait of={Likeness(game.current, id)}/>
       <circle class="frame" r="22"/>
     </g>
-    <text class="name" y="37">{@person.name}</text>
+    <Name text={@person.name} place={place}/>
     if @position is some(position) {
       <g class="position" class.first={position == 0} transform="translate(-19 -16)">
         <circle r="9"/>
@@ -157,6 +162,29 @@ view Relative(id: Id, place: Point) {
       <g class="ship" transform="translate(18 13)"><Emblem occasion={:emigration}/></g>
     }
   </g>
+}
+
+view Name(text: Str, place: Point) {
+  live label = Label(text, place)
+  live berth = Berth(@label, @leads)
+
+  if @leads.has(@label) {
+    <text
+      class="name"
+      y="37"
+      style.--x="{place.x}px"
+      style.--y="{place.y}px"
+      style.--width="{@label.ems}em"
+      style.--from="{@berth.from}px"
+      style.--to="{@berth.to}px"
+      style.--before="{@berth.ems_before}em"
+      style.--after="{@berth.ems_after}em"
+    >
+      {text}
+    </text>
+  } else {
+    <text class="name" class.crowded={@label.is_crowded(@leads)} y="37">{text}</text>
+  }
 }
 
 fn inspect(id: Id) {

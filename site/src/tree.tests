@@ -1,6 +1,7 @@
 import test_tabs { BrowserTab, css, role, wait }
 import ./app { kingdom, numbers, play_for, relative, tab_into_tree }
-import ./window { are_clear, boxes, is_inside, open_at }
+import ./atlas { Land }
+import ./window { are_clear, boxes, expect_leads_named, is_inside, open_at }
 
 with test_tabs
 
@@ -123,5 +124,32 @@ test "the youngest generation's tooltips don't cover the lines to their parents"
     expect tab.has_text(role(:tooltip), "Child of Winifred and Ethelred.")
     expect are_traced(tab, "Rowena", ["Winifred", "Ethelred"])
     expect are_clear(boxes(tab, ".traced"), boxes(tab, "#introduction"))
+  }
+}
+
+test "in each land, every monarch's name is legible, on a phone and on a tablet" {
+  set_time_limit(120s)
+  tab = open_at(360, 640)
+  tab.click(kingdom(Land.all[each(0..6)].title))
+  tab.click("Begin")
+  wait(7s)
+  for _ in 0..4 {
+    for (width, height) in [(360, 640), (600, 900)] {
+      tab.resize(width, height)
+      expect_leads_named(tab)
+    }
+
+    tab.press("space")
+  }
+}
+
+test "on a phone, zooming makes room for the other names" {
+  set_time_limit(120s)
+  tab = open_at(360, 640)
+  expect tab.texts(css(".name")) == ["Quentin", "Ludwig"]
+  for _ in 0..2 {
+    tab.click("Zoom in")
+    expect tab.texts(css(".name")).size == 21
+    expect_leads_named(tab)
   }
 }

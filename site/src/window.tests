@@ -35,6 +35,14 @@ fn expect_in_view(tab: BrowserTab, width: Int, height: Int, selector: Str) {
   expect are_clear(tab.bounding_boxes(css(selector)), boxes(tab, ".throne"))
 }
 
+pub fn expect_leads_named(tab: BrowserTab) {
+  (leads, frame) = (boxes(tab, ".lead .name"), tab.bounding_box(css(".tree")))
+  expect leads.size == tab.count(css(".lead"))
+  expect leads.all(name => name.height >= 11.0 and is_inside(name, frame))
+  expect are_clear(leads[..1], leads[1..])
+  expect are_clear(leads, boxes(tab, ".relative:not(.lead) .name"))
+}
+
 test "in a small window, the goal shows before Begin, and the whole family after it" {
   set_time_limit(120s)
   (width, height) = each((360, 640), (390, 700), (640, 360), (844, 390), (1000, 650))
@@ -44,6 +52,8 @@ test "in a small window, the goal shows before Begin, and the whole family after
   wait(7.3s)
   expect year(tab) == "1277" and tab.count(css(".relative .frame")) == 26
   expect_in_view(tab, width, height, ".year, .relative .frame")
+  expect tab.texts(css(".lead .name")) == ["Quentin", "Ludwig"]
+  expect_leads_named(tab)
 }
 
 test "on a phone held sideways, all six generations of Proboscia are in view" {
@@ -79,6 +89,7 @@ fn try_every_window(tab: BrowserTab) {
       if width < 640 and height < 640 { continue }
       tab.resize(width, height)
       expect_playable(tab, width, height)
+      expect_leads_named(tab)
     }
   }
 }
