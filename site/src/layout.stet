@@ -9,6 +9,7 @@ const top = 48
 const row_height = 94
 const widest_gap = 290
 const portrait_radius = 26
+const number_reach = 36
 
 pub data Point { x: Int, y: Int }
 
@@ -78,18 +79,36 @@ pub fn descent_path(parent: Point, child: Point) -> Text {
 
 // A bow from the edge of one portrait to the edge of another.
 pub fn arch_path(from: Point, to: Point) -> Text {
+  bow(from, bend_between(from, to), to, portrait_radius)
+}
+
+// An arrow is drawn under names and numbers, so its head keeps clear of the heir's. It comes up
+// beside the name, and stops short of the number at the top left.
+pub fn arrow_path(from: Point, to: Point) -> Text {
+  var bend = bend_between(from, to)
+  if from.y > to.y {
+    bend.x = if bend.x < to.x { min(bend.x, to.x - 60) } else { max(bend.x, to.x + 60) }
+    bend.y = min(bend.y, to.y + (bend.x - to.x).abs() * 2 / 3)
+  }
+
+  (left, up) = (to.x - bend.x, to.y - bend.y)
+  meets_number = left < 3 * up and up < 2 * left
+  bow(from, bend, to, if meets_number { number_reach } else { portrait_radius })
+}
+
+fn bend_between(from: Point, to: Point) -> Point {
   rise = if from.y == to.y { 44 + (to.x - from.x).abs() / 8 } else { 0 }
   sway = (to.y - from.y) / 2
-  bend = Point { x: ((from.x + to.x) / 2 - sway).clamp(0, width), y: (from.y + to.y) / 2 - rise }
-  (start, end) = (edge_toward(from, bend), edge_toward(to, bend))
+  Point { x: ((from.x + to.x) / 2 - sway).clamp(0, width), y: (from.y + to.y) / 2 - rise }
+}
+
+fn bow(from: Point, bend: Point, to: Point, last_gap: Int) -> Text {
+  (start, end) = (step_toward(from, bend, portrait_radius), step_toward(to, bend, last_gap))
   "M {start.x} {start.y} Q {bend.x} {bend.y} {end.x} {end.y}"
 }
 
-fn edge_toward(center: Point, target: Point) -> Point {
+fn step_toward(center: Point, target: Point, length: Int) -> Point {
   (dx, dy) = (target.x - center.x, target.y - center.y)
   distance = F64(dx * dx + dy * dy).sqrt().to_int_clamped(1, 2 * width)
-  Point {
-    x: center.x + dx * portrait_radius / distance,
-    y: center.y + dy * portrait_radius / distance,
-  }
+  Point { x: center.x + dx * length / distance, y: center.y + dy * length / distance }
 }

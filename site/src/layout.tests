@@ -20,3 +20,16 @@ test "everyone is inside the picture, and nobody overlaps" {
     expect places[..i].all(other => other.y != place.y or (other.x - place.x).abs() >= 70)
   }
 }
+
+test "from any direction, an arrow's tip is near the heir, and not under the name or the number" {
+  heir = Point { x: 500, y: 236 }
+  for y in 48..=518 by 94 {
+    for x in 45..=955 by 13 {
+      if y == heir.y and (x - heir.x).abs() < 70 { continue }
+      numbers = arrow_path(Point { x, y }, heir).words().list().filter_map(word => word.to_int())
+      (dx, dy) = (numbers[4] - heir.x, numbers[5] - heir.y)
+      expect dx * dx + dy * dy < 37 * 37 and dy <= 15
+      expect (dx + 19).pow(2) + (dy + 16).pow(2) >= 9 * 9
+    }
+  }
+}

@@ -51,7 +51,7 @@ marker { fill: var(--honey) }
   fill: #a9c2b8;
   font-size: 13.5px;
   stroke: var(--cloth);
-  stroke-width: 4;
+  stroke-width: 0.36em; /* This keeps lines and arrows off the letters. */
   paint-order: stroke;
   stroke-linejoin: round;
 }
@@ -68,7 +68,6 @@ marker { fill: var(--honey) }
   fill: var(--honey);
   font-size: 1em;
   font-weight: 700;
-  stroke-width: 0.3em;
   /* It grows downward, as far as the picture's foot allows, and sideways within its Berth. */
   translate: calc(var(--start) + var(--width) / 2 - var(--x))
     min(0.7 * (1em - 13.5px), 533px - var(--y) - 0.3em);

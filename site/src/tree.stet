@@ -7,7 +7,7 @@ import ./emblem { Emblem }
 import ./family { Id }
 import ./game
 import ./herald { introduce }
-import ./layout { Point, arch_path, descent_path }
+import ./layout { Point, arch_path, arrow_path, descent_path }
 import ./lettering { Berth, Label }
 import ./news
 import ./portrait { Bee, Crown, Likeness, Portrait }
@@ -48,8 +48,8 @@ view Tree() {
     aria-label="The royal family"
   >
     for id in 0..@born { <Ties id={id}/> }
-    for id in 0..@born { <Relative id={id} place={@places[id]}/> }
     <g><CrownPath/></g>
+    for id in 0..@born { <Relative id={id} place={@places[id]}/> }
     for id, place in @places key id { <Omens id={id} place={place}/> }
     <Swarm place={@places[game.kingdom.beekeeper]}/>
     if game.current.monarch is some(id) {
@@ -113,7 +113,7 @@ view CrownPath() {
         class="hop"
         marker-end="url(#arrow)"
         class.open={game.is_opening}
-        d={arch_path(@places[giver], @places[heir])}
+        d={arrow_path(@places[giver], @places[heir])}
       />
     }
   }

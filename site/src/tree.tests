@@ -143,6 +143,12 @@ test "in each land, every monarch's name is legible, on a phone and on a tablet"
   }
 }
 
+test "the arrows are drawn under every name" {
+  tab = play_for(6s)
+  expect tab.count(css(".hop")) == 3
+  expect tab.count(css("g:has(> .hop) ~ .relative .name")) == tab.count(css(".name"))
+}
+
 test "on a phone, zooming makes room for the other names" {
   set_time_limit(120s)
   tab = open_at(360, 640)
