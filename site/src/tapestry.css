@@ -74,8 +74,9 @@ p, ul, li { margin: 0 }
     line-height: inherit;
     pointer-events: none;
   }
+  .zoomed > :is(.almanac, .gazette) { border-radius: 6px; background: var(--deep-cloth) }
   .almanac { left: 0.4rem }
-  .gazette { right: 0.2rem }
+  .gazette { right: 0.3rem }
   .year { font-size: 3rem }
   .candle { width: 10.5rem }
   .picture :global(div:has(> button)) { inset: 0.7rem auto auto 14rem }

@@ -11,7 +11,7 @@ const notices_shown = 4
 live history = news.notices(game.kingdom.family)
 
 pub view Tapestry() {
-  <div class="tapestry">
+  <div class="tapestry" class.zoomed={tree.is_zoomed}>
     <Almanac/>
     <Gazette/>
     <div class="picture"><ZoomableTree/></div>

@@ -23,6 +23,7 @@ live leads = [game.current.monarch else game.kingdom.beekeeper, game.kingdom.bee
 var inspected: Id? = none
 
 var zoom = Zoom.new()
+pub live is_zoomed = @zoom.scale > 1.0
 
 // When the keyboard moves the tree, faces pass under the pointer, and nobody is pointing at those.
 var is_pointer_idle = false
@@ -194,7 +195,7 @@ fn inspect(id: Id) {
 
 // A click or a tap gives the focus too, but without its ring.
 fn follow_keyboard_to(id: Id) {
-  if @zoom.scale == 1.0 or not page.exists("#relative-{id}:focus-visible") { return }
+  if not @is_zoomed or not page.exists("#relative-{id}:focus-visible") { return }
   frame = page.rect(".tree") else return
   (x, y) = layout.share_of_frame(@places[id], frame.width, frame.height)
   @zoom = Zoom.new(scale: @zoom.scale, x: x, y: y)

@@ -149,6 +149,18 @@ test "the arrows are drawn under every name" {
   expect tab.count(css("g:has(> .hop) ~ .relative .name")) == tab.count(css(".name"))
 }
 
+test "the year and the news are either off a zoomed tree or on a ground of their own" {
+  set_time_limit(120s)
+  tab = open_at(1280, 640)
+  expect tab.count(css(".tapestry.zoomed")) == 0
+  tab.click("Zoom in")
+  expect tab.count(css(".tapestry.zoomed > :is(.almanac, .gazette)")) == 2
+  for (width, height) in [(1279, 800), (1280, 639), (844, 390), (360, 640)] {
+    tab.resize(width, height)
+    expect are_clear(boxes(tab, ".year, .gazette li"), boxes(tab, ".picture"))
+  }
+}
+
 test "on a phone, zooming makes room for the other names" {
   set_time_limit(120s)
   tab = open_at(360, 640)
