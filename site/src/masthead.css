@@ -29,7 +29,7 @@ nav button[aria-pressed="true"] {
 
 @media (width < 72rem) {
   header { flex-wrap: wrap; column-gap: 0 }
-  h1 { font-size: 1.4rem }
+  h1 { font-size: min(1.4rem, 5.4vw) } /* A second row would take room from the tree. */
   nav { order: 1; width: 100% }
 }
 
