@@ -32,11 +32,12 @@ Decided here, where the brief is silent:
 - A kingdom's births, weddings and deaths are the same in every game, and its beekeeper dies after 40 years.
 - Marrying abroad bars someone from succeeding, but doesn't unseat a monarch.
 - Nobody can abdicate while the game is paused.
+- Pausing or starting over ends the button's short wait (below), so Begin and Resume always work.
 
 Decided by the owner:
 
 - Seals stay: abdications are limited.
-- Starting or resuming never costs a seal. After the big button starts the clock, it does nothing for 0.4 seconds, while the clock runs. An ignored press doesn't lengthen that wait, and pausing or starting over ends it. There's none after resuming with P, or between abdications.
+- Starting or resuming never costs a seal. After the big button starts the clock, it does nothing for 0.4 seconds, while the clock runs. An ignored press doesn't lengthen that wait. There's none after resuming with P, or between abdications.
 - Outside that wait, each press while the clock runs and a seal is left abdicates exactly once.
 - One well-timed press may win an invented kingdom.
 - A golden opening is about today only, so following one too late may end the line. None is hidden, and the help says that an opening can close between two presses.
@@ -57,7 +58,7 @@ These hold for every family, law and timing of presses, for calls that return.
 - Each reign begins on the day that the one before ended. It goes to the person whom the law put first on that day, and the throne is empty only if the law allowed nobody.
 - Time alone ends a reign only on the day of the monarch's death, and there are never more abdications than seals.
 - While the game goes on and a seal is left, abdicating ends exactly one reign, which is the monarch's, and takes one seal. Otherwise it changes nothing. A crowned beekeeper never loses the crown.
-- Only the big button's code can abdicate, and only its panel and the shortcuts can run that code. It never does before the game begins, while it's paused, or within 0.4 seconds of starting the clock. While the clock runs after that, or after P, it abdicates exactly once each time (app.stet, game.stet). This rests on Stet's experimental model of a page.
+- Only the big button's code can abdicate, and only its panel and the shortcuts can run that code. It never does before the game begins, while it's paused, or during its wait, and otherwise tries to exactly once each time. Its starting the clock sets a wait of 0.4 seconds, which no press changes, and resuming with P sets none (app.stet, game.stet). This rests on Stet's experimental model of a page.
 
 **The law** (succession.stet, kinship.stet, herald.stet)
 
@@ -77,8 +78,9 @@ These hold for every family, law and timing of presses, for calls that return.
 
 - That the law's displayed words match what's applied. Every article is read back, and a plain model (model.tests) runs the succession from those words, counting steps as the help describes. It's compared with the game in generated kingdoms, and with the page in each of the six.
 - That the astrologer finds a plan, and that waiting doesn't win. This is tried on the six and on 20 invented ones. On 2,000 small kingdoms, it's also compared with playing every game: no plan is shorter, among those that press once a year in years whose monarch and heir don't change. A quicker hand may do better.
-- That a click, a tap, Space or Enter counts as one press, and that the press is timed by the real clock. A model counts the seals through generated runs of presses, pauses and restarts.
+- That a click, a tap, Space or Enter counts as one press, that it's timed by the real clock, and that nothing else changes the wait. A model counts the seals through generated runs of presses, pauses and restarts.
 - What's in view, and that nothing covers anything else. It's measured in 64 windows from 360 to 1920 wide and 360 to 1100 high, with Chromium's default text size.
+- The size of the two names and the room round them, the parents in a tooltip and the lines to them, and that a zoomed tree follows the keyboard. That those lines, the names under the arrow, and the words over a zoomed tree are easy to see was judged from pictures.
 - How families grow, the names of relations, the chronicle's wording, the news and the layout.
 - All that the page draws and its controls, against answers worked out by hand. That includes how it shows the line, the forecast, the chronicle, the omens and the plan. No test listens to the sound.
 
@@ -96,7 +98,7 @@ It's in site/src, where each view's styles and each file's tests sit beside it.
 | The rules | calendar, family, kinship, law, succession, realm |
 | Making kingdoms | names, genealogy, astrologer, atlas |
 | The proof of the astrologer's plan | rehearsal |
-| Words and positions | herald, chronicle, news, layout |
+| Words and positions | herald, chronicle, news, layout, lettering |
 | State | game, honours, keys, sound |
 | Views | app, masthead, tapestry, tree, portrait, emblem, throne, scrolls, guidance, epilogue |
 
