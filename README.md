@@ -48,6 +48,26 @@ Decided by the owner:
 - The monarch's and the beekeeper's names on the tree are at least 10 pixels high, and clear of other names. Other names may be left out until zooming makes room.
 - The gold arrow never strikes through a name, and the year and the news can be read over a zoomed tree.
 
+### Hope, looking back and going back
+
+Decided by the owner:
+
+- A game has hope while it isn't over, and some timing of further presses, however quick, or no press at all, would still crown the beekeeper.
+- Once hope is gone, and while a seal is left, the only advice is that no path remains, and the years pass eight times as fast. It's said at once, and never while there's hope. The player may still abdicate. Knowing about hope doesn't make the clock or a press stutter.
+- Any finished game can be looked back on, from the epilogue or after "See the tree", and closing the look back returns there. It has a ribbon of the years, every opening of the game as played and no other, and after a loss, when and why hope was lost. An opening runs unbroken through the presses made in it.
+- A cause is the abdication that lost hope, or else all of that day's news, and then its birthdays at an age that the law names.
+- The player can go back to any year that began with hope, and no other. The pick starts two years before the win or the loss of hope, but not before the first year.
+- Going back gives exactly the game as that year began, paused, and before any press made in it. It can always still be won. Later abdications never happened, there's no limit or penalty, and saved bees are never taken away.
+- From 360 by 640 or 640 by 360 up, the ribbon, the sentence on hope and "Go back" are in view without scrolling.
+
+Decided here:
+
+- Once the last seal is spent, the advice is that the wax has run out, even if it had been that no path remains.
+- The ribbon runs from the game's first year to the one that it ended in. Pointing at a year that can't be picked picks the nearest that can.
+- An opening that's still open when a death crowns the beekeeper was "Taken".
+- Only the living have birthdays, whether or not they're in line.
+- Going back leaves the astrologer's years showing, if they were asked for.
+
 ## What's proved
 
 These hold for every family, law and timing of presses, for calls that return.
