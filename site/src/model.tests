@@ -48,6 +48,27 @@ fn Clerk.end_reign(edit self, exit: Exit) {
   @crowned_on = @day
 }
 
+// What's been found out about each day, monarch and list of those who have abdicated.
+pub type Findings = Map<(Day, Id?, List<Id>), Bool>
+
+// Tries both pressing and waiting at every turn. It's for a tangled family, in which things happen
+// only on days 0, 180 and 364 of a year, so it waits from one of those to the next.
+pub fn Clerk.has_hope(self, edit findings: Findings) -> Bool {
+  if not @is_playing() { return false }
+  barred = @reigns.filter(reign => reign.exit == :abdicated).map(reign => reign.monarch).sorted()
+  if findings.get((@day, @monarch, barred)) is some(found) { return found }
+
+  var waited = copy self, pressed = copy self
+  waited.wait(([180, 364].first_where(day => day > @day % 365) else 365) - @day % 365)
+  pressed.press()
+  has_hope = waited.monarch == @kingdom.beekeeper
+    or pressed.monarch == @kingdom.beekeeper
+    or (@seals > 0 and pressed.has_hope(edit findings))
+    or waited.has_hope(edit findings)
+  findings[(@day, @monarch, barred)] = has_hope
+  has_hope
+}
+
 // Starts with everyone but the monarch, and does what each article says.
 pub fn Clerk.line(self) -> List<Id> {
   monarch = @monarch else return []

@@ -1,5 +1,5 @@
 // Applies the law to the family, to find who is in line for the throne.
-import ./calendar { Day }
+import ./calendar { Day, years }
 import ./family { Family, Id, Person }
 import ./kinship { steps_between }
 import ./law { Custom, Law, age_of_majority, age_of_retirement }
@@ -77,6 +77,48 @@ pub fn Court.heir(self) -> Id? {
   claim is_lawful_heir(self, result)
 
   @line().first()
+}
+
+// Someone who is in line on these days, unless they've abdicated.
+pub data Candidate { id: Id, from: Day, until: Day }
+
+// This monarch's line on every day at once, for a search that can't afford to work out each day's.
+pub fn Court.candidates(self) -> List<Candidate> {
+  @family.ids()
+    .filter(id => @is_ever_in_line(id))
+    .sorted_by(id => (@rank(id), id))
+    .map(id => @candidate(id))
+}
+
+fn Court.is_ever_in_line(self, id: Id) -> Bool {
+  id != @monarch
+    and not (@law.custom == :alternation and @offends(:alternation, @family.people[id]))
+    and @steps_to(id) <= @law.reach
+}
+
+fn Court.candidate(self, id: Id) -> Candidate {
+  person = @family.people[id]
+  var from = person.born, until = person.dies
+  if @law.custom == :no_children { from += years(age_of_majority) }
+  if @law.custom == :no_elders { until = min(until, person.born + years(age_of_retirement)) }
+  if person.wedding is some(wedding)
+      and (wedding.spouse is :foreigner(_) or @law.custom == :no_spouses) {
+    until = min(until, wedding.day)
+  }
+
+  Candidate { id, from, until }
+}
+
+// Gives the heir on a day, and a later day until which that stays so, which is `limit` at most.
+pub fn heir_among(candidates: [Candidate], barred: [Id], day: Day, limit: Day) -> (Id?, Day) {
+  var until = limit
+  for candidate in candidates {
+    if candidate.until <= day or barred.has(candidate.id) { continue }
+    if candidate.from <= day { return (candidate.id, min(until, candidate.until)) }
+    until = min(until, candidate.from)
+  }
+
+  (none, until)
 }
 
 // The rest states the law's articles again, for the prover to hold the code above to. It calls
