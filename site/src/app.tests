@@ -36,6 +36,17 @@ pub fn kingdom(name: Str) -> Text { css("nav span", text: name) }
 
 pub fn year(tab: BrowserTab) -> Text { tab.texts(css(".year")).join("") }
 
+pub fn advice(tab: BrowserTab) -> Text { tab.texts(css(".advice")).join("") }
+
+// For a player who waits, Proboscia's years hurry by from 1266.
+pub fn watch_proboscia_until(tab: BrowserTab, until: Str) {
+  tab.click(kingdom("Proboscia"))
+  tab.click("Begin")
+  wait(24s)
+  tab.set_frame_rate(10)
+  expect becomes_true(3s, () => year(tab) == until)
+}
+
 fn forecast(tab: BrowserTab) -> List<Text> { tab.texts(css(".forecast b")) }
 
 fn line(tab: BrowserTab) -> List<Text> { tab.texts(css(".succession b")) }
@@ -160,6 +171,38 @@ test "once the seals are spent, the years hurry by until the beekeeper dies" {
   expect tab.is_disabled("Abdicate") and tab.count(css(".seal.spent")) == 6
   wait(6s)
   expect tab.is_visible("Ludwig has died uncrowned.") and year(tab) == "1310"
+}
+
+test "from the birth that ends all hope, the player is told, and the years hurry by" {
+  tab = play_for(0s)
+  tab.click(kingdom("Proboscia"))
+  tab.click("Begin")
+  wait(23.9s)
+  expect year(tab) == "1265" and advice(tab) == "An opening! Abdicate 4 times to crown Aldith."
+  while tab.count(relative("Fergus")) == 0 {
+    expect advice(tab).starts_with("An opening!")
+    wait(100ms)
+  }
+
+  expect year(tab) == "1266" and advice(tab) == "No path to Aldith remains."
+  wait(1s)
+  expect year(tab) == "1274" and advice(tab) == "No path to Aldith remains."
+  wait(1s)
+  expect advice(tab) == "Aldith has died uncrowned."
+}
+
+test "a press that loses hope is told at once, and the seals that are left can still be spent" {
+  tab = play_for(2.5s)
+  for _ in 0..6 {
+    tab.click("Abdicate")
+    expect tab.is_visible("0 seals left") or advice(tab) == "No path to Ludwig remains."
+  }
+
+  expect advice(tab) == "The wax has run out. History takes its course…"
+  wait(1s)
+  expect year(tab) == "1280"
+  tab.press("r")
+  expect advice(tab) == "If each abdicated today, the crown would miss Ludwig:"
 }
 
 test "a pause stops the clock, and the next press resumes without abdicating" {
@@ -431,13 +474,20 @@ test "through a game in each land, the list and the tree's numbers follow the wo
   tab.click(kingdom(land.name))
   var clerk = Clerk(land, tab.texts(css(".law li")))
   tab.click("Begin")
+  var tenths = 0
   for turn in 0..6 {
     if turn % 3 == 2 {
       tab.click("Abdicate")
       clerk.press()
     } else {
-      wait(4.2s)
-      clerk.wait(4 * 365 + 73)
+      // A frame is a tenth of a year, or eight of them once hope is gone.
+      goal = tenths + 42
+      while tenths < goal {
+        tenths += if advice(tab).starts_with("No path") { 8 } else { 1 }
+        wait(100ms)
+      }
+
+      clerk.wait(land.first_day + tenths * 365 / 10 - clerk.day)
     }
 
     ids = clerk.line()
@@ -558,7 +608,8 @@ test "the chronicle records every reign, down to one of less than a day" {
 test "the chronicle has a death in its place between two abdications" {
   tab = play_for(1.5s)
   tab.click("Abdicate")
-  wait(6s)
+  tab.set_frame_rate(20)
+  wait(750ms)
   tab.click("Abdicate")
   expect tab.texts(css(".chronicle b")).map(it => Text(it.cut_text(" the ").0))
     == ["King Oswald", "Queen Lavinia", "King Horace", "King Quentin"]
@@ -701,10 +752,14 @@ test "the player is warned before the line ends, and earns nothing by ending it"
   tab = play_for(0s)
   tab.click(kingdom("Spinstria"))
   tab.click("Begin")
-  wait(400ms)
+  (time, warning) = each(
+    (5s, "There is no heir. To abdicate now would end the line."),
+    (400ms, "No path to Ludmila remains."),
+  )
+  wait(time)
   expect forecast(tab).last() == "Nobody"
   while forecast(tab).size > 2 { tab.click("Abdicate") }
-  expect tab.is_visible("There is no heir. To abdicate now would end the line.")
+  expect advice(tab) == warning and tab.count(css(".throne.peril")) == 1
   expect tab.is_visible("Nobody at all.") and tab.count(css(".tree .crown")) == 1
   tab.click("Abdicate")
   wait(2s)
@@ -725,9 +780,7 @@ test "a kingdom can be invented in the middle of a game, and starting over keeps
 
 test "moving from a large family to a small one leaves nobody behind" {
   tab = play_for(0s)
-  tab.click(kingdom("Proboscia"))
-  tab.click("Begin")
-  wait(39s)
+  watch_proboscia_until(tab, "1281")
   tab.click(kingdom("Mellifera"))
   expect tab.count(css(".relative")) == 21 and line(tab)[0] == "Horace"
 }
@@ -846,15 +899,10 @@ test "a game can be won with the sound turned on part way through" {
   expect tab.is_visible("Long live King Ludwig!")
 }
 
-test "the player is told when the beekeeper has outlived the law's age limit" {
+test "once the beekeeper has outlived the law's age limit, the advice is still that no path remains" {
   tab = play_for(0s)
-  tab.click(kingdom("Proboscia"))
-  tab.click("Begin")
-  warning = "Aldith is now too old to succeed. It’s time to start over."
-  wait(29s)
-  expect not tab.is_visible(warning)
-  wait(1s)
-  expect tab.is_visible(warning)
+  watch_proboscia_until(tab, "1272")
+  expect advice(tab) == "No path to Aldith remains."
   expect tab.attribute(relative("Aldith"), "aria-label")
     == "Aldith, age 50. Too old to succeed. Child of Gudrun."
 }

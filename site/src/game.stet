@@ -4,6 +4,7 @@ import ./atlas { Land, invent_kingdom }
 import ./calendar { days_a_year }
 import ./family { Id }
 import ./honours
+import ./hope { Oracle, Standing }
 import ./realm { Kingdom, Realm }
 import ./sound
 
@@ -13,7 +14,7 @@ pub type Phase = waiting | running(ready: MonotonicTime) | paused | epilogue | a
 // The second half of a double click on Begin or Resume isn't meant as an abdication.
 const double_click = 400ms
 
-// With no seals there's nothing left to decide, so the remaining years hurry by.
+// With no seals or no hope there's nothing left to decide, so the remaining years hurry by.
 const hurried_years_a_second = 8.0
 
 // A hidden tab gets no frames, and mustn't lose decades when it comes back.
@@ -35,6 +36,12 @@ pub live plan = find_plan(@kingdom.value) else panic("the atlas only has kingdom
 pub live bees_earned = honours.bees_for(@current.abdications(), @plan.size)
 live reigns_ended = @current.past.size
 
+// These are apart so that the search runs once a reign, and not once a frame.
+live oracle = Oracle(@kingdom.value)
+live standing = Standing(@current)
+live hope_ends = @oracle.hope_ends(@standing)
+pub live has_hope = @current.day < @hope_ends
+
 task pass_time {
   run while @is_running
 
@@ -43,7 +50,12 @@ task pass_time {
     now = await Window.next_frame()
     seconds = min(now - last_frame, longest_frame_ms) / 1000.0
     last_frame = now
-    years_a_second = if @current.seals_left() > 0 { 1.0 } else { hurried_years_a_second }
+    years_a_second = if @current.seals_left() > 0 and @has_hope {
+      1.0
+    } else {
+      hurried_years_a_second
+    }
+
     day += seconds * years_a_second * F64(days_a_year)
     @current.advance_to(day.to_int_clamped(0, @kingdom.last_day()))
   }

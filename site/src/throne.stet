@@ -10,7 +10,6 @@ live is_dead_end = not game.current.is_over()
   and game.forecast.size < game.current.seals_left()
 
 live has_no_heir = @is_dead_end and game.forecast.is_empty()
-live is_too_late = game.current.court()?.obstacle(game.kingdom.beekeeper) == :custom(:no_elders)
 
 pub view Throne() {
   <section
@@ -80,10 +79,9 @@ fn advice() -> Text {
     some(:beekeeper_died) => "{game.beekeeper.name} has died uncrowned."
     some(:line_ended) => "The line has ended."
     none if game.current.seals_left() == 0 => "The wax has run out. History takes its course…"
+    none if not game.has_hope => "No path to {game.beekeeper.name} remains."
     none if game.is_opening =>
       "An opening! Abdicate {times(game.forecast.size)} to crown {game.beekeeper.name}."
-    none if @is_too_late =>
-      "{game.beekeeper.name} is now too old to succeed. It’s time to start over."
     none if @has_no_heir => "There is no heir. To abdicate now would end the line."
     none => "If each abdicated today, the crown would miss {game.beekeeper.name}:"
   }

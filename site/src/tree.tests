@@ -1,5 +1,5 @@
 import test_tabs { BrowserTab, css, role, wait }
-import ./app { kingdom, numbers, play_for, relative, tab_into_tree }
+import ./app { kingdom, numbers, play_for, relative, tab_into_tree, watch_proboscia_until }
 import ./atlas { Land }
 import ./window { are_clear, boxes, expect_leads_named, is_inside, open_at }
 
@@ -112,9 +112,7 @@ test "a tooltip names the parents, and just the lines to them stand out while it
 test "the youngest generation's tooltips don't cover the lines to their parents" {
   set_time_limit(120s)
   tab = open_at(1366, 768)
-  tab.click(kingdom("Proboscia"))
-  tab.click("Begin")
-  wait(37.5s)
+  watch_proboscia_until(tab, "1279")
   tab.press("p")
   for (width, height) in [(1366, 768), (360, 640), (640, 360), (844, 390), (1280, 560)] {
     tab.hover(css("h1"))

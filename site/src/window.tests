@@ -1,6 +1,6 @@
 // What's in view without scrolling, in windows of many sizes.
 import test_tabs { BoundingBox, BrowserTab, css, open_tab, wait }
-import ./app { kingdom, year }
+import ./app { kingdom, watch_proboscia_until, year }
 
 with test_tabs
 
@@ -59,10 +59,8 @@ test "in a small window, the goal shows before Begin, and the whole family after
 test "on a phone held sideways, all six generations of Proboscia are in view" {
   set_time_limit(120s)
   tab = open_at(844, 390)
-  tab.click(kingdom("Proboscia"))
-  tab.click("Begin")
-  wait(37.5s)
-  expect year(tab) == "1279" and tab.count(css(".relative[aria-label^='Fergus,']")) == 1
+  watch_proboscia_until(tab, "1279")
+  expect tab.count(css(".relative[aria-label^='Fergus,']")) == 1
   expect_in_view(tab, 844, 390, ".relative .frame")
 }
 
@@ -108,9 +106,7 @@ test "in any window, there's room for the goal and the astrologer's years togeth
 test "in any window, there's room for a full tree" {
   set_time_limit(4m)
   tab = open_at(1366, 768)
-  tab.click(kingdom("Proboscia"))
-  tab.click("Begin")
-  wait(38.5s)
+  watch_proboscia_until(tab, "1280")
   try_every_window(tab)
 }
 
