@@ -175,6 +175,15 @@ pub fn Realm.advance_to(edit self, day: Day) {
   }
 }
 
+// The game as it stood when this day began: after any death on it, and before any press.
+pub fn Realm.at_dawn(self, day: Day) -> Realm {
+  require @kingdom.first_day <= day <= @day
+
+  undone = @past.find_where(it => it.ended > day or (it.ended == day and it.exit == :abdicated))
+  first_undone = undone else return Realm { ..self, day }
+  Realm { ..self, day, monarch: @past[first_undone].monarch, past: @past[..first_undone] }
+}
+
 // These two state the rules again, so that the claims don't rest on the code that they check.
 pub spec fn is_in_play(realm: Realm) -> Bool {
   realm.monarch is some(id)

@@ -101,3 +101,27 @@ test "a whole game goes as a clerk would run it from the displayed law" (seed: u
     expect realm.seals_left() == clerk.seals and realm.is_over() != clerk.is_playing()
   }
 }
+
+test "the dawn of a day comes after that day's death, and before its presses" {
+  var realm = realm_in(90)
+  realm.abdicate()
+  realm.advance_to(years(95))
+  expect realm.at_dawn(years(90) - 1).monarch == clara
+  expect realm.at_dawn(years(90)).monarch == edgar and realm.at_dawn(years(90)).seals_left() == 8
+  expect realm.at_dawn(years(90) + 1).monarch == hilda
+}
+
+test "a finished game gives back each day just as it began" (seed: u32) {
+  var realm = Realm(fixtures.tangled_kingdom(seed)), rng = random.stream(seed, 2)
+  var dawns: List<Realm> = [realm]
+  while not realm.is_over() {
+    while rng.chance(0.1) { realm.abdicate() }
+    day = years(realm.day / 365 + rng.below(4)) + [0, 1, 179, 180, 363, 364][rng.below(6)]
+    if day > realm.day and not realm.is_over() {
+      realm.advance_to(day)
+      dawns.push(realm)
+    }
+  }
+
+  for dawn in dawns { expect realm.at_dawn(dawn.day) == dawn }
+}
