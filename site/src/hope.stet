@@ -12,6 +12,12 @@ pub fn Standing.new(realm: Realm) -> Standing {
   Standing { monarch: realm.monarch, barred: barred_in(realm.past), since: realm.crowned_on() }
 }
 
+// The standing just after so many reigns had ended.
+pub fn Standing.after(realm: Realm, ended: Int) -> Standing {
+  reign = realm.past.get(ended) else return Standing(realm)
+  Standing { monarch: reign.monarch, barred: barred_in(realm.past[..ended]), since: reign.began }
+}
+
 fn barred_in(past: [Reign]) -> List<Id> {
   past.filter(reign => reign.exit == :abdicated).map(reign => reign.monarch)
 }

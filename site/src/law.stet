@@ -20,6 +20,14 @@ pub table Custom | article: Str {
 
 pub data Law { reach: Int, preference: Preference, custom: Custom? = none }
 
+pub fn Law.named_age(self) -> Int? {
+  match @custom {
+    some(:no_children) => age_of_majority
+    some(:no_elders) => age_of_retirement
+    else => none
+  }
+}
+
 pub fn Law.articles(self) -> List<Text> {
   var articles: List<Text> = [
     "The crown passes to living kin within {@reach} steps of the monarch.",

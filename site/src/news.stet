@@ -1,6 +1,7 @@
 // What has just happened in the family, and what's about to.
 import ./calendar { Day, years }
 import ./family { Family, Id, Person, Wedding }
+import ./law { Law }
 
 pub type Occasion = birth | wedding | emigration | death
 
@@ -23,6 +24,14 @@ pub fn notices(family: Family) -> List<Notice> {
   }
 
   all.sorted_by(notice => notice.day)
+}
+
+// All of one day's news, and then any birthdays that the law cares about.
+pub fn happenings(family: Family, law: Law, day: Day) -> List<Text> {
+  reported = notices(family).filter(notice => notice.day == day).map(notice => notice.text)
+  age = law.named_age() else return reported
+  celebrants = family.people.filter(it => it.born + years(age) == day and it.is_alive(day))
+  reported + celebrants.map(person => "{person.name} turns {age}")
 }
 
 fn birth_notice(family: Family, child: Person) -> Notice {

@@ -1,0 +1,93 @@
+// A finished game as it was really played: its openings, when hope ended, and the ways back in.
+// It's all worked out from the record of reigns, so a day that fell between two frames counts too.
+import ./astrologer { eventful_days }
+import ./calendar { Day, year_of, years }
+import ./family { Id }
+import ./hope { Oracle, Standing }
+import ./news { happenings }
+import ./realm { Realm }
+
+// It was open on the days from `from` to just before `until`.
+pub data Opening { key from: Day, until: Day }
+
+// A press neither makes an opening nor closes one, so it's enough to look at each day's dawn.
+pub fn openings(realm: Realm) -> List<Opening> {
+  eventful = Set.of(eventful_days(realm.kingdom.family))
+  var found = List<Opening>(), opened: Day? = none
+  for day in realm.kingdom.first_day..=realm.day {
+    if day > realm.kingdom.first_day and not eventful.has(day) { continue }
+    if realm.at_dawn(day).forecast().has(realm.kingdom.beekeeper) {
+      opened = opened else day
+    } else if opened.take() is some(from) {
+      found.push(Opening { from, until: day })
+    }
+  }
+
+  if opened is some(from) { found.push(Opening { from, until: realm.day + 1 }) }
+  found
+}
+
+pub fn describe_opening(realm: Realm, opening: Opening) -> Text {
+  ending = if realm.outcome() == :crowned and opening.until >= realm.day {
+    "Taken in {year_of(realm.day)}."
+  } else {
+    "Closed in {year_of(opening.until)}: {cause_on(realm, opening.until)}."
+  }
+
+  "Opened in {year_of(opening.from)}: {cause_on(realm, opening.from)}. {ending}"
+}
+
+fn cause_on(realm: Realm, day: Day) -> Text {
+  happenings(realm.kingdom.family, realm.kingdom.law, day).join("; ")
+}
+
+// When the game was won or hope was lost, and whose abdication did it, if one did.
+pub data Decision { day: Day, abdicator: Id? = none }
+
+pub fn decision(oracle: Oracle, realm: Realm) -> Decision {
+  for ended in reverse 0..=realm.past.size {
+    standing = Standing.after(realm, ended)
+    hope_ends = oracle.hope_ends(standing)
+    if hope_ends <= standing.since { continue }
+    if realm.past.get(ended) is some(reign)
+        and reign.exit == :abdicated
+        and reign.ended < hope_ends {
+      return Decision { day: reign.ended, abdicator: reign.monarch }
+    }
+
+    return Decision { day: hope_ends }
+  }
+
+  Decision { day: realm.kingdom.first_day }
+}
+
+pub fn describe_loss(realm: Realm, loss: Decision) -> Text {
+  cause = if loss.abdicator is some(id) {
+    "{realm.person(id).name} abdicates"
+  } else {
+    cause_on(realm, loss.day)
+  }
+
+  "Hope was lost in {year_of(loss.day)}: {cause}."
+}
+
+// The game as this year began. It's none unless that was in this game, and there was hope.
+pub fn rewind(oracle: Oracle, realm: Realm, year: Int) -> Realm? {
+  if not (year_of(realm.kingdom.first_day) <= year <= year_of(realm.day)) { return none }
+  dawn = realm.at_dawn(max(years(year), realm.kingdom.first_day))
+  if oracle.has_hope(dawn) { dawn } else { none }
+}
+
+pub fn hopeful_years(oracle: Oracle, realm: Realm) -> List<Int> {
+  var found = List<Int>()
+  for year in year_of(realm.kingdom.first_day)..=year_of(realm.day) {
+    if rewind(oracle, realm, year) is not none { found.push(year) }
+  }
+
+  found
+}
+
+// This leaves a little time to get ready.
+pub fn first_pick(realm: Realm, decided: Decision) -> Int {
+  max(year_of(decided.day) - 2, year_of(realm.kingdom.first_day))
+}
