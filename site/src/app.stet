@@ -4,6 +4,7 @@ import ./epilogue { Epilogue }
 import ./game
 import ./guidance { Prophecy }
 import ./keys
+import ./lookback { LookBack }
 import ./masthead { Masthead }
 import ./realm { Realm }
 import ./scrolls { ChronicleScroll, LawScroll, SuccessionScroll }
@@ -33,6 +34,7 @@ view Page() {
     if game.phase == :epilogue and game.current.outcome() is some(outcome) {
       <Epilogue outcome={outcome}/>
     }
+    if game.is_looking_back { <LookBack/> }
     <tooltips.Tooltips delay={100ms}/>
   </div>
 }

@@ -1,4 +1,5 @@
 .epilogue { width: min(38rem, 100vw - 1rem); max-width: none }
+.covered, .covered::backdrop { opacity: 0 }
 
 header {
   --miniature-size: 5rem;

@@ -11,7 +11,12 @@ import ./portrait { Likeness, Miniature }
 import ./realm { Outcome }
 
 pub view Epilogue(outcome: Outcome) {
-  <dialog.AlertDialog class="epilogue" aria-labelledby="verdict" on.close={game.close_epilogue()}>
+  <dialog.AlertDialog
+    class="epilogue"
+    class.covered={game.is_looking_back}
+    aria-labelledby="verdict"
+    on.close={game.close_epilogue()}
+  >
     <header>
       <Miniature
         of={Likeness(game.current, game.kingdom.beekeeper)}
@@ -33,9 +38,11 @@ pub view Epilogue(outcome: Outcome) {
       <button class="ghost" on.click={game.close_epilogue()}>"See the tree"</button>
       <button on.click={game.restart()}>"Play again"</button>
       if outcome == :crowned {
+        <button on.click={game.look_back()}>"Look back"</button>
         <Onward/>
       } else {
-        <button class="primary" on.click={game.restart_with_advice()}>"Ask the astrologer"</button>
+        <button on.click={game.restart_with_advice()}>"Ask the astrologer"</button>
+        <button class="primary" on.click={game.look_back()}>"Look back"</button>
       }
     </footer>
   </dialog.AlertDialog>

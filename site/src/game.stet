@@ -26,6 +26,9 @@ pub var current = Realm(Land.mellifera.kingdom())
 pub var phase = Phase.waiting
 pub var is_advised = false
 
+// The look back lies over the epilogue or the aftermath, and closing it leaves that as it was.
+pub var is_looking_back = false
+
 pub live kingdom = @current.kingdom
 pub live beekeeper = @kingdom.family.people[@kingdom.beekeeper]
 pub live line: List<Id> = @current.court()?.line() else []
@@ -37,7 +40,7 @@ pub live bees_earned = honours.bees_for(@current.abdications(), @plan.size)
 live reigns_ended = @current.past.size
 
 // These are apart so that the search runs once a reign, and not once a frame.
-live oracle = Oracle(@kingdom.value)
+pub live oracle = Oracle(@kingdom.value)
 live standing = Standing(@current)
 live hope_ends = @oracle.hope_ends(@standing)
 pub live has_hope = @current.day < @hope_ends
@@ -86,6 +89,10 @@ task conclude {
 }
 
 pub fn close_epilogue() { @phase = :aftermath }
+
+pub fn look_back() { @is_looking_back = true }
+
+pub fn close_look_back() { @is_looking_back = false }
 
 // The one button. Nobody can abdicate while the clock is stopped, so then it starts the clock.
 pub fn press() {
@@ -144,4 +151,5 @@ pub fn invent() {
 fn set_up(take kingdom: Kingdom) {
   @current = Realm(kingdom)
   @phase = :waiting
+  @is_looking_back = false
 }

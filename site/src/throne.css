@@ -60,8 +60,23 @@
   font-size: 1.5em;
 }
 
+/* A finished game's forecast has one face at most, which leaves room beside it. */
+.review {
+  grid-area: forecast;
+  z-index: 1;
+  place-self: center end;
+  width: auto;
+  padding: 0.55rem 1rem;
+  border: 1px solid #e2b24a;
+  border-radius: 2rem;
+  background: var(--parchment);
+  color: var(--ink);
+  font-weight: 700;
+}
+.review:hover { background: #fff8e6 }
+
 .power { grid-area: power; display: grid; gap: 0.9rem; align-content: center }
-button {
+.power button {
   height: 4.4rem;
   justify-content: center;
   border: 2px solid #e2b24a;
@@ -76,11 +91,11 @@ button {
   touch-action: manipulation;
   user-select: none;
 }
-button:hover:enabled { filter: brightness(1.1) }
-button:active:enabled { translate: 0 4px; box-shadow: 0 1px 0 #540d16 }
-button:disabled { filter: grayscale(0.8) }
+.power button:hover:enabled { filter: brightness(1.1) }
+.power button:active:enabled { translate: 0 4px; box-shadow: 0 1px 0 #540d16 }
+.power button:disabled { filter: grayscale(0.8) }
 button:focus-visible { outline: 2px solid var(--parchment); outline-offset: 3px }
-.opening button { background: linear-gradient(#ffdc73, #f2a812); color: var(--ink) }
+.opening .power button { background: linear-gradient(#ffdc73, #f2a812); color: var(--ink) }
 
 .seals {
   display: flex;
@@ -125,7 +140,7 @@ button:focus-visible { outline: 2px solid var(--parchment); outline-offset: 3px 
     font-size: 0.72rem;
   }
   .power { grid-template-columns: 1fr 8.6rem }
-  button { height: 3.2rem; font-size: 1.45rem }
+  .power button { height: 3.2rem; font-size: 1.45rem }
   .seals { flex-wrap: wrap; align-content: center; row-gap: 0 }
   .seals :last-child { width: 100%; text-align: center }
 }

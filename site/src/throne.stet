@@ -28,6 +28,9 @@ pub view Throne() {
         </li>
       }
     </ol>
+    if game.phase == :aftermath {
+      <button class="plain review" on.click={game.look_back()}>"Look back"</button>
+    }
     <div class="power">
       <button
         class="plain"

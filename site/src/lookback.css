@@ -1,0 +1,37 @@
+/* Only the openings scroll, so all the rest stays in view. */
+.look-back {
+  display: flex;
+  flex-direction: column;
+  gap: 0.8rem;
+  width: min(46rem, 100vw - 1rem);
+  max-width: none;
+  max-height: calc(100dvh - 1rem);
+  padding: 1rem 1.4rem 1.2rem;
+  line-height: 1.25;
+}
+.look-back > * { flex: none; margin: 0 }
+
+header { display: flex; align-items: center; justify-content: space-between; gap: 0.5rem }
+h2 { margin: 0; color: var(--wax); font-size: 1.6rem; font-style: italic; line-height: 1.1 }
+p { margin: 0; color: inherit }
+
+.loss { font-size: 1.1rem; font-weight: 700 }
+
+.look-back > .openings {
+  flex: 0 1 auto;
+  min-height: 2.2rem;
+  padding: 0.7rem 0 0;
+  border-top: 1px solid #a3222f55;
+  overflow-y: auto;
+  scrollbar-width: thin;
+  list-style: none;
+}
+p.openings { color: var(--faded-ink); font-style: italic }
+li { margin: 0; padding: 0.1rem 0 0.1rem 0.6rem; border-left: 0.35rem solid #f2b21e }
+li + li { margin-top: 0.45rem }
+
+@media (width < 46rem), (height < 30rem) {
+  .look-back { gap: 0.5rem; padding: 0.5rem 0.8rem 0.7rem; font-size: 0.92rem }
+  h2 { font-size: 1.25rem }
+  .loss { font-size: 1rem }
+}

@@ -1,0 +1,36 @@
+// The look back at a finished game.
+import icons { Icon }
+import widgets/dialog
+import ./game
+import ./hindsight
+
+pub view LookBack() {
+  live openings = hindsight.openings(game.current)
+  live decision = hindsight.decision(game.oracle, game.current)
+
+  // The second half of a double click on "Look back" may land outside, and mustn't close it.
+  <dialog.AlertDialog
+    class="look-back"
+    aria-labelledby="look-back-title"
+    on.close={game.close_look_back()}
+  >
+    <header>
+      <h2 id="look-back-title">"Looking back on {game.kingdom.name}"</h2>
+      <button class="ghost icon" aria-label="Close" on.click={game.close_look_back()}>
+        <Icon name={icons.x}/>
+      </button>
+    </header>
+    if game.current.outcome() != :crowned {
+      <p class="loss">{hindsight.describe_loss(game.current, @decision)}</p>
+    }
+    if @openings.is_empty() {
+      <p class="openings">"No opening came."</p>
+    } else {
+      <ol class="openings" tabindex="0" aria-label="Openings">
+        for opening in @openings {
+          <li>{hindsight.describe_opening(game.current, opening)}</li>
+        }
+      </ol>
+    }
+  </dialog.AlertDialog>
+}
