@@ -3,10 +3,14 @@ import icons { Icon }
 import widgets/dialog
 import ./game
 import ./hindsight
+import ./ribbon { Ribbon }
 
 pub view LookBack() {
   live openings = hindsight.openings(game.current)
   live decision = hindsight.decision(game.oracle, game.current)
+  live is_lost = game.current.outcome() != :crowned
+  live choices = hindsight.hopeful_years(game.oracle, game.current)
+  var pick = hindsight.first_pick(game.current, @decision)
 
   // The second half of a double click on "Look back" may land outside, and mustn't close it.
   <dialog.AlertDialog
@@ -20,7 +24,13 @@ pub view LookBack() {
         <Icon name={icons.x}/>
       </button>
     </header>
-    if game.current.outcome() != :crowned {
+    <Ribbon
+      openings={@openings}
+      hope_lost={if @is_lost { @decision.day } else { none }}
+      choices={@choices}
+      pick={edit @pick}
+    />
+    if @is_lost {
       <p class="loss">{hindsight.describe_loss(game.current, @decision)}</p>
     }
     if @openings.is_empty() {

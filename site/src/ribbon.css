@@ -1,0 +1,137 @@
+.ribbon { --band: 2.6rem; --tail: 1.1rem; margin: 0; padding-inline: var(--tail); user-select: none }
+
+.picker {
+  position: relative;
+  padding-top: 1.9rem;
+  outline: none;
+  cursor: pointer;
+  touch-action: none;
+}
+
+/* The forked tails are folded behind the band. */
+.picker::before, .picker::after {
+  content: "";
+  position: absolute;
+  bottom: -0.4rem;
+  width: calc(var(--tail) + 0.6rem);
+  height: var(--band);
+  background: linear-gradient(to right, #2f7565, #17413a 65%);
+  clip-path: polygon(0 0, 100% 0, 100% 100%, 0 100%, 38% 50%);
+  pointer-events: none;
+}
+.picker::before { left: calc(-1 * var(--tail)) }
+.picker::after { right: calc(-1 * var(--tail)); scale: -1 1 }
+
+.date {
+  position: absolute;
+  top: 0.75rem;
+  translate: -50%;
+  color: var(--faded-ink);
+  font-size: 0.8rem;
+  line-height: 1;
+}
+.date::after { content: ""; position: absolute; top: 105%; left: 50%; height: 0.3rem; border-left: 1px solid }
+
+.band {
+  position: relative;
+  z-index: 1;
+  height: var(--band);
+  overflow: hidden;
+  background: linear-gradient(#4fa08c, #35806e 55%, #2a6a5b);
+  box-shadow: 0 2px 5px #33221a66;
+}
+.band > div { position: absolute; inset-block: 0; min-width: 3px }
+
+/* A pleat for each year, and stitches along both edges. */
+.band::before, .band::after { content: ""; position: absolute; z-index: 1 }
+.band::before {
+  inset: 0;
+  background: linear-gradient(to right, #ffffff1c 1px, transparent 1px calc(100% - 1px), #00000026 0)
+    0 / calc(100% / var(--years));
+}
+.band::after { inset: 0.2rem 0; border-block: 1px dashed #f6ecd4a6 }
+
+.gold { background: linear-gradient(#ffe699, var(--honey) 45%, #e89c0c) }
+.dark { background: repeating-linear-gradient(-45deg, #17121a 0 4px, #2a222e 4px 6px) }
+
+.clasp {
+  position: absolute;
+  z-index: 3;
+  bottom: -0.2rem;
+  box-sizing: content-box;
+  width: calc(100% / var(--years));
+  height: calc(var(--band) + 0.4rem - 4px);
+  translate: -50%;
+  border: 2px solid var(--wax);
+  border-radius: 4px;
+  background: #ffffff26;
+  box-shadow: inset 0 0 0 1px #fff8e6, 0 0 0 1px #fff8e6;
+  transition: left 0.08s;
+}
+.clasp b {
+  position: absolute;
+  bottom: calc(100% + 0.35rem);
+  left: 50%;
+  translate: -50%;
+  padding: 0.15rem 0.4rem;
+  border-radius: 4px;
+  background: var(--wax);
+  color: #fff8e6;
+  font-size: 1rem;
+  line-height: 1;
+}
+.clasp b::after {
+  content: "";
+  position: absolute;
+  top: 100%;
+  left: 50%;
+  translate: -50%;
+  border: 0.3rem solid transparent;
+  border-top-color: var(--wax);
+}
+.picker:focus-visible b { outline: 2px solid var(--ink); outline-offset: 1px }
+
+.pendants { --miniature-size: 1.5rem; position: relative; height: 2.4rem; pointer-events: none }
+.pendants > svg {
+  position: absolute;
+  z-index: 2;
+  bottom: 1.2rem;
+  width: 100%;
+  height: 3rem;
+  overflow: visible;
+}
+path { fill: none; stroke: #b3202e; stroke-width: 2; vector-effect: non-scaling-stroke }
+.golden { stroke: #a8710a }
+.pendants > :is(.wax, .victor) { position: absolute; z-index: 2; top: 1.1rem; translate: -50% }
+.victor { display: grid }
+
+.wax {
+  border-radius: 48% 54% 45% 55%;
+  background: radial-gradient(#c7343f 48%, #7c1521 54% 58%, #d63d48 64%);
+}
+.pendants .wax {
+  width: 1.25rem;
+  height: 1.25rem;
+  box-shadow: 0 1px 2px #33221a88;
+  color: #ffe9dc;
+  font: 700 0.7rem / 1.25rem var(--font-sans);
+  text-align: center;
+}
+
+.legend {
+  display: flex;
+  justify-content: center;
+  gap: 1rem;
+  margin: 0.6rem 0 0;
+  color: var(--faded-ink);
+  font-size: 0.82rem;
+  line-height: 1;
+  white-space: nowrap;
+}
+.pendants + .legend { margin-top: 0.3rem }
+.legend span { display: flex; align-items: center; gap: 0.3rem }
+.legend i { width: 0.8rem; height: 0.8rem }
+
+@media (height < 30rem) {
+  .ribbon { --band: 1.9rem }
+}
