@@ -47,7 +47,7 @@ pub fn watch_proboscia_until(tab: BrowserTab, until: Str) {
   expect becomes_true(3s, () => year(tab) == until)
 }
 
-fn forecast(tab: BrowserTab) -> List<Text> { tab.texts(css(".forecast b")) }
+pub fn forecast(tab: BrowserTab) -> List<Text> { tab.texts(css(".forecast b")) }
 
 fn line(tab: BrowserTab) -> List<Text> { tab.texts(css(".succession b")) }
 
@@ -215,7 +215,7 @@ test "a pause stops the clock, and the next press resumes without abdicating" {
   expect year(tab) == "1273" and tab.is_visible("6 seals left")
 }
 
-fn has_reign(tab: BrowserTab, monarch: Str, seals: Int) -> Bool {
+pub fn has_reign(tab: BrowserTab, monarch: Str, seals: Int) -> Bool {
   forecast(tab)[0] == monarch and tab.is_visible("{seals.with_noun("seal", "seals")} left")
 }
 

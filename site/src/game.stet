@@ -3,6 +3,7 @@ import ./astrologer { find_plan }
 import ./atlas { Land, invent_kingdom }
 import ./calendar { days_a_year }
 import ./family { Id }
+import ./hindsight { rewind }
 import ./honours
 import ./hope { Oracle, Standing }
 import ./realm { Kingdom, Realm }
@@ -67,7 +68,8 @@ task pass_time {
 task announce_coronation {
   restart on @reigns_ended
 
-  if @reigns_ended > 0 and not @current.is_over() { sound.play(:coronation) }
+  // Going back changes the count too, but crowns nobody.
+  if @reigns_ended > 0 and @is_running { sound.play(:coronation) }
 }
 
 task announce_opening {
@@ -93,6 +95,12 @@ pub fn close_epilogue() { @phase = :aftermath }
 pub fn look_back() { @is_looking_back = true }
 
 pub fn close_look_back() { @is_looking_back = false }
+
+pub fn go_back(year: Int) {
+  @current = rewind(@oracle, @current, year) else panic("only years with hope can be picked")
+  @phase = :paused
+  @is_looking_back = false
+}
 
 // The one button. Nobody can abdicate while the clock is stopped, so then it starts the clock.
 pub fn press() {

@@ -15,7 +15,9 @@ header { display: flex; align-items: center; justify-content: space-between; gap
 h2 { margin: 0; color: var(--wax); font-size: 1.6rem; font-style: italic; line-height: 1.1 }
 p { margin: 0; color: inherit }
 
-.loss { font-size: 1.1rem; font-weight: 700 }
+.verdict { display: flex; flex-wrap: wrap; align-items: center; justify-content: center; gap: 0.5rem 1rem }
+.verdict button { font-size: 1.05rem; font-variant-numeric: tabular-nums; font-weight: 700 }
+.loss { flex: 1 1 16rem; font-size: 1.1rem; font-weight: 700 }
 
 .look-back > .openings {
   flex: 0 1 auto;

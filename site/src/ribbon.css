@@ -122,7 +122,7 @@ path { fill: none; stroke: #b3202e; stroke-width: 2; vector-effect: non-scaling-
   display: flex;
   justify-content: center;
   gap: 1rem;
-  margin: 0.6rem 0 0;
+  margin: 0.6rem 0 0.25rem;
   color: var(--faded-ink);
   font-size: 0.82rem;
   line-height: 1;
