@@ -16,6 +16,8 @@ The law counts steps of blood from whoever reigns, so each monarch has a differe
 
 There are six kingdoms, each with its own law, and the page can invent more. Fewer abdications earn more bees. After a loss, the astrologer will tell you which years to press in.
 
+Once a game can't be won, the page says so. After any game, "Look back" shows its openings and when hope was lost, and you can play on from any year that began with hope.
+
 ## The rules
 
 From the brief:

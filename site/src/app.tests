@@ -807,6 +807,12 @@ test "the help warns that an opening may not last" {
   expect tab.has_text(css("dialog"), "it can close between two presses")
 }
 
+test "the help explains hope, looking back and going back" {
+  tab = open_tab("/")
+  tab.click("How to play")
+  expect tab.has_text(css("dialog"), each("no path remains", "Look back", "go back to play on"))
+}
+
 test "reading the help pauses the game, and its keys don't reach the throne" {
   tab = play_for(1.5s)
   tab.click("How to play")

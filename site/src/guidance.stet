@@ -53,6 +53,11 @@ pub view Help(on.close) {
       <span><InlineEmblem occasion={:death}/>"a death."</span>
       " A monarch who marries abroad goes on ruling by post."
     </p>
+    <p>
+      "Once no presses could crown the beekeeper, however quick, you’re told that no path remains, and the years hurry by. After any game, "
+      <b>"Look back"</b>
+      " shows its openings in gold, and when hope was lost. Pick a year that began with hope, by pointing or with ← and →, and go back to play on from its start. Later abdications are undone, and it costs nothing."
+    </p>
     <shortcuts.Sheet commands={keys.commands}/>
     <footer><button class="primary" on.click={on.close()}>"Very well"</button></footer>
   </dialog.Dialog>
