@@ -84,6 +84,8 @@ pub data Candidate { id: Id, from: Day, until: Day }
 
 // This monarch's line on every day at once, for a search that can't afford to work out each day's.
 pub fn Court.candidates(self) -> List<Candidate> {
+  claim are_candidates(@family, @law, @monarch, result)
+
   @family.ids()
     .filter(id => @is_ever_in_line(id))
     .sorted_by(id => (@rank(id), id))
@@ -111,6 +113,9 @@ fn Court.candidate(self, id: Id) -> Candidate {
 
 // Gives the heir on a day, and a later day until which that stays so, which is `limit` at most.
 pub fn heir_among(candidates: [Candidate], barred: [Id], day: Day, limit: Day) -> (Id?, Day) {
+  claim if day < limit { day < result.1 <= limit }
+  claim every later in day..result.1 { first_among(candidates, barred, later) == result.0 }
+
   var until = limit
   for candidate in candidates {
     if candidate.until <= day or barred.has(candidate.id) { continue }
@@ -170,6 +175,44 @@ spec fn comes_before(court: Court, a: Id, b: Id) -> Bool {
     :longest_nose =>
       first.nose_mm > second.nose_mm or (first.nose_mm == second.nose_mm and is_elder)
   }
+}
+
+// Everyone who could ever follow this monarch, on just the days that they could, in the law's
+// order.
+pub spec fn are_candidates(family: Family, law: Law, monarch: Id, candidates: [Candidate]) -> Bool {
+  family.has(monarch)
+    and (every candidate in candidates {
+      family.has(candidate.id) and every day: Day {
+        (candidate.from <= day < candidate.until)
+          == may_succeed(Court { family, law, day, monarch, past: [] }, candidate.id)
+      }
+    })
+    and (every id in 0..family.people.size {
+      every day: Day {
+        if may_succeed(Court { family, law, day, monarch, past: [] }, id) {
+          any candidate in candidates { candidate.id == id }
+        }
+      }
+    })
+    and every later in 0..candidates.size {
+      every earlier in 0..later {
+        comes_before(
+          Court { family, law, day: 0, monarch, past: [] },
+          candidates[earlier].id,
+          candidates[later].id,
+        )
+      }
+    }
+}
+
+pub spec fn first_among(candidates: [Candidate], barred: [Id], day: Day) -> Id? {
+  candidates.first_where(it => it.from <= day < it.until and not barred.has(it.id))?.id
+}
+
+pub proof fn the_first_candidate_is_the_heir(court: Court, candidates: [Candidate], barred: [Id]) {
+  require are_candidates(court.family, court.law, court.monarch, candidates)
+  require every id: Id { barred.has(id) == has_abdicated(court.past, id) }
+  claim is_lawful_heir(court, first_among(candidates, barred, court.day))
 }
 
 // The law never leaves a choice, and takes no notice of when earlier reigns ended.
