@@ -1,8 +1,12 @@
 // Whether a game can still be won, by presses however quick. The astrologer is no judge of that,
 // since a plan only presses once a year.
 import ./calendar { Day }
+import ./chances {
+  charts, could_win, end_of, lists_the_barred, the_chart_plays_alike, the_heir_is_alive,
+  there_are_two_ways_out, wins, wins_by_abdicating, wins_by_dying,
+}
 import ./family { Id }
-import ./realm { Kingdom, Realm, court_of }
+import ./realm { Kingdom, Realm, court_of, is_in_play }
 import ./succession { Candidate, Reign, heir_among }
 
 // All that hope depends on, apart from the kingdom and the day. It stays the same through a reign.
@@ -19,21 +23,39 @@ pub fn Standing.after(realm: Realm, ended: Int) -> Standing {
 }
 
 fn barred_in(past: [Reign]) -> List<Id> {
+  claim lists_the_barred(past, result)
+
   past.filter(reign => reign.exit == :abdicated).map(reign => reign.monarch)
 }
 
 // It knows who could ever follow each monarch.
-pub type Oracle { kingdom: Kingdom, candidates: List<List<Candidate>> }
+pub type Oracle { pub readonly kingdom: Kingdom, chart: List<List<Candidate>> }
+  claim charts(@kingdom, @chart)
 
 pub fn Oracle.new(kingdom: Kingdom) -> Oracle {
-  candidates = List.filled_by(
+  claim identical(result.kingdom, kingdom)
+
+  chart = List.filled_by(
     kingdom.family.people.size,
     monarch => court_of(kingdom, kingdom.first_day, monarch, []).candidates(),
   )
-  Oracle { kingdom, candidates }
+  Oracle { kingdom, chart }
 }
 
-pub fn Oracle.has_hope(self, realm: Realm) -> Bool { realm.day < @hope_ends(Standing(realm)) }
+pub fn Oracle.has_hope(self, realm: Realm) -> Bool {
+  claim if identical(realm.kingdom.value, @kingdom) and could_win(realm) returns could {
+    result == (is_in_play(realm) and could)
+  }
+
+  standing = Standing(realm)
+  prove if identical(realm.kingdom.value, @kingdom) and could_win(realm) returns could {
+    could == wins(@kingdom, @chart, realm.monarch, standing.barred, realm.day)
+  } by {
+    the_chart_plays_alike(realm, @chart, standing.barred)
+  }
+
+  realm.day < @hope_ends(standing)
+}
 
 // A reign has hope on the days before this one. So the search is needed only once in each.
 pub fn Oracle.hope_ends(self, standing: Standing) -> Day {
@@ -44,15 +66,36 @@ pub fn Oracle.hope_ends(self, standing: Standing) -> Day {
 
 // The first day, from `since` on, when the crown can no longer get from here to the beekeeper.
 fn Oracle.too_late(self, monarch: Id, barred: [Id], since: Day) -> Day {
+  claim result <= max(since, end_of(@kingdom, monarch))
+  claim every day in since..end_of(@kingdom, monarch) {
+    wins(@kingdom, @chart, monarch, barred, day) == (day < result)
+  }
+
   end = min(@kingdom.family.people[monarch].dies, @kingdom.last_day())
-  if monarch == @kingdom.beekeeper or @death_would_do(monarch, barred) { return end }
+  if monarch == @kingdom.beekeeper { return end }
+  prove every day in since..end {
+    wins(@kingdom, @chart, monarch, barred, day)
+      == (wins_by_dying(@kingdom, @chart, monarch, barred)
+        or any later in day..end { wins_by_abdicating(@kingdom, @chart, monarch, barred, later) })
+  } by {
+    there_are_two_ways_out(@kingdom, @chart, monarch, barred, day)
+  }
+
+  if @death_would_do(monarch, barred) { return end }
   if barred.size >= @kingdom.seals { return since }
 
   // One search covers all the days on which an abdication would crown the same heir.
   then_barred = barred + [monarch]
   var too_late = since, day = since
   while day < end {
-    (heir, until) = heir_among(@candidates[monarch], barred, day, end)
+    invariant since <= too_late <= day <= max(since, end)
+    invariant too_late == since
+      or wins_by_abdicating(@kingdom, @chart, monarch, barred, too_late - 1)
+    invariant every later in too_late..day {
+      not wins_by_abdicating(@kingdom, @chart, monarch, barred, later)
+    }
+
+    (heir, until) = heir_among(@chart[monarch], barred, day, end)
     if heir is some(id) {
       too_late_for_heir = @too_late(id, then_barred, day)
       if too_late_for_heir > day { too_late = min(too_late_for_heir, until) }
@@ -66,8 +109,12 @@ fn Oracle.too_late(self, monarch: Id, barred: [Id], since: Day) -> Day {
 
 // Whether the game can be won after leaving this monarch to die in office.
 fn Oracle.death_would_do(self, monarch: Id, barred: [Id]) -> Bool {
+  proved require @kingdom.family.has(monarch)
+  claim result == wins_by_dying(@kingdom, @chart, monarch, barred)
+
   (dies, last_day) = (@kingdom.family.people[monarch].dies, @kingdom.last_day())
+  proof the_heir_is_alive(@kingdom, @chart, monarch, barred, dies)
   dies < last_day
-    and heir_among(@candidates[monarch], barred, dies, last_day).0 is some(heir)
+    and heir_among(@chart[monarch], barred, dies, last_day).0 is some(heir)
     and @too_late(heir, barred, dies) > dies
 }

@@ -182,10 +182,12 @@ spec fn comes_before(court: Court, a: Id, b: Id) -> Bool {
 pub spec fn are_candidates(family: Family, law: Law, monarch: Id, candidates: [Candidate]) -> Bool {
   family.has(monarch)
     and (every candidate in candidates {
-      family.has(candidate.id) and every day: Day {
-        (candidate.from <= day < candidate.until)
-          == may_succeed(Court { family, law, day, monarch, past: [] }, candidate.id)
-      }
+      family.has(candidate.id)
+        and candidate.until <= family.people[candidate.id].dies
+        and every day: Day {
+          (candidate.from <= day < candidate.until)
+            == may_succeed(Court { family, law, day, monarch, past: [] }, candidate.id)
+        }
     })
     and (every id in 0..family.people.size {
       every day: Day {
