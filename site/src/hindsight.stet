@@ -2,10 +2,11 @@
 // It's all worked out from the record of reigns, so a day that fell between two frames counts too.
 import ./astrologer { eventful_days }
 import ./calendar { Day, year_of, years }
+import ./chances { could_win }
 import ./family { Id }
 import ./hope { Oracle, Standing }
 import ./news { happenings }
-import ./realm { Realm }
+import ./realm { Realm, is_in_play }
 
 // It was open on the days from `from` to just before `until`.
 pub data Opening { key from: Day, until: Day }
@@ -73,12 +74,26 @@ pub fn describe_loss(realm: Realm, loss: Decision) -> Text {
 
 // The game as this year began. It's none unless that was in this game, and there was hope.
 pub fn rewind(oracle: Oracle, realm: Realm, year: Int) -> Realm? {
+  spec start = max(365 * year, realm.kingdom.first_day)
+  spec was_played = realm.kingdom.first_day / 365 <= year <= realm.day / 365
+  claim if result is some(back) { was_played and identical(back, realm.at_dawn(start)) }
+  claim if was_played
+      and identical(oracle.kingdom, realm.kingdom.value)
+      and realm.at_dawn(start) returns dawn
+      and could_win(dawn) returns could {
+    (result is not none) == (is_in_play(dawn) and could)
+  }
+
   if not (year_of(realm.kingdom.first_day) <= year <= year_of(realm.day)) { return none }
   dawn = realm.at_dawn(max(years(year), realm.kingdom.first_day))
   if oracle.has_hope(dawn) { dawn } else { none }
 }
 
 pub fn hopeful_years(oracle: Oracle, realm: Realm) -> List<Int> {
+  claim every year: Int {
+    if rewind(oracle, realm, year) returns back { result.has(year) == (back is not none) }
+  }
+
   var found = List<Int>()
   for year in year_of(realm.kingdom.first_day)..=year_of(realm.day) {
     if rewind(oracle, realm, year) is not none { found.push(year) }

@@ -178,10 +178,17 @@ pub fn Realm.advance_to(edit self, day: Day) {
 // The game as it stood when this day began: after any death on it, and before any press.
 pub fn Realm.at_dawn(self, day: Day) -> Realm {
   require @kingdom.first_day <= day <= @day
+  claim identical(result.kingdom, @kingdom) and result.day == day
+  claim continues(@past, result.past) and result.monarch == ruler(self, result.past.size)
+  claim every i, reign in @past { (i < result.past.size) == ends_by_dawn(reign, day) }
 
   undone = @past.find_where(it => it.ended > day or (it.ended == day and it.exit == :abdicated))
   first_undone = undone else return Realm { ..self, day }
   Realm { ..self, day, monarch: @past[first_undone].monarch, past: @past[..first_undone] }
+}
+
+spec fn ends_by_dawn(reign: Reign, day: Day) -> Bool {
+  if reign.exit == :died { reign.ended <= day } else { reign.ended < day }
 }
 
 // These two state the rules again, so that the claims don't rest on the code that they check.
@@ -277,4 +284,34 @@ fn after_presses(realm: Realm, presses: Int) -> Realm {
   var pressed = after_presses(realm, presses - 1)
   pressed.abdicate()
   pressed
+}
+
+// Whatever is done after a day has begun, going back to its dawn gives that very game again.
+pub proof fn going_back_is_exact(then: Realm, moves: [Move]) {
+  require every reign in then.past { reign.exit == :died or reign.ended < then.day }
+  claim if after_moves(then, moves) returns now and now.at_dawn(then.day) returns back {
+    identical(back.kingdom, then.kingdom)
+      and back.day == then.day
+      and back.monarch == then.monarch
+      and back.past == then.past
+  }
+}
+
+pub type Move = press | wait_until(Day)
+
+// For the claim above: the game after these moves have really been made.
+fn after_moves(then: Realm, moves: [Move]) -> Realm {
+  claim identical(result.kingdom, then.kingdom) and result.day >= then.day
+  claim continues(result.past, then.past) and ruler(result, then.past.size) == then.monarch
+  claim every i in then.past.size..result.past.size { not ends_by_dawn(result.past[i], then.day) }
+
+  var now = copy then
+  for move in moves {
+    match move {
+      :press => now.abdicate()
+      :wait_until(day) => now.advance_to(day)
+    }
+  }
+
+  now
 }
