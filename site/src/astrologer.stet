@@ -52,7 +52,7 @@ fn wins_by_waiting(future: Future) -> Bool {
 }
 
 // The days on which the heir could change by itself.
-pub fn eventful_days(family: Family) -> List<Day> {
+fn eventful_days(family: Family) -> List<Day> {
   claim covers(result, family)
 
   var days = List<Day>()

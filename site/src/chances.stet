@@ -13,6 +13,12 @@ pub fn could_win(realm: Realm) -> Bool {
   (realm.can_abdicate() and could_win(after_a_press(realm))) or could_win(after_a_day(realm))
 }
 
+// Presses again and again, with no time passing.
+pub fn could_win_today(realm: Realm) -> Bool {
+  if realm.is_over() { return realm.outcome() == :crowned }
+  realm.can_abdicate() and could_win_today(after_a_press(realm))
+}
+
 fn after_a_press(realm: Realm) -> Realm {
   var pressed = copy realm
   pressed.abdicate()
@@ -144,6 +150,39 @@ pub proof fn the_chart_plays_alike(realm: Realm, chart: [List<Candidate>], barre
   if after_a_day(realm) returns waited {
     a_day_plays_alike(realm, monarch, chart[monarch], barred)
     the_chart_plays_alike(waited, chart, barred)
+  }
+}
+
+// The same as could_win_today, by the chart.
+pub spec fn wins_today(
+  kingdom: Kingdom,
+  chart: [List<Candidate>],
+  monarch: Id?,
+  barred: [Id],
+  day: Day,
+) -> Bool {
+  decreases max(kingdom.seals - barred.size, 0)
+
+  id = monarch else return false
+  if id == kingdom.beekeeper { return true }
+  0 <= id < chart.size
+    and barred.size < kingdom.seals
+    and wins_today(kingdom, chart, first_among(chart[id], barred, day), barred + [id], day)
+}
+
+pub proof fn the_chart_plays_today_alike(realm: Realm, chart: [List<Candidate>], barred: [Id]) {
+  require charts(realm.kingdom.value, chart) and lists_the_barred(realm.past, barred)
+  require realm.day < realm.kingdom.family.people[realm.kingdom.beekeeper].dies
+  decreases max(realm.kingdom.seals - barred.size, 0)
+  claim if could_win_today(realm) returns could {
+    could == wins_today(realm.kingdom.value, chart, realm.monarch, barred, realm.day)
+  }
+
+  if not is_in_play(realm) { return }
+  monarch = realm.monarch else return
+  if barred.size < realm.kingdom.seals and after_a_press(realm) returns pressed {
+    a_press_plays_alike(realm, monarch, chart[monarch], barred)
+    the_chart_plays_today_alike(pressed, chart, barred + [monarch])
   }
 }
 

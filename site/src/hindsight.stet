@@ -1,8 +1,7 @@
 // A finished game as it was really played: its openings, when hope ended, and the ways back in.
 // It's all worked out from the record of reigns, so a day that fell between two frames counts too.
-import ./astrologer { eventful_days }
 import ./calendar { Day, year_of, years }
-import ./chances { could_win }
+import ./chances { could_win, could_win_today }
 import ./family { Id }
 import ./hope { Oracle, Standing }
 import ./news { happenings }
@@ -12,19 +11,43 @@ import ./realm { Realm, is_in_play }
 pub data Opening { key from: Day, until: Day }
 
 // A press neither makes an opening nor closes one, so it's enough to look at each day's dawn.
-pub fn openings(realm: Realm) -> List<Opening> {
-  eventful = Set.of(eventful_days(realm.kingdom.family))
-  var found = List<Opening>(), opened: Day? = none
-  for day in realm.kingdom.first_day..=realm.day {
-    if day > realm.kingdom.first_day and not eventful.has(day) { continue }
-    if realm.at_dawn(day).forecast().has(realm.kingdom.beekeeper) {
-      opened = opened else day
-    } else if opened.take() is some(from) {
-      found.push(Opening { from, until: day })
+pub fn openings(oracle: Oracle, realm: Realm) -> List<Opening> {
+  claim every day in realm.kingdom.first_day..=realm.day {
+    if identical(oracle.kingdom, realm.kingdom.value)
+        and realm.at_dawn(day) returns dawn
+        and could_win_today(dawn) returns could {
+      (is_in_play(dawn) and could) == any opening in result { opening.from <= day < opening.until }
     }
   }
 
-  if opened is some(from) { found.push(Opening { from, until: realm.day + 1 }) }
+  // They're in order, none is outside the game, and none is broken in two.
+  claim every opening in result {
+    realm.kingdom.first_day <= opening.from < opening.until <= realm.day + 1
+  }
+
+  claim every i in 1..result.size { result[i - 1].until < result[i].from }
+
+  var found = List<Opening>()
+  for day in realm.kingdom.first_day..=realm.day {
+    invariant every opening in found {
+      realm.kingdom.first_day <= opening.from < opening.until <= day
+    }
+
+    invariant every i in 1..found.size { found[i - 1].until < found[i].from }
+    invariant every earlier in realm.kingdom.first_day..day {
+      if realm.at_dawn(earlier) returns dawn and oracle.sees_opening(dawn) returns is_open {
+        is_open == found.any(opening => opening.from <= earlier < opening.until)
+      }
+    }
+
+    if not oracle.sees_opening(realm.at_dawn(day)) { continue }
+    if found.last()?.until == day {
+      found[found.size - 1].until = day + 1
+    } else {
+      found.push(Opening { from: day, until: day + 1 })
+    }
+  }
+
   found
 }
 

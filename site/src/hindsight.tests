@@ -17,7 +17,7 @@ fn play(kingdom: Kingdom, presses: [Int]) -> Realm {
 }
 
 fn told_openings(realm: Realm) -> List<Text> {
-  openings(realm).map(opening => describe_opening(realm, opening))
+  openings(Oracle(realm.kingdom.value), realm).map(opening => describe_opening(realm, opening))
 }
 
 fn told_loss(realm: Realm) -> Text {
@@ -132,7 +132,7 @@ test "the look back agrees with a diary that a clerk keeps through the game" (se
   }
 
   oracle = Oracle(kingdom)
-  expect openings(realm) == diary.openings and decision(oracle, realm) == diary.decision
+  expect openings(oracle, realm) == diary.openings and decision(oracle, realm) == diary.decision
   expect hopeful_years(oracle, realm) == hopeful
 }
 

@@ -2,8 +2,9 @@
 // since a plan only presses once a year.
 import ./calendar { Day }
 import ./chances {
-  charts, could_win, end_of, lists_the_barred, the_chart_plays_alike, the_heir_is_alive,
-  there_are_two_ways_out, wins, wins_by_abdicating, wins_by_dying,
+  charts, could_win, could_win_today, end_of, lists_the_barred, the_chart_plays_alike,
+  the_chart_plays_today_alike, the_heir_is_alive, there_are_two_ways_out, wins, wins_by_abdicating,
+  wins_by_dying, wins_today,
 }
 import ./family { Id }
 import ./realm { Kingdom, Realm, court_of, is_in_play }
@@ -55,6 +56,33 @@ pub fn Oracle.has_hope(self, realm: Realm) -> Bool {
   }
 
   realm.day < @hope_ends(standing)
+}
+
+// What the forecast would say, but quickly enough to ask of every day in a game.
+pub fn Oracle.sees_opening(self, realm: Realm) -> Bool {
+  claim if identical(realm.kingdom.value, @kingdom) and could_win_today(realm) returns could {
+    result == (is_in_play(realm) and could)
+  }
+
+  barred = barred_in(realm.past)
+  prove if identical(realm.kingdom.value, @kingdom)
+      and is_in_play(realm)
+      and could_win_today(realm) returns could {
+    could == wins_today(@kingdom, @chart, realm.monarch, barred, realm.day)
+  } by {
+    the_chart_plays_today_alike(realm, @chart, barred)
+  }
+
+  not realm.is_over() and @leads_there(realm.monarch, barred, realm.day)
+}
+
+fn Oracle.leads_there(self, monarch: Id?, barred: [Id], day: Day) -> Bool {
+  claim result == wins_today(@kingdom, @chart, monarch, barred, day)
+
+  id = monarch else return false
+  if id == @kingdom.beekeeper { return true }
+  barred.size < @kingdom.seals
+    and @leads_there(heir_among(@chart[id], barred, day, day + 1).0, barred + [id], day)
 }
 
 // A reign has hope on the days before this one. So the search is needed only once in each.

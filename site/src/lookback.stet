@@ -6,7 +6,7 @@ import ./hindsight
 import ./ribbon { Ribbon }
 
 pub view LookBack() {
-  live openings = hindsight.openings(game.current)
+  live openings = hindsight.openings(game.oracle, game.current)
   live decision = hindsight.decision(game.oracle, game.current)
   live is_lost = game.current.outcome() != :crowned
   live choices = hindsight.hopeful_years(game.oracle, game.current)
