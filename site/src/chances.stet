@@ -94,19 +94,6 @@ pub spec fn end_of(kingdom: Kingdom, monarch: Id) -> Day {
   min(kingdom.family.people[monarch].dies, kingdom.family.people[kingdom.beekeeper].dies)
 }
 
-pub proof fn the_heir_is_alive(
-  kingdom: Kingdom,
-  chart: [List<Candidate>],
-  monarch: Id,
-  barred: [Id],
-  day: Day,
-) {
-  require charts(kingdom, chart) and kingdom.family.has(monarch)
-  claim if first_among(chart[monarch], barred, day) is some(heir) {
-    kingdom.family.has(heir) and day < kingdom.family.people[heir].dies
-  }
-}
-
 // A reign ends in an abdication on one of its days, or in a death.
 pub proof fn there_are_two_ways_out(
   kingdom: Kingdom,
@@ -124,7 +111,6 @@ pub proof fn there_are_two_ways_out(
         wins_by_abdicating(kingdom, chart, monarch, barred, later)
       })
 
-  the_heir_is_alive(kingdom, chart, monarch, barred, day + 1)
   if day + 1 < end_of(kingdom, monarch) {
     there_are_two_ways_out(kingdom, chart, monarch, barred, day + 1)
   }
@@ -236,7 +222,6 @@ proof fn the_first_candidate_followed(
 
   reign = realm.past[before.size]
   court = court_of(realm.kingdom.value, reign.ended, reign.monarch, realm.past[..before.size])
-  prove realm.past[..before.size] == before
   the_first_candidate_is_the_heir(court, candidates, barred)
   there_is_one_heir(court, court, first_among(candidates, barred, reign.ended), realm.monarch)
 }

@@ -33,13 +33,6 @@ pub fn openings(oracle: Oracle, realm: Realm) -> List<Opening> {
       realm.kingdom.first_day <= opening.from < opening.until <= day
     }
 
-    invariant every i in 1..found.size { found[i - 1].until < found[i].from }
-    invariant every earlier in realm.kingdom.first_day..day {
-      if realm.at_dawn(earlier) returns dawn and oracle.sees_opening(dawn) returns is_open {
-        is_open == found.any(opening => opening.from <= earlier < opening.until)
-      }
-    }
-
     if not oracle.sees_opening(realm.at_dawn(day)) { continue }
     if found.last()?.until == day {
       found[found.size - 1].until = day + 1

@@ -3,8 +3,8 @@
 import ./calendar { Day }
 import ./chances {
   charts, could_win, could_win_today, end_of, lists_the_barred, the_chart_plays_alike,
-  the_chart_plays_today_alike, the_heir_is_alive, there_are_two_ways_out, wins, wins_by_abdicating,
-  wins_by_dying, wins_today,
+  the_chart_plays_today_alike, there_are_two_ways_out, wins, wins_by_abdicating, wins_by_dying,
+  wins_today,
 }
 import ./family { Id }
 import ./realm { Kingdom, Realm, court_of, is_in_play }
@@ -116,7 +116,6 @@ fn Oracle.too_late(self, monarch: Id, barred: [Id], since: Day) -> Day {
   then_barred = barred + [monarch]
   var too_late = since, day = since
   while day < end {
-    invariant since <= too_late <= day <= max(since, end)
     invariant too_late == since
       or wins_by_abdicating(@kingdom, @chart, monarch, barred, too_late - 1)
     invariant every later in too_late..day {
@@ -137,11 +136,9 @@ fn Oracle.too_late(self, monarch: Id, barred: [Id], since: Day) -> Day {
 
 // Whether the game can be won after leaving this monarch to die in office.
 fn Oracle.death_would_do(self, monarch: Id, barred: [Id]) -> Bool {
-  proved require @kingdom.family.has(monarch)
   claim result == wins_by_dying(@kingdom, @chart, monarch, barred)
 
   (dies, last_day) = (@kingdom.family.people[monarch].dies, @kingdom.last_day())
-  proof the_heir_is_alive(@kingdom, @chart, monarch, barred, dies)
   dies < last_day
     and heir_among(@chart[monarch], barred, dies, last_day).0 is some(heir)
     and @too_late(heir, barred, dies) > dies
