@@ -62,6 +62,8 @@ Decided by the owner:
 - Going back gives exactly the game as that year began, paused, and before any press made in it. It can always still be won. Later abdications never happened, there's no limit or penalty, and saved bees are never taken away.
 - From 360 by 640 or 640 by 360 up, the ribbon, the sentence on hope and "Go back" are in view without scrolling.
 
+An open question for the owner: a year can be picked even if its hope ends within the 0.4 seconds that the button waits after Resume, as Proboscia's 1266 does. It can then be won only by resuming with P, which a phone doesn't have. Should the wait be skipped there? For now, Resume works as it always does.
+
 Decided here:
 
 - Once the last seal is spent, the advice is that the wax has run out, even if it had been that no path remains.
@@ -76,7 +78,7 @@ These hold for every family, law and timing of presses, for calls that return.
 
 **The crown** (realm.stet)
 
-- The monarch is alive, and has never reigned before. No reign is struck from the record, so whoever abdicates is never crowned again.
+- The monarch is alive, and has never reigned before. Neither time nor a press strikes a reign from the record, so whoever abdicates is never crowned again, unless the player goes back to before it.
 - Each reign begins on the day that the one before ended. It goes to the person whom the law put first on that day, and the throne is empty only if the law allowed nobody.
 - Time alone ends a reign only on the day of the monarch's death, and there are never more abdications than seals.
 - While the game goes on and a seal is left, abdicating ends exactly one reign, which is the monarch's, and takes one seal. Otherwise it changes nothing. A crowned beekeeper never loses the crown.
@@ -96,7 +98,19 @@ These hold for every family, law and timing of presses, for calls that return.
 - Each birth, wedding and death has an omen for just the two years before it, whatever else is coming.
 - A player who abdicates once in each of the astrologer's years, on any day of each, and in no other year, can't lose. Those years are in order, none is before the game's first, and there are seals enough for them.
 
+**Hope, and looking back** (hope.stet, hindsight.stet, chances.stet, realm.stet)
+
+- The search finds hope just when the game is going on, and some run of real presses and waits would crown the beekeeper. Any number of presses may fall on a day, and the button's wait isn't counted.
+- The look back's openings cover just the days that began with the game going on and a win to be had by pressing that day. They're in order, and none is broken in two.
+- Whatever is done after a day begins, going back to its start gives the same day, monarch and record of reigns as there were then, and so the same seals and the same people barred.
+- The years on offer are just those of this game that began with hope. Going back to one gives the game as that year began, and it can still be won.
+
 ## What's only tested
+
+- That the page shows that no path remains, and hurries, from the search's answer, and that "Go back" pauses the game at the year that's picked.
+- When hope was lost, and whether an abdication lost it. That, hope itself, the openings and the years on offer are compared with a diary that the plain model keeps, trying every way of pressing in generated kingdoms.
+- The causes and the rest of the look back's words, the first pick, the ribbon, and picking by pointer, finger and keys. That the look back fits is measured in 29 windows from 360 to 1920 wide and 360 to 1100 high.
+- That hope causes no stutter was measured by hand. The search runs once a reign, and took about 3 ms at most in Chromium, in the hardest of 1,000 invented kingdoms. Opening the look back there took about 60 ms.
 
 - That the law's displayed words match what's applied. Every article is read back, and a plain model (model.tests) runs the succession from those words, counting steps as the help describes. It's compared with the game in generated kingdoms, and with the page in each of the six.
 - That the astrologer finds a plan, and that waiting doesn't win. This is tried on the six and on 20 invented ones. On 2,000 small kingdoms, it's also compared with playing every game: no plan is shorter, among those that press once a year in years whose monarch and heir don't change. A quicker hand may do better.
@@ -108,6 +122,7 @@ These hold for every family, law and timing of presses, for calls that return.
 
 ## What's checked as it runs
 
+- "Go back" searches its year again, and refuses one without hope.
 - The page offers an invented kingdom only after finding a plan for it that takes at least two abdications.
 - Each child is born after everyone before it, to parents who are already in the family. A kingdom's first monarch is alive on its first day, and the astrologer needs that day to be in year 0 or later. The proofs take these as given.
 
@@ -119,14 +134,17 @@ It's in site/src, where each view's styles and each file's tests sit beside it.
 |-|-|
 | The rules | calendar, family, kinship, law, succession, realm |
 | Making kingdoms | names, genealogy, astrologer, atlas |
-| The proof of the astrologer's plan | rehearsal |
+| Hope, and looking back | hope, hindsight |
+| The proofs of the astrologer's plan and of hope | rehearsal, chances |
 | Words and positions | herald, chronicle, news, layout, lettering |
 | State | game, honours, keys, sound |
-| Views | app, masthead, tapestry, tree, portrait, emblem, throne, scrolls, guidance, epilogue |
+| Views | app, masthead, tapestry, tree, portrait, emblem, throne, scrolls, guidance, epilogue, lookback, ribbon |
 
 It uses Stet's look, icons, dialog, tooltips, floating, list_keys, shortcuts, data_table and zoomable, and leaves these:
 
 - tree_view draws an outline in which each item has one parent, and a child of cousins has two.
 - tabs selects as the arrow keys move, and choosing a kingdom abandons the game.
 - tooltips isn't used on the tree, since a tooltip keeps the words that it opened with.
+- range_slider has two thumbs, and the browser's own slider can't show years that are past its last choice, so the ribbon is a slider of its own, on list_keys.
+- undo keeps a copy at each change, and the record of reigns already gives the game on any day.
 - toasts would cover the tree, since news comes about once a second.

@@ -40,7 +40,7 @@ pub live plan = find_plan(@kingdom.value) else panic("the atlas only has kingdom
 pub live bees_earned = honours.bees_for(@current.abdications(), @plan.size)
 live reigns_ended = @current.past.size
 
-// These are apart so that the search runs once a reign, and not once a frame.
+// This is Oracle.has_hope in parts, so that the search runs once a reign, and not once a frame.
 pub live oracle = Oracle(@kingdom.value)
 live standing = Standing(@current)
 live hope_ends = @oracle.hope_ends(@standing)

@@ -190,6 +190,15 @@ test "going back to an opening that was missed, the player can take it" {
   expect told_loss(tab).is_empty() and tab.count(css(".band .dark")) == 0
 }
 
+// Fergus is born 70 days into 1266, which is sooner than the big button's wait ends.
+test "the last year with hope can still be won, by resuming with P and pressing at once" {
+  set_time_limit(120s)
+  tab = look_back_on("Proboscia", [])
+  go_back(tab, "1266")
+  for key in ["p", "space", "space", "space", "space"] { tab.press(key) }
+  expect advice(tab) == "Aldith is crowned."
+}
+
 test "going back to the year of a fatal press undoes it" {
   tab = look_back_on("Mellifera", [2.5s])
   expect told_openings(tab) == ["No opening came."]
