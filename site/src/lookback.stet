@@ -12,8 +12,7 @@ pub view LookBack() {
   live choices = hindsight.hopeful_years(game.oracle, game.current)
   var pick = hindsight.first_pick(game.current, @decision)
 
-  // The second half of a double click on "Look back" may land outside this, or on "Go back", and
-  // mustn't count.
+  // The second half of a double click on "Look back" may land outside, and mustn't close it.
   <dialog.AlertDialog
     class="look-back"
     aria-labelledby="look-back-title"
@@ -35,9 +34,7 @@ pub view LookBack() {
       if @is_lost {
         <p class="loss">{hindsight.describe_loss(game.current, @decision)}</p>
       }
-      <button class="primary" on.click={if event.click_count < 2 { game.go_back(@pick) }}>
-        "Go back to {@pick}"
-      </button>
+      <button class="primary" on.click={game.go_back(@pick)}>"Go back to {@pick}"</button>
     </div>
     if @openings.is_empty() {
       <p class="openings">"No opening came."</p>
