@@ -60,9 +60,8 @@ Decided by the owner:
 - A cause is the abdication that lost hope, or else all of that day's news, and then its birthdays at an age that the law names.
 - The player can go back to any year that began with hope, and no other. The pick starts two years before the win or the loss of hope, but not before the first year.
 - Going back gives exactly the game as that year began, paused, and before any press made in it. It can always still be won. Later abdications never happened, there's no limit or penalty, and saved bees are never taken away.
+- Resume waits its 0.4 seconds in every year, and a year whose hope ends within that wait can still be picked, as Proboscia's 1266 can. Such a year can be won only by resuming with P, which a phone doesn't have. An earlier year is only a step away.
 - From 360 by 640 or 640 by 360 up, the ribbon, the sentence on hope and "Go back" are in view without scrolling.
-
-An open question for the owner: a year can be picked even if its hope ends within the 0.4 seconds that the button waits after Resume, as Proboscia's 1266 does. It can then be won only by resuming with P, which a phone doesn't have. Should the wait be skipped there? For now, Resume works as it always does.
 
 Decided here:
 
@@ -71,6 +70,21 @@ Decided here:
 - An opening that's still open when a death crowns the beekeeper was "Taken".
 - Only the living have birthdays, whether or not they're in line.
 - Going back leaves the astrologer's years showing, if they were asked for.
+
+### The line under another face
+
+Decided by the owner:
+
+- A face by the button can be chosen by a click, a tap, or Tab and Enter, before Begin, while paused or while the clock runs. "Nobody" can't be. Choosing another face moves the choice there.
+- The chosen face is marked. The parchment is then headed "If Wystan reigned", and lists the line that he would have as monarch today, with relations and steps counted from him. It keeps up with the years.
+- The choice is forgotten when the player chooses that face again or the monarch's, when that person leaves the faces, when the crown changes hands or the game ends, and on starting over or changing kingdom.
+- Choosing changes nothing in the game. It never costs a seal, and never starts or stops the clock. It moves and scrolls nothing, so on a phone the parchment may need scrolling to.
+- The parchment shows the real line exactly when it's headed "Line of Succession" and no face is marked. The tree, its numbers and tooltips, and the advice are always about the real monarch.
+
+Decided here:
+
+- That line is the one after the abdications that would crown him, so the monarch and the faces before his aren't in it.
+- The beekeeper's face can be chosen like any other.
 
 ## What's proved
 
