@@ -25,6 +25,28 @@ pub fn claimants(court: Court) -> List<Claimant> {
   })
 }
 
+// A face that the player chose, and who was on the throne then.
+pub data Choice { face: Id, monarch: Id? }
+
+// The mark on a face, the heading and the rows come from one value, so that they can't disagree.
+pub data Parchment { marked: Id?, heading: Text, claimants: List<Claimant> }
+
+// A choice counts only while the same monarch reigns, and its face is in the forecast.
+pub fn parchment(realm: Realm, choice: Choice?) -> Parchment {
+  if choice is some(chosen)
+      and chosen.monarch == realm.monarch
+      and realm.if_crowned(chosen.face) is some(supposed) {
+    heading = "If {realm.person(chosen.face).name} reigned"
+    return Parchment { marked: chosen.face, heading, claimants: claimants_in(supposed) }
+  }
+
+  Parchment { marked: none, heading: "Line of Succession", claimants: claimants_in(realm) }
+}
+
+fn claimants_in(realm: Realm) -> List<Claimant> {
+  if realm.court() is some(court) { claimants(court) } else { [] }
+}
+
 fn join_routes(routes: [Text]) -> Text {
   match routes {
     [first, second] if first == second => "{first} twice over"

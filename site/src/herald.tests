@@ -1,7 +1,9 @@
+import random
 import ./atlas { Land }
 import ./calendar { years }
-import ./fixtures { ada, clara, edgar, greta, hilda, ivo, small_kingdom }
+import ./fixtures { ada, clara, edgar, greta, hilda, ivo, small_kingdom, tangled_kingdom }
 import ./law { Custom, Law, Preference }
+import ./model { Clerk }
 import ./news { notices }
 import ./realm { Kingdom }
 
@@ -60,4 +62,53 @@ test "a claimant is shown with the fact that the law ranks by" {
   })
 
   expect merits == ["Ada, 1 step", "Ada, age 66", "Hilda, age 1", "Edgar, 70 mm"]
+}
+
+// The crown would go from Clara to Edgar and then to Hilda, so neither of them could follow her.
+test "the line under a chosen face is counted from that face, without those who abdicated for it" {
+  var realm = Realm(small_kingdom(4))
+  realm.advance_to(years(71))
+  shown = parchment(realm, Choice { face: hilda, monarch: clara })
+  expect shown.marked == hilda and shown.heading == "If Hilda reigned"
+  expect shown.claimants.map(it => "{it.name}, {it.merit}")
+    == ["Dora, 1 step", "Bruno, 2 steps", "Felix, 3 steps", "Ivo, 4 steps"]
+  expect shown.claimants[0].relation.starts_with("mother")
+}
+
+test "a choice of the monarch, of an emigrant, or from another reign gives the real line" {
+  var realm = Realm(small_kingdom(4))
+  realm.advance_to(years(71))
+  (face, monarch) = each((clara, clara), (greta, clara), (hilda, ada))
+  expect parchment(realm, Choice { face, monarch }) == parchment(realm, none)
+}
+
+test "through a game, whoever is chosen has the line that the clerk gets by pressing" (seed: u32) {
+  kingdom = tangled_kingdom(seed)
+  var realm = Realm(kingdom), clerk = Clerk(kingdom, kingdom.law.articles())
+  var rng = random.stream(seed, 2)
+  for _ in 0..12 {
+    if rng.chance(0.2) {
+      realm.abdicate()
+      clerk.press()
+    } else {
+      day = realm.day + rng.below(years(6))
+      realm.advance_to(day)
+      clerk.wait(day - clerk.day)
+    }
+
+    for face, person in kingdom.family.people {
+      var pressed = copy clerk
+      for _ in 0..kingdom.seals {
+        if pressed.monarch != face { pressed.press() }
+      }
+
+      shown = parchment(realm, Choice { face, monarch: realm.monarch })
+      expect (shown.marked, shown.heading, shown.claimants.map(it => it.id))
+        == if pressed.monarch == face and clerk.monarch != face {
+          (some(face), "If {person.name} reigned", pressed.line())
+        } else {
+          (none, "Line of Succession", clerk.line())
+        }
+    }
+  }
 }

@@ -259,6 +259,18 @@ pub fn Realm.forecast(self) -> List<Id> {
   crowned
 }
 
+// The game as it would be today, after the abdications that would crown this person. It's none for
+// anyone who isn't in the forecast.
+pub fn Realm.if_crowned(self, id: Id) -> Realm? {
+  var future = copy self
+  while future.can_abdicate() {
+    future.abdicate()
+    if future.monarch == id { return future }
+  }
+
+  none
+}
+
 // If any number of presses would win today, the forecast says so.
 pub proof fn no_opening_is_missed(realm: Realm, presses: Int) {
   require is_in_play(realm) and presses >= 0
