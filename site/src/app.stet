@@ -3,6 +3,7 @@ import ./astrologer
 import ./epilogue { Epilogue }
 import ./game
 import ./guidance { Prophecy }
+import ./herald
 import ./keys
 import ./lookback { LookBack }
 import ./masthead { Masthead }
@@ -11,9 +12,15 @@ import ./scrolls { ChronicleScroll, LawScroll, SuccessionScroll }
 import ./tapestry { Tapestry }
 import ./throne { Throne }
 
-// Nothing but the one button makes a monarch abdicate. The forecast and the astrologer work on
-// copies.
-claim never uses Realm.abdicate except [game.press, Realm.forecast, astrologer.find_plan]
+// Nothing but the one button makes a monarch abdicate. The forecast, the parchment and the
+// astrologer work on copies.
+claim never uses Realm.abdicate except [
+  game.press,
+  Realm.forecast,
+  herald.parchment,
+  astrologer.find_plan,
+]
+
 claim never uses game.press except [Throne, keys.hear]
 
 view Page() {

@@ -49,9 +49,9 @@ pub fn watch_proboscia_until(tab: BrowserTab, until: Str) {
 
 pub fn forecast(tab: BrowserTab) -> List<Text> { tab.texts(css(".forecast b")) }
 
-fn line(tab: BrowserTab) -> List<Text> { tab.texts(css(".succession b")) }
+pub fn line(tab: BrowserTab) -> List<Text> { tab.texts(css(".succession b")) }
 
-fn places(tab: BrowserTab) -> List<Text> {
+pub fn places(tab: BrowserTab) -> List<Text> {
   (ranks, names) = (tab.texts(css(".succession .place")), line(tab))
   merits = tab.texts(css(".succession small"))
   List.filled_by(names.size, i => "{ranks[i]} {names[i]}, {merits[i]}")

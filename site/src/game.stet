@@ -3,6 +3,7 @@ import ./astrologer { find_plan }
 import ./atlas { Land, invent_kingdom }
 import ./calendar { days_a_year }
 import ./family { Id }
+import ./herald { Choice }
 import ./hindsight { rewind }
 import ./honours
 import ./hope { Oracle, Standing }
@@ -30,10 +31,14 @@ pub var is_advised = false
 // The look back lies over the epilogue or the aftermath, and closing it leaves that as it was.
 pub var is_looking_back = false
 
+// The face by the button whose line the player asked to see.
+var choice: Choice? = none
+
 pub live kingdom = @current.kingdom
 pub live beekeeper = @kingdom.family.people[@kingdom.beekeeper]
 pub live line: List<Id> = @current.court()?.line() else []
 pub live forecast = @current.forecast()
+pub live parchment = herald.parchment(@current, @choice)
 pub live is_opening = @forecast.has(@kingdom.beekeeper)
 pub live is_running = @phase is :running(_) and not @current.is_over()
 pub live plan = find_plan(@kingdom.value) else panic("the atlas only has kingdoms with a plan")
@@ -78,6 +83,13 @@ task announce_opening {
   sound.play(:opening)
 }
 
+// Someone who leaves the faces may come back to them, and mustn't then be marked again.
+task forget_choice {
+  run while @choice is not none and @parchment.marked is none
+
+  @choice = none
+}
+
 task conclude {
   run while @current.is_over()
 
@@ -88,6 +100,14 @@ task conclude {
   // The wait lets the player see where the crown landed, and stop pressing.
   await sleep(1.5s)
   @phase = :epilogue
+}
+
+pub fn choose(face: Id) {
+  @choice = if @parchment.marked == face {
+    none
+  } else {
+    Choice { face, monarch: @current.monarch }
+  }
 }
 
 pub fn close_epilogue() { @phase = :aftermath }
@@ -160,4 +180,5 @@ fn set_up(take kingdom: Kingdom) {
   @current = Realm(kingdom)
   @phase = :waiting
   @is_looking_back = false
+  @choice = none
 }

@@ -1,7 +1,6 @@
 // The parchments beside the tree.
 import ./chronicle
 import ./game
-import ./herald
 import ./portrait { Likeness, Miniature }
 
 pub view LawScroll() {
@@ -14,13 +13,14 @@ pub view LawScroll() {
 }
 
 pub view SuccessionScroll() {
-  live claimants = if game.current.court() is some(court) { herald.claimants(court) } else { [] }
+  live claimants = game.parchment.claimants
 
   <section class="succession">
-    <h2>"Line of Succession"</h2>
+    <h2>{game.parchment.heading}</h2>
     if @claimants.is_empty() { <p>"Nobody at all."</p> }
-    <ol tabindex="0" aria-label="Line of succession">
-      for i, claimant in @claimants {
+    <ol tabindex="0" aria-label={game.parchment.heading}>
+      // Another face's line gets new rows, or the browser would scroll to follow one that moved.
+      for i, claimant in @claimants key (game.parchment.marked, claimant.id) {
         <li class.beekeeper={claimant.id == game.kingdom.beekeeper}>
           <span class="place">"{i + 1}"</span>
           <Miniature of={Likeness(game.current, claimant.id)}/>

@@ -49,6 +49,31 @@
 }
 .forecast b { margin-top: 0.2rem }
 .forecast small { color: #c2d2c4; font-size: 0.82em }
+.face {
+  display: flex;
+  flex-direction: column;
+  align-items: center;
+  gap: 0;
+  width: 100%;
+  padding: 0;
+  border-radius: 6px;
+  font: inherit;
+  white-space: inherit;
+  touch-action: manipulation;
+  user-select: none;
+}
+.face:focus-visible { outline-color: var(--honey); outline-offset: 0 }
+
+/* The chosen face lies on a scrap of the parchment that shows its line. */
+.face[aria-pressed="true"] {
+  background: var(--parchment);
+  box-shadow: 0 -3px var(--parchment), 0 2px var(--parchment);
+  color: var(--ink);
+}
+.face[aria-pressed="true"] small { color: var(--faded-ink) }
+li:has([aria-pressed="true"])::before,
+li:has([aria-pressed="true"]) + li::before { visibility: hidden }
+
 .dead-end span {
   display: grid;
   place-content: center;

@@ -48,11 +48,17 @@ view Successor(id: Id, is_crowned: Bool = false) {
   live steps = steps_between(game.kingdom.family, id, game.kingdom.beekeeper)
 
   <li>
-    <Miniature of={Likeness(game.current, id)} is_crowned={is_crowned}/>
-    <b>{game.current.person(id).name}</b>
-    <small>
-      if @steps == 0 { "beekeeper" } else { "{@steps.with_noun("step", "steps")} off" }
-    </small>
+    <button
+      class="plain face"
+      aria-pressed={if is_crowned { none } else { game.parchment.marked == id }}
+      on.click={game.choose(id)}
+    >
+      <Miniature of={Likeness(game.current, id)} is_crowned={is_crowned}/>
+      <b>{game.current.person(id).name}</b>
+      <small>
+        if @steps == 0 { "beekeeper" } else { "{@steps.with_noun("step", "steps")} off" }
+      </small>
+    </button>
   </li>
 }
 
