@@ -807,6 +807,12 @@ test "the help warns that an opening may not last" {
   expect tab.has_text(css("dialog"), "it can close between two presses")
 }
 
+test "the help explains choosing a face" {
+  tab = open_tab("/")
+  tab.click("How to play")
+  expect tab.has_text(css("dialog"), "Choose a face to see the line of succession")
+}
+
 test "the help explains hope, looking back and going back" {
   tab = open_tab("/")
   tab.click("How to play")

@@ -43,7 +43,7 @@ pub view Help(on.close) {
       " of blood from whoever reigns, by the shortest route through a shared ancestor: 1 to a parent or a child, 2 to a sister, 3 to an uncle, 4 to a first cousin. So each new monarch has a new line of succession, which is numbered on the tree. Point at anyone to see where they stand, or Tab to the beekeeper and use ← and →."
     </p>
     <p>
-      "The row of faces by the button shows where the crown would go today, and how many steps each is from the beekeeper. You can wait for an opening, or move the crown nearer to make one. An opening is about today only: it can close between two presses, and following it too late may end the line."
+      "The row of faces by the button shows where the crown would go today, and how many steps each is from the beekeeper. Choose a face to see the line of succession that person would have as monarch today, and choose it again for the real line. You can wait for an opening, or move the crown nearer to make one. An opening is about today only: it can close between two presses, and following it too late may end the line."
     </p>
     <p>
       "Omens give two years’ warning of "
