@@ -199,6 +199,15 @@ test "the last year with hope can still be won, by resuming with P and pressing 
   expect advice(tab) == "Aldith is crowned."
 }
 
+test "Resume waits even in a year whose hope ends sooner" {
+  set_time_limit(120s)
+  tab = look_back_on("Proboscia", [])
+  go_back(tab, "1266")
+  for _ in 0..5 { tab.press("space") }
+  wait(400ms)
+  expect has_reign(tab, "Fulk", 5) and advice(tab) == "No path to Aldith remains."
+}
+
 test "going back to the year of a fatal press undoes it" {
   tab = look_back_on("Mellifera", [2.5s])
   expect told_openings(tab) == ["No opening came."]
