@@ -1,8 +1,10 @@
 // Choosing a face by the button, and the line that the parchment then shows.
+import random
 import test_tabs { BrowserTab, css, open_tab, role, wait }
 import ./app {
   advice, big_button, forecast, has_reign, kingdom, line, places, play_for, relative, year,
 }
+import ./atlas { Land }
 import ./window { open_at }
 
 with test_tabs
@@ -193,6 +195,54 @@ test "the end of the game forgets the choice, and going back doesn't recall it" 
   tab.click("Look back")
   tab.click(css(".verdict button"))
   expect forecast(tab)[..2] == [monarch, heir] and has_no_choice(tab)
+}
+
+// All that's told of the game, apart from the parchment.
+fn told_of_game(tab: BrowserTab) -> List<Text> {
+  tab.texts(css(".year, .relative .position, .advice, .forecast b, .power, .chronicle li"))
+}
+
+// Both tabs get the same keys at the same times, and faces are chosen in only one.
+test "choosing never changes the game, and a choice lasts just as long as the rules say" {
+  set_time_limit(120s)
+  seed = each(0..6)
+  var rng = random.new(seed), chosen: Text? = none
+  (tab, untouched) = (open_tab("/"), open_tab("/", browser: "another"))
+  for player in [tab, untouched] {
+    player.set_frame_rate(4)
+    player.click("Turn sound off")
+    player.click(kingdom(Land.all[seed].title))
+  }
+
+  for _ in 0..80 {
+    faces = forecast(tab)
+    roll = rng.below(24)
+    if tab.count(css(".epilogue")) == 1 {
+      for player in [tab, untouched] { player.click("Play again") }
+    } else if roll < 5 {
+      key = ["r", "p", "space", "space", "space"][roll]
+      for player in [tab, untouched] { player.press(key) }
+      if key == "r" { chosen = none }
+    } else if roll < 11 and rng.choice(faces) is some(name) {
+      tab.click(face(name))
+      if name != "Nobody" {
+        chosen = if chosen == name or name == faces[0] { none } else { name }
+      }
+    } else {
+      wait(250ms)
+    }
+
+    if chosen is some(name) and (forecast(tab).first() != faces[0] or not forecast(tab).has(name)) {
+      chosen = none
+    }
+
+    expect told_of_game(tab) == told_of_game(untouched)
+    if chosen is some(name) {
+      expect is_chosen(tab, name) and line(tab) != line(untouched)
+    } else {
+      expect has_no_choice(tab) and places(tab) == places(untouched)
+    }
+  }
 }
 
 test "on a phone, a tap marks a face, and moves and scrolls nothing" {
