@@ -103,6 +103,8 @@ task conclude {
 }
 
 pub fn choose(face: Id) {
+  claim identical(@current, old @current) and @phase == old @phase
+
   @choice = if @parchment.marked == face {
     none
   } else {

@@ -33,6 +33,19 @@ pub data Parchment { marked: Id?, heading: Text, claimants: List<Claimant> }
 
 // A choice counts only while the same monarch reigns, and its face is in the forecast.
 pub fn parchment(realm: Realm, choice: Choice?) -> Parchment {
+  spec counts = choice is some(it) and it.monarch == realm.monarch and realm.forecast().has(it.face)
+  spec rows = result.claimants.map(claimant => claimant.id)
+  claim result.marked == if counts { choice?.face } else { none }
+  claim (result.heading == "Line of Succession") == (result.marked is none)
+  claim if result.marked is none { rows == (realm.court()?.line() else []) }
+  claim if result.marked is some(face) {
+    result.heading == "If {realm.person(face).name} reigned"
+      and realm.if_crowned(face) is some(supposed)
+      and rows == (supposed.court()?.line() else [])
+  }
+
+  claim every claimant in result.claimants { claimant.name == realm.person(claimant.id).name }
+
   if choice is some(chosen)
       and chosen.monarch == realm.monarch
       and realm.if_crowned(chosen.face) is some(supposed) {

@@ -262,13 +262,53 @@ pub fn Realm.forecast(self) -> List<Id> {
 // The game as it would be today, after the abdications that would crown this person. It's none for
 // anyone who isn't in the forecast.
 pub fn Realm.if_crowned(self, id: Id) -> Realm? {
-  var future = copy self
-  while future.can_abdicate() {
-    future.abdicate()
-    if future.monarch == id { return future }
+  claim (result is not none) == @forecast().has(id)
+  claim if result is some(crowned) { identical(crowned.kingdom, @kingdom) }
+  claim if result is some(crowned)
+      and @forecast().find(id) is some(place)
+      and after_presses(self, place + 1) returns pressed {
+    identical(crowned, pressed) and crowned.monarch == id
   }
 
-  none
+  place = try @forecast().find(id)
+  var future = copy self
+  for presses in 0..place + 1 {
+    invariant identical(future.kingdom, @kingdom)
+    invariant if after_presses(self, presses) returns pressed { identical(future, pressed) }
+
+    future.abdicate()
+  }
+
+  future
+}
+
+// Nobody is shown following someone who would have had to abdicate first. The real heir is one of
+// those, or else is the one crowned, so the line after any presses is never the real line.
+pub proof fn who_made_way_is_not_in_line(realm: Realm, presses: Int, earlier: Int) {
+  require 0 <= earlier <= presses
+  claim if after_presses(realm, presses) returns pressed
+      and after_presses(realm, earlier) returns before
+      and before.monarch is some(id)
+      and pressed.court() is some(court)
+      and court.line() returns line {
+    not line.has(id)
+  }
+
+  a_monarch_reigns_or_has_abdicated(realm, presses, earlier)
+}
+
+proof fn a_monarch_reigns_or_has_abdicated(realm: Realm, presses: Int, earlier: Int) {
+  require 0 <= earlier <= presses
+  decreases presses
+  claim if after_presses(realm, presses) returns pressed
+      and after_presses(realm, earlier) returns before
+      and before.monarch is some(id) {
+    pressed.monarch == id or has_abdicated(pressed.past, id)
+  }
+
+  if earlier < presses {
+    a_monarch_reigns_or_has_abdicated(realm, presses - 1, earlier)
+  }
 }
 
 // If any number of presses would win today, the forecast says so.

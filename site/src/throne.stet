@@ -45,6 +45,9 @@ pub view Throne() {
 }
 
 view Successor(id: Id, is_crowned: Bool = false) {
+  // app.stet lets the whole panel use the big button's code, but a face mustn't.
+  claim never uses game.press
+
   live steps = steps_between(game.kingdom.family, id, game.kingdom.beekeeper)
 
   <li>
