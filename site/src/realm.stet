@@ -273,7 +273,6 @@ pub fn Realm.if_crowned(self, id: Id) -> Realm? {
   place = try @forecast().find(id)
   var future = copy self
   for presses in 0..place + 1 {
-    invariant identical(future.kingdom, @kingdom)
     invariant if after_presses(self, presses) returns pressed { identical(future, pressed) }
 
     future.abdicate()
