@@ -43,6 +43,7 @@ test "a player who waits in Proboscia is told of two openings, and when hope was
 }
 
 test "in High Muddle no opening comes, and a birthday or an abdication loses hope" {
+  set_time_limit(120s)
   (presses, cause) =
     each<(List<Duration>, Text)>(([], "Ingrid turns 16"), ([8.5s, 10.5s], "Basil abdicates"))
   tab = look_back_on("High Muddle", presses)

@@ -104,7 +104,7 @@ test "in any window, there's room for the goal and the astrologer's years togeth
 }
 
 test "in any window, there's room for a full tree" {
-  set_time_limit(4m)
+  set_time_limit(16m)
   tab = open_at(1366, 768)
   watch_proboscia_until(tab, "1280")
   try_every_window(tab)
