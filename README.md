@@ -112,6 +112,12 @@ These hold for every family, law and timing of presses, for calls that return.
 - Each birth, wedding and death has an omen for just the two years before it, whatever else is coming.
 - A player who abdicates once in each of the astrologer's years, on any day of each, and in no other year, can't lose. Those years are in order, none is before the game's first, and there are seals enough for them.
 
+**The line under another face** (herald.stet, realm.stet, game.stet, throne.stet)
+
+- The parchment that the page is given names a face to mark just when that face was chosen under this monarch, and is in the forecast. It's headed "Line of Succession" just when it names none, and then its rows are the real line.
+- Otherwise it's headed with that person's name, and its rows are the line, by name and in order, in the game that real presses would give if they crowned that person today. Nobody who would have to abdicate first is in it.
+- The code that chooses a face leaves the game and its clock as they were, and a face can't run the big button's code. This rests on Stet's experimental model of a page.
+
 **Hope, and looking back** (hope.stet, hindsight.stet, chances.stet, realm.stet)
 
 - The search finds hope just when the game is going on, and some run of real presses and waits would crown the beekeeper. Any number of presses may fall on a day, and the button's wait isn't counted.
@@ -121,6 +127,8 @@ These hold for every family, law and timing of presses, for calls that return.
 
 ## What's only tested
 
+- That a click, a tap or Enter chooses a face, that the page draws the mark, the heading and the rows that it's given, and that a choice is forgotten when it should be. Generated games in each of the six are played in two tabs, with faces chosen in only one, and must stay the same game.
+- The relations and steps in a chosen face's line, and that choosing moves and scrolls nothing, which is measured at 360 by 640 and 640 by 360. That the mark is clear was judged from pictures. Keeping a chosen line up to date took about 0.2 ms a frame in Chromium, measured by hand late in Cradlemark's game.
 - That the page shows that no path remains, and hurries, from the search's answer, and that "Go back" pauses the game at the year that's picked.
 - When hope was lost, and whether an abdication lost it. That, hope itself, the openings and the years on offer are compared with a diary that the plain model keeps, trying every way of pressing in generated kingdoms.
 - The causes and the rest of the look back's words, the first pick, the ribbon, and picking by pointer, finger and keys. That the look back fits is measured in 29 windows from 360 to 1920 wide and 360 to 1100 high.
