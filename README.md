@@ -88,42 +88,54 @@ Decided here:
 
 ## What's proved
 
-These hold for every family, law and timing of presses, for calls that return.
+These hold for every family, law and timing of presses. They're about the answers that the code works out. That the page draws those answers, and that it never crashes or hangs, is only tested.
 
 **The crown** (realm.stet)
 
-- The monarch is alive, and has never reigned before. Neither time nor a press strikes a reign from the record, so whoever abdicates is never crowned again, unless the player goes back to before it.
+- The monarch is alive, and has never reigned before. Whoever abdicates is never crowned again, unless the player goes back to before it.
 - Each reign begins on the day that the one before ended. It goes to the person whom the law put first on that day, and the throne is empty only if the law allowed nobody.
-- Time alone ends a reign only on the day of the monarch's death, and there are never more abdications than seals.
-- While the game goes on and a seal is left, abdicating ends exactly one reign, which is the monarch's, and takes one seal. Otherwise it changes nothing. A crowned beekeeper never loses the crown.
-- Only the big button's code can abdicate, and only its panel and the shortcuts can run that code. It never does before the game begins, while it's paused, or during its wait, and otherwise tries to exactly once each time. Its starting the clock sets a wait of 0.4 seconds, which no press changes, and resuming with P sets none (app.stet, game.stet). This rests on Stet's experimental model of a page.
+- Without a press, a reign ends only on the day of the monarch's death. There are never more abdications than seals.
+- While the game goes on and a seal is left, abdicating ends just the monarch's reign, and takes one seal. Otherwise it changes nothing.
+- A crowned beekeeper never loses the crown.
+
+**The controls** (app.stet, game.stet, throne.stet)
+
+These rest on Stet's experimental model of a page.
+
+- Only the big button can make a monarch abdicate, and only its panel and the keyboard's shortcuts can work it. A face can't.
+- A press never abdicates before the game begins, while it's paused, or during the button's wait. Any other press while the clock runs tries to abdicate exactly once.
+- Starting the clock with the button sets a wait of 0.4 seconds, which no press changes. Resuming with P sets none.
+- Choosing a face leaves the game and its clock as they were. That clicking a face does nothing besides choosing it, such as pausing, is only tested.
 
 **The law** (succession.stet, kinship.stet, herald.stet)
 
-- The line of succession has everyone whom the law allows and nobody else, in the law's order, with each person once. The rows that the page is given have those people's names, in that order.
+- The line of succession has everyone whom the law allows and nobody else, in the law's order, with each person once. The parchment's rows have those people's names, in that order.
 - A count of steps is that of a real route through a shared ancestor, and no such route is shorter.
 
-"The law" there is the second statement of it, in succession.stet, and not the displayed words. The only helper that it shares with the code is the count of steps.
+The proofs use a copy of the law that's written separately, in succession.stet. That the displayed words say the same is only tested.
 
 **What the player is told** (realm.stet, chronicle.stet, news.stet, astrologer.stet, rehearsal.stet)
 
-- Each face in the forecast is whoever so many abdications would crown today. In an opening, that many win and no fewer do, and if any number would win today, there's an opening. Otherwise the forecast runs to the last seal, or to the abdication that would end the line. It promises nothing about tomorrow, so an opening can close between two presses.
-- The chronicle has every reign once and in order, with whose it was, its first year and its length in days. The lengths add up to the days played. Each entry's words are made from that person's title and, except for the beekeeper's, from that length.
+- The faces by the button are those whom one press after another would crown today. They run to the beekeeper, to the last seal, or to the press that would end the line.
+- There's an opening just when some number of presses would win today, and the faces show the fewest that do. That promises nothing about tomorrow, so an opening can close between two presses.
+- The chronicle has every reign once and in order, with the monarch's name, its first year and its length in days. The lengths add up to the days played. Putting a length into words, such as "2 years", is only tested.
 - Each birth, wedding and death has an omen for just the two years before it, whatever else is coming.
 - A player who abdicates once in each of the astrologer's years, on any day of each, and in no other year, can't lose. Those years are in order, none is before the game's first, and there are seals enough for them.
 
-**The line under another face** (herald.stet, realm.stet, game.stet, throne.stet)
+**The line under another face** (herald.stet, realm.stet)
 
-- The parchment that the page is given names a face to mark just when that face was chosen under this monarch, and is in the forecast. It's headed "Line of Succession" just when it names none, and then its rows are the real line.
-- Otherwise it's headed with that person's name, and its rows are the line, by name and in order, in the game that real presses would give if they crowned that person today. Nobody who would have to abdicate first is in it.
-- The code that chooses a face leaves the game and its clock as they were, and a face can't run the big button's code. This rests on Stet's experimental model of a page.
+- A face is marked just when it was chosen under this monarch, and presses could crown that person today. Forgetting a choice, so that it doesn't come back later, is only tested.
+- The parchment is headed "Line of Succession" just when no face is marked, and then it has the real line.
+- Otherwise it's headed with the marked person's name. It lists, by name and in order, the line that they'd have if presses crowned them today. Nobody who would have to abdicate first is in it.
 
 **Hope, and looking back** (hope.stet, hindsight.stet, chances.stet, realm.stet)
 
-- The search finds hope just when the game is going on, and some run of real presses and waits would crown the beekeeper. Any number of presses may fall on a day, and the button's wait isn't counted.
+Here "can be won" allows any number of presses in a day, and ignores the button's wait. So it may take a quicker hand than anyone has.
+
+- The search finds hope just when the game is going on and can still be won.
 - The look back's openings cover just the days that began with the game going on and a win to be had by pressing that day. They're in order, and none is broken in two.
-- Whatever is done after a day begins, going back to its start gives the same day, monarch and record of reigns as there were then, and so the same seals and the same people barred.
-- The years on offer are just those of this game that began with hope. Going back to one gives the game as that year began, and it can still be won.
+- The years on offer are just those of this game that began with hope, so each can still be won.
+- Going back gives the game as that year began, whatever was done since: the same day, monarch, reigns and seals, and the same people barred.
 
 ## What's only tested
 
