@@ -26,3 +26,40 @@ All but the last was on the built page, in Chromium.
 - 2,400 random games in 600 invented kingdoms. Every opening and loss of hope had a cause, and the first pick was always on offer.
 
 No other browser and no real phone was tried, and nobody listened to the sound.
+
+## 2027-01-08, a second look, at de31c7c
+
+This went where the review above didn't. It found two small bugs, both on touch screens, and nothing wrong in the game's rules. The code hasn't changed since that review, so its bug and its question are still open.
+
+### Bug: taps on Abdicate are lost while another finger is on the screen
+
+- **Input.** On a touch screen, begin Mellifera and wait for "An opening! Abdicate 3 times to crown Ludwig." in 1275. Drum on the big button four times with alternate thumbs, so that the right one lands 10 ms before the left one lifts. Or rest one finger on the page's edge, and tap the button three times with another.
+- **Right answer.** Ludwig is crowned, with 3 seals left. README.md says that outside the wait, "each press while the clock runs and a seal is left abdicates exactly once", and the game tells the player to be quick.
+- **What it did.** Nobody abdicated. All 6 seals were left, and the clock ran on. The same four taps win if no two overlap.
+- **Seen** in Chromium with touch emulation, at 360 by 640 and 390 by 800. The button got each finger's landing and lifting, but no click, so it takes real touch events to show this (DevTools' `Input.dispatchTouchEvent`).
+
+### Bug: on a scrolled phone, "Ask the astrologer" shows no years
+
+- **Input.** At 360 by 640, begin Mellifera and abdicate once. While the years hurry by, scroll down until the whole Line of Succession is in view. When the epilogue opens, tap "Ask the astrologer".
+- **Right answer.** The astrologer's years and the goal are in view. README.md says that they're in view without scrolling, "the goal before the game begins, and the astrologer's years once asked for". Reading the parchments on a phone takes this scroll, so it's an ordinary place to be.
+- **What it did.** The game started over with the page still scrolled down. The window had the parchments and Begin, and nothing to show that the astrologer had answered. The years were over 120 pixels above its top, with the goal and the tree above them, until the player scrolled back.
+- **Seen** in Chromium with touch emulation, at 360 by 640 and 640 by 360. At 390 by 844 the years and the goal stayed in view.
+
+### For the owner to decide
+
+- **In a high-contrast theme, the look back's ribbon is blank.** With forced colours, dark or light, Proboscia's ribbon has no gold for its two openings and no dark for lost hope, and its legend has only words. The sentences below it are right, and the game can be played. Should the ribbon work in such a theme?
+- **P and R do nothing on a keyboard that's set to another alphabet.** With the key events of a Russian layout, neither key did anything, and nor did P with a Greek one. There are buttons for both, but only P resumes without the wait, which Proboscia's 1266 needs. Should those keys work whatever the layout?
+
+### What was tried
+
+All of it was on the built page, in Chromium.
+
+- The layout through 350 invented kingdoms, in seven windows from 360 by 640 to 1366 by 768: what's in view, and overlaps among the names, the faces, the news and the forecast. None took a second to invent.
+- 92 games, 80 of them in invented kingdoms. About 4,000 pieces of news were checked against their omens and the tree, and each chronicle against the years and the epilogue. After each loss, the astrologer's plan was played twice, pressing at the very start and end of its years. All 148 games were won.
+- Pinching, dragging and tapping a zoomed tree, and turning the phone or changing kingdom while zoomed. Every relative in Proboscia was reached by keyboard, at three zooms in four windows, before Begin and after the end.
+- The epilogue opening over the help, going back from there, and Escape through each stack of dialogs. Caps Lock and modifier keys.
+- Wins in two tabs at once, which kept both tabs' bees, and muting in one of them.
+- Dark mode, reduced motion, a frozen tab, a slowed processor, and memory over 30 games and 60 changes of kingdom.
+- The notes that are sent to the speaker at an opening, an abdication and a win, and that none is sent when muted.
+
+No other browser, real phone or screen reader was tried, and nobody listened to the sound.
