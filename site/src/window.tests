@@ -1,17 +1,26 @@
 // What's in view without scrolling, in windows of many sizes.
-import test_tabs { BoundingBox, BrowserTab, css, open_tab, wait }
+import test_tabs { BoundingBox, BrowserTab, css, open_blank_tab, wait }
 import ./app { kingdom, watch_proboscia_until, year }
 
 with test_tabs
 
-pub fn open_at(width: Int, height: Int) -> BrowserTab {
-  tab = open_tab("/")
+pub fn open_at(width: Int, height: Int, has_touch_screen: Bool = false) -> BrowserTab {
+  tab = open_blank_tab()
+  if has_touch_screen { tab.add_touch_screen() }
+  tab.visit("/")
   tab.set_frame_rate(4)
   tab.set_reduced_motion(true)
   tab.resize(width, height)
   tab.click("Turn sound off")
   tab
 }
+
+pub fn open_phone(width: Int, height: Int) -> BrowserTab {
+  open_at(width, height, has_touch_screen: true)
+}
+
+// How many pixels of the page are above the window.
+pub fn scrolled(tab: BrowserTab) -> F64 { 0.0 - tab.bounding_box(css(".page")).y }
 
 pub fn boxes(tab: BrowserTab, selector: Str) -> List<BoundingBox> {
   if tab.is_visible(css(selector)) { tab.bounding_boxes(css(selector)) } else { [] }
