@@ -35,12 +35,14 @@ Decided here, where the brief is silent:
 - Marrying abroad bars someone from succeeding, but doesn't unseat a monarch.
 - Nobody can abdicate while the game is paused.
 - Pausing or starting over ends the button's short wait (below), so Begin and Resume always work.
+- A finger's press is made when it lifts. It may wobble by 15 pixels, and beyond that it's scrolling, as is any other finger that's on the button with it. One that lifts behind a dialog does nothing.
 
 Decided by the owner:
 
 - Seals stay: abdications are limited.
 - Starting or resuming never costs a seal. After the big button starts the clock, it does nothing for 0.4 seconds, while the clock runs. An ignored press doesn't lengthen that wait. There's none after resuming with P, or between abdications.
 - Outside that wait, each press while the clock runs and a seal is left abdicates exactly once.
+- Each finger that lands on the big button and lifts there is one press, whatever other fingers are doing. One that slides off, scrolls or pinches is no press, and one that landed before the clock started never abdicates.
 - One well-timed press may win an invented kingdom.
 - A golden opening is about today only, so following one too late may end the line. None is hidden, and the help says that an opening can close between two presses.
 - The whole tree fits a short window. From 360 by 640 upright, or 640 by 360 sideways, the year, the unzoomed tree, the forecast, the button and the seals are in view without scrolling. So is the goal before the game begins, and the astrologer's years once asked for. None covers another, except that the goal may lie over the tree's foot. The parchments may need scrolling to.
@@ -148,7 +150,7 @@ Here "can be won" allows any number of presses in a day, and ignores the button'
 
 - That the law's displayed words match what's applied. Every article is read back, and a plain model (model.tests) runs the succession from those words, counting steps as the help describes. It's compared with the game in generated kingdoms, and with the page in each of the six.
 - That the astrologer finds a plan, and that waiting doesn't win. This is tried on the six and on 20 invented ones. On 2,000 small kingdoms, it's also compared with playing every game: no plan is shorter, among those that press once a year in years whose monarch and heir don't change. A quicker hand may do better.
-- That a click, a tap, Space or Enter counts as one press, that it's timed by the real clock, and that nothing else changes the wait. A model counts the seals through generated runs of presses, pauses and restarts.
+- That a click, a tap, Space or Enter counts as one press, that it's timed by the real clock, and that nothing else changes the wait. A model counts the seals through generated runs of presses, pauses and restarts, and another does so for up to four fingers at once. The fingers are Chromium's emulated ones, and no real phone has been tried.
 - What's in view, and that nothing covers anything else. It's measured in 64 windows from 360 to 1920 wide and 360 to 1100 high, with Chromium's default text size.
 - The size of the two names and the room round them, the parents in a tooltip and the lines to them, and that a zoomed tree follows the keyboard. That those lines, the names under the arrow, and the words over a zoomed tree are easy to see was judged from pictures.
 - How families grow, the names of relations, the chronicle's wording, the news and the layout.
@@ -171,7 +173,7 @@ It's in site/src, where each view's styles and each file's tests sit beside it.
 | Hope, and looking back | hope, hindsight |
 | The proofs of the astrologer's plan and of hope | rehearsal, chances |
 | Words and positions | herald, chronicle, news, layout, lettering |
-| State | game, honours, keys, sound |
+| State | game, honours, keys, fingers, sound |
 | Views | app, masthead, tapestry, tree, portrait, emblem, throne, scrolls, guidance, epilogue, lookback, ribbon |
 
 It uses Stet's look, icons, dialog, tooltips, floating, list_keys, shortcuts, data_table and zoomable, and leaves these:
@@ -181,4 +183,5 @@ It uses Stet's look, icons, dialog, tooltips, floating, list_keys, shortcuts, da
 - tooltips isn't used on the tree, since a tooltip keeps the words that it opened with.
 - range_slider has two thumbs, and the browser's own slider can't show years that are past its last choice, so the ribbon is a slider of its own, on list_keys.
 - undo keeps a copy at each change, and the record of reigns already gives the game on any day.
+- gestures counts a tap only if no other finger is down, and the big button has to count every one.
 - toasts would cover the tree, since news comes about once a second.

@@ -54,3 +54,8 @@ small { font-size: 0.88em; white-space: nowrap }
 .chronicle i { grid-column: 1 / -1 }
 
 @keyframes fresh-ink { from { background: var(--honey) } }
+
+/* Without this, Chromium may give a swipe on the button's panel to the list that lies under it. */
+@media (width < 64rem) {
+  ol { will-change: scroll-position }
+}

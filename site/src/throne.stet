@@ -1,5 +1,6 @@
 // The button, and where the crown would go if it were pressed again and again.
 import ./family { Id }
+import ./fingers
 import ./game
 import ./kinship { steps_between }
 import ./portrait { Likeness, Miniature }
@@ -36,6 +37,11 @@ pub view Throne() {
         class="plain"
         disabled={game.phase is :running(_) and not game.current.can_abdicate()}
         on.click={game.press()}
+        on.touchstart={fingers.note_landing(event.handle)}
+        on.touchmove={fingers.note_move(event.handle)}
+        on.touchend={for _ in 0..fingers.note_lift(event.handle) { game.press() }}
+        on.touchcancel={fingers.forget()}
+        on.pointercancel={fingers.note_takeover()}
       >
         {button_label()}
       </button>

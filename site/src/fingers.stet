@@ -1,0 +1,100 @@
+// The fingers on the big button. A browser makes no click while two are down, and sends no pointer
+// events while one is scrolling, so this goes by touch events.
+import browser
+import page { Rect }
+import ./game
+
+// A finger that goes further than this, in the screen's pixels, isn't tapping.
+const wobble = 15.0
+
+// How things stood when it landed. `button` is none if it landed just outside, and the browser gave
+// it to the button anyway.
+data Finger { x: F64, y: F64, button: Rect?, zoom: F64? }
+
+// Those that will press the button if they lift now.
+var tapping = Map<Int, Finger>()
+
+// The most that have been anywhere on the screen at once, since it was last untouched.
+var crowd = 0
+
+task count_the_crowd {
+  document.on_touchstart(event => {
+    count = event.touches.size
+    @crowd = if count == event.changed_touches.size { count } else { max(@crowd, count) }
+  }, passive: true)
+
+  await until false
+}
+
+// A finger that landed before the clock started wasn't meant as an abdication.
+task forget_early_fingers {
+  run while game.is_running
+
+  forget()
+}
+
+pub fn forget() { @tapping.clear() }
+
+// The browser has taken the fingers to scroll or pinch. With three, it does so at the least wobble.
+pub fn note_takeover() {
+  if @crowd < 3 { forget() }
+}
+
+pub fn note_landing(handle: EventHandle) {
+  button = page.rect(".power button") else panic("the big button is always drawn")
+  for touch in touch_event(handle).changed_touches {
+    @tapping[touch.identifier] = Finger {
+      x: touch.screen_x,
+      y: touch.screen_y,
+      button: if is_within(touch, button) { button } else { none },
+      zoom: window.visual_viewport?.scale,
+    }
+  }
+}
+
+pub fn note_move(handle: EventHandle) {
+  for touch in touch_event(handle).changed_touches {
+    finger = @tapping.get(touch.identifier) else continue
+    if finger.is_gesturing(touch) {
+      forget()
+    } else if finger.button is some(button) and not is_within(touch, button) {
+      _ = @tapping.swap_remove(touch.identifier)
+    }
+  }
+}
+
+// Returns how many presses to make. Unless it leaves the press to a click, no click follows.
+pub fn note_lift(handle: EventHandle) -> Int {
+  note_move(handle)
+  event = touch_event(handle)
+  var taps = 0
+  for touch in event.changed_touches {
+    if @tapping.swap_remove(touch.identifier) is not none { taps += 1 }
+  }
+
+  // This may be the rest of a double tap on a dialog's button, whose click the page would drop.
+  if taps > 0 and @crowd == 1 and not game.is_running { return 0 }
+
+  if event.cancelable { event.prevent_default() }
+  if taps == 0 or page.exists("dialog") { return 0 }
+  if event.target?.as<HTMLElement>() is some(button) {
+    button.focus(focus_visible: false, prevent_scroll: true)
+  }
+
+  taps
+}
+
+// Whether it's scrolling or pinching, which the others on the button are then part of. One end of a
+// pinch may stay still.
+fn Finger.is_gesturing(self, touch: Touch) -> Bool {
+  (touch.screen_x - @x).hypot(touch.screen_y - @y) > wobble
+    or window.visual_viewport?.scale != @zoom
+}
+
+fn is_within(touch: Touch, box: Rect) -> Bool {
+  box.x <= touch.client_x <= box.x + box.width and box.y <= touch.client_y <= box.y + box.height
+}
+
+fn touch_event(handle: EventHandle) -> TouchEvent {
+  event_of(handle)?.as<TouchEvent>() else panic("only a touch's handlers call this")
+}
