@@ -1,6 +1,6 @@
 // What's in view without scrolling, in windows of many sizes.
-import test_tabs { BoundingBox, BrowserTab, css, open_blank_tab, wait }
-import ./app { kingdom, watch_proboscia_until, year }
+import test_tabs { BoundingBox, BrowserTab, becomes_true, css, open_blank_tab, wait }
+import ./app { big_button, kingdom, watch_proboscia_until, year }
 
 with test_tabs
 
@@ -135,4 +135,55 @@ test "however far the page is scrolled, the panel stays off the tree" {
   }
 
   expect height == 400 or tab.bounding_box(css("header")).y < 0.0
+}
+
+fn scroll_down(tab: BrowserTab, pixels: F64) {
+  tab.scroll_by(css(".power"), 0.0, pixels)
+  wait(250ms)
+  expect scrolled(tab) > 100.0
+}
+
+// The player abdicates too soon, and reads the parchments while the years hurry by.
+fn lose_while_scrolled(tab: BrowserTab, pixels: F64) {
+  tab.tap(big_button())
+  wait(600ms)
+  tab.tap("Abdicate")
+  scroll_down(tab, pixels)
+  expect becomes_true(10s, () => tab.count(css(".epilogue")) == 1)
+}
+
+fn expect_stage(tab: BrowserTab, width: Int, height: Int, shown_year: Str, label: Str) {
+  wait(600ms)
+  expect year(tab) == shown_year and tab.texts(big_button()) == [label]
+  expect_in_view(tab, width, height, ".year, .tapestry, .tree, .prologue, .prophecy")
+}
+
+test "on a scrolled phone, asking the astrologer shows the tree, the goal and the years" {
+  set_time_limit(120s)
+  (width, height) = each((360, 640), (640, 360))
+  tab = open_phone(width, height)
+  lose_while_scrolled(tab, 480.0)
+  tab.tap("Ask the astrologer")
+  expect_stage(tab, width, height, "1270", "Begin")
+  expect tab.is_visible("Crown Ludwig, King Quentin’s beekeeping second cousin.")
+  expect tab.texts(css(".prophecy b")) == ["1276, 1277, 1278"]
+}
+
+test "on a scrolled phone, playing again, going back and seeing the tree all show the tree" {
+  set_time_limit(120s)
+  tab = open_phone(360, 640)
+  lose_while_scrolled(tab, 480.0)
+  tab.tap("Play again")
+  expect_stage(tab, 360, 640, "1270", "Begin")
+  expect tab.is_visible(css(".prologue"))
+
+  lose_while_scrolled(tab, 480.0)
+  tab.tap("Look back")
+  wait(600ms)
+  tab.tap("Go back to 1270")
+  expect_stage(tab, 360, 640, "1270", "Resume")
+
+  lose_while_scrolled(tab, 480.0)
+  tab.tap("See the tree")
+  expect_stage(tab, 360, 640, "1310", "Try again")
 }
