@@ -187,3 +187,55 @@ test "on a scrolled phone, playing again, going back and seeing the tree all sho
   tab.tap("See the tree")
   expect_stage(tab, 360, 640, "1310", "Try again")
 }
+
+// The focus is left in a parchment too, where a dialog that closes will put it back.
+test "however a game is set up or gone back into, the stage comes into view, and only then" {
+  set_time_limit(4m)
+  (width, height, pixels) = each((360, 640, 9999.0), (640, 360, 9999.0), (1000, 650, 150.0))
+  tab = open_at(width, height)
+  kingdoms = ["Proboscia", "Invent one", "Mellifera"].map(name => css("nav button", showing: name))
+  for control in kingdoms + ["Start over"] {
+    tab.focus(control)
+    scroll_down(tab, pixels)
+    tab.press("enter")
+    expect_stage(tab, width, height, year(tab), "Begin")
+  }
+
+  for way in ["r", "escape", "Play again", "Go back to 1270", "Try again", "Ask the astrologer"] {
+    tab.focus(css(".chronicle ol"))
+    scroll_down(tab, pixels)
+    for key in ["space", "p", "space", "space"] {
+      (place, parchments) = (scrolled(tab), tab.bounding_box(css("aside")).y)
+      tab.press(key)
+      wait(500ms)
+
+      // Begin takes the goal off the page, so the tree and the parchments can't both stay put.
+      // The browser keeps the parchments to the nearest pixel.
+      expect scrolled(tab) == place or (tab.bounding_box(css("aside")).y - parchments).abs() < 1.0
+    }
+
+    if way != "r" {
+      expect becomes_true(10s, () => tab.count(css(".epilogue")) == 1)
+    }
+
+    match way {
+      "Go back to 1270" => tab.click("Look back")
+      "Try again" => {
+        tab.click("See the tree")
+        scroll_down(tab, pixels)
+      }
+      else => {}
+    }
+
+    wait(600ms)
+    if way is "r" | "escape" { tab.press(way) } else { tab.click(way) }
+    (shown_year, label) = match way {
+      "escape" => ("1310", "Try again")
+      "Go back to 1270" => ("1270", "Resume")
+      else => ("1270", "Begin")
+    }
+
+    expect_stage(tab, width, height, shown_year, label)
+    tab.press("r")
+  }
+}
