@@ -46,6 +46,7 @@ Decided by the owner:
 - One well-timed press may win an invented kingdom.
 - A golden opening is about today only, so following one too late may end the line. None is hidden, and the help says that an opening can close between two presses.
 - The whole tree fits a short window. From 360 by 640 upright, or 640 by 360 sideways, the year, the unzoomed tree, the forecast, the button and the seals are in view without scrolling. So is the goal before the game begins, and the astrologer's years once asked for. None covers another, except that the goal may lie over the tree's foot. The parchments may need scrolling to.
+- Starting over by any means, changing kingdom, going back and "See the tree" bring all of those into view, wherever the page had been scrolled to. Begin, Resume, abdicating and choosing a face scroll nothing.
 - The button's panel never hides the family.
 - When the keyboard reaches a relative, a zoomed tree moves to show that face, at the same zoom. Pointing at someone moves nothing.
 - Every tooltip but the founder's ends by naming the parents who are on the tree, in the order that the news does. While it shows, the lines to those parents stand out.
@@ -152,6 +153,7 @@ Here "can be won" allows any number of presses in a day, and ignores the button'
 - That the astrologer finds a plan, and that waiting doesn't win. This is tried on the six and on 20 invented ones. On 2,000 small kingdoms, it's also compared with playing every game: no plan is shorter, among those that press once a year in years whose monarch and heir don't change. A quicker hand may do better.
 - That a click, a tap, Space or Enter counts as one press, that it's timed by the real clock, and that nothing else changes the wait. A model counts the seals through generated runs of presses, pauses and restarts, and another does so for up to four fingers at once. The fingers are Chromium's emulated ones, and no real phone has been tried.
 - What's in view, and that nothing covers anything else. It's measured in 64 windows from 360 to 1920 wide and 360 to 1100 high, with Chromium's default text size.
+- That setting up a game, going back and "See the tree" scroll to the stage, and that playing doesn't. Each way is tried in three windows.
 - The size of the two names and the room round them, the parents in a tooltip and the lines to them, and that a zoomed tree follows the keyboard. That those lines, the names under the arrow, and the words over a zoomed tree are easy to see was judged from pictures.
 - How families grow, the names of relations, the chronicle's wording, the news and the layout.
 - All that the page draws and its controls, against answers worked out by hand. That includes how it shows the line, the forecast, the chronicle, the omens and the plan. No test listens to the sound.

@@ -112,7 +112,10 @@ pub fn choose(face: Id) {
   }
 }
 
-pub fn close_epilogue() { @phase = :aftermath }
+pub fn close_epilogue() {
+  @phase = :aftermath
+  show_stage()
+}
 
 pub fn look_back() { @is_looking_back = true }
 
@@ -122,6 +125,7 @@ pub fn go_back(year: Int) {
   @current = rewind(@oracle, @current, year) else panic("only years with hope can be picked")
   @phase = :paused
   @is_looking_back = false
+  show_stage()
 }
 
 // The one button. Nobody can abdicate while the clock is stopped, so then it starts the clock.
@@ -183,4 +187,8 @@ fn set_up(take kingdom: Kingdom) {
   @phase = :waiting
   @is_looking_back = false
   @choice = none
+  show_stage()
 }
+
+// The year, the tree and the button are all in view at the top of the page.
+fn show_stage() { Window.scroll("html", 0, 0) }

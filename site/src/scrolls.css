@@ -9,6 +9,7 @@ section {
   color: var(--ink);
   font-size: 0.95rem;
   line-height: 1.2;
+  overflow-anchor: none; /* Or the page would scroll to follow a row that moves up the line. */
 }
 
 h2 {
