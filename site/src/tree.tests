@@ -1,7 +1,7 @@
 import test_tabs { BrowserTab, css, role, wait }
 import ./app { kingdom, numbers, play_for, relative, tab_into_tree, watch_proboscia_until }
 import ./atlas { Land }
-import ./window { are_clear, boxes, expect_leads_named, is_inside, open_at }
+import ./window { are_clear, boxes, expect_leads_named, is_inside, open_at, open_phone }
 
 with test_tabs
 
@@ -168,4 +168,20 @@ test "on a phone, zooming makes room for the other names" {
     expect tab.texts(css(".name")).size == 21
     expect_leads_named(tab)
   }
+}
+
+test "every tap on Ludwig leaves his tooltip showing, until a tap elsewhere" {
+  set_time_limit(120s)
+  tab = open_phone(360, 640)
+  for _ in 0..4 {
+    tab.tap(face("Ludwig"))
+    wait(1s)
+    expect tab.texts(role(:tooltip))
+      == ["Ludwig, age 18. Too distant, at 6 steps from the monarch. Child of Emmeline."]
+  }
+
+  tab.tap(face("Quentin"))
+  expect tab.texts(role(:tooltip)) == ["Quentin, age 18. On the throne, for now. Child of Horace."]
+  tab.tap(css(".year"))
+  expect tab.texts(role(:tooltip)).is_empty()
 }
