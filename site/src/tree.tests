@@ -1,3 +1,4 @@
+import random
 import test_tabs { BrowserTab, css, role, wait }
 import ./app { kingdom, numbers, play_for, relative, tab_into_tree, watch_proboscia_until }
 import ./atlas { Land }
@@ -183,5 +184,50 @@ test "every tap on Ludwig leaves his tooltip showing, until a tap elsewhere" {
   tab.tap(face("Quentin"))
   expect tab.texts(role(:tooltip)) == ["Quentin, age 18. On the throne, for now. Child of Horace."]
   tab.tap(css(".year"))
+  expect tab.texts(role(:tooltip)).is_empty()
+}
+
+type Pointing = tap | tap_beside_a_finger | click
+
+fn point_out(tab: BrowserTab, target: Str, way: Pointing) {
+  if way == :tap_beside_a_finger { tab.finger_down(css(".advice"), 5.0, 5.0, finger: 2) }
+  if way == :click {
+    tab.click(target)
+  } else {
+    box = tab.bounding_box(target)
+    tab.finger_down(target, box.width / 2.0, box.height / 2.0)
+    tab.finger_up()
+  }
+
+  if way == :tap_beside_a_finger { tab.finger_up(finger: 2) }
+}
+
+test "whatever came before, the tooltip is that of whoever was last tapped or clicked" {
+  set_time_limit(4m)
+  var rng = random.new(each(0..2))
+  tab = open_phone(360, 640)
+  tab.tap("Begin")
+  for _ in 0..30 {
+    way = Pointing.all[rng.below(Pointing.all.size)]
+    if rng.below(4) == 0 { tab.press("escape") }
+    if [some("Ludwig"), "Ludwig", "Quentin", none][rng.below(4)] is some(name) {
+      point_out(tab, face(name), way)
+      wait(750ms)
+      expect tab.texts(role(:tooltip)) == [tab.name_of(relative(name))]
+    } else {
+      point_out(tab, css(".year"), way)
+      wait(750ms)
+      expect tab.texts(role(:tooltip)).is_empty()
+    }
+  }
+}
+
+test "a swipe or a drag that starts on a relative leaves no tooltip" {
+  set_time_limit(120s)
+  tab = open_phone(360, 640)
+  if each(false, true) { tab.tap("Zoom in") }
+  tab.finger_down(face("Ludmila"), 9.0, 9.0)
+  tab.finger_move(face("Ludmila"), 9.0, -80.0)
+  tab.finger_up()
   expect tab.texts(role(:tooltip)).is_empty()
 }
