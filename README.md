@@ -49,6 +49,7 @@ Decided by the owner:
 - Starting over by any means, changing kingdom, going back and "See the tree" bring all of those into view, wherever the page had been scrolled to. Begin, Resume, abdicating and choosing a face scroll nothing.
 - The button's panel never hides the family.
 - When the keyboard reaches a relative, a zoomed tree moves to show that face, at the same zoom. Pointing at someone moves nothing.
+- Every tap or click on a relative leaves their tooltip showing, and a tap elsewhere closes it.
 - Every tooltip but the founder's ends by naming the parents who are on the tree, in the order that the news does. While it shows, the lines to those parents stand out.
 - The monarch's and the beekeeper's names on the tree are at least 10 pixels high, and clear of other names. Other names may be left out until zooming makes room.
 - The gold arrow never strikes through a name, and the year and the news can be read over a zoomed tree.
@@ -154,7 +155,7 @@ Here "can be won" allows any number of presses in a day, and ignores the button'
 - That a click, a tap, Space or Enter counts as one press, that it's timed by the real clock, and that nothing else changes the wait. A model counts the seals through generated runs of presses, pauses and restarts, and another does so for up to four fingers at once. The fingers are Chromium's emulated ones, and no real phone has been tried.
 - What's in view, and that nothing covers anything else. It's measured in 64 windows from 360 to 1920 wide and 360 to 1100 high, with Chromium's default text size.
 - That setting up a game, going back and "See the tree" scroll to the stage, and that playing doesn't. Each way is tried in three windows.
-- The size of the two names and the room round them, the parents in a tooltip and the lines to them, and that a zoomed tree follows the keyboard. That those lines, the names under the arrow, and the words over a zoomed tree are easy to see was judged from pictures.
+- The size of the two names and the room round them, the parents in a tooltip and the lines to them, which tooltip shows after runs of taps and clicks, and that a zoomed tree follows the keyboard. That those lines, the names under the arrow, and the words over a zoomed tree are easy to see was judged from pictures.
 - How families grow, the names of relations, the chronicle's wording, the news and the layout.
 - All that the page draws and its controls, against answers worked out by hand. That includes how it shows the line, the forecast, the chronicle, the omens and the plan. No test listens to the sound.
 

@@ -5,7 +5,7 @@ import page { Rect }
 import ./game
 
 // A finger that goes further than this, in the screen's pixels, isn't tapping.
-const wobble = 15.0
+pub const wobble = 15.0
 
 // How things stood when it landed. `button` is none if it landed just outside, and the browser gave
 // it to the button anyway.

@@ -5,6 +5,7 @@ import widgets/floating
 import widgets/list_keys
 import ./emblem { Emblem }
 import ./family { Id }
+import ./fingers
 import ./game
 import ./herald { introduce }
 import ./layout { Point, arch_path, arrow_path, descent_path }
@@ -68,6 +69,14 @@ pub view Introduction() {
     @inspected = none
   }
 
+  // A tap doesn't always move the focus, so this can't wait for a blur.
+  task dismiss_by_pointer {
+    run while @inspected is not none
+
+    await Window.wait_for_press_outside(".relative")
+    @inspected = none
+  }
+
   if @inspected is some(id) and id < @born {
     <floating.Panel
       key={id}
@@ -126,6 +135,13 @@ view Relative(id: Id, place: Point) {
   live is_monarch = game.current.monarch == id
   live introduction = introduce(game.current, id)
   live position = game.line.find(id)
+  var pressed_at = (0.0, 0.0)
+
+  // A finger leaves when it lifts, and after a tap, the player is still looking.
+  fn ends_a_tap(event: PointerEvent) -> Bool {
+    (x, y) = @pressed_at
+    (event.touch or event.pen) and (event.client_x - x).hypot(event.client_y - y) <= fingers.wobble
+  }
 
   <g
     id="relative-{id}"
@@ -140,7 +156,11 @@ view Relative(id: Id, place: Point) {
     transform="translate({place.x} {place.y})"
     on.pointerenter={if not @is_pointer_idle { inspect(id) }}
     on.pointermove={if @is_pointer_idle { inspect(id) }}
-    on.pointerleave={if not @is_pointer_idle { look_away_from(id) }}
+    on.pointerdown={
+      inspect(id)
+      @pressed_at = (event.client_x, event.client_y)
+    }
+    on.pointerleave={if not @is_pointer_idle and not ends_a_tap(event) { look_away_from(id) }}
     on.focus={
       inspect(id)
       follow_keyboard_to(id)
