@@ -4,6 +4,7 @@ A one-button game in a web page. A tangled royal family grows at a year per seco
 
     stet run --watch    # serves it at http://127.0.0.1:8080, and needs Node 22.15 or later
     stet test           # a few of the tests need Chromium
+    stet test --scripts # adds those in test/, which change Chromium's own settings
     stet prove
 
 It's written in Stet, whose pages are experimental. It has been tried only in Chromium.
@@ -35,6 +36,7 @@ Decided here, where the brief is silent:
 - Marrying abroad bars someone from succeeding, but doesn't unseat a monarch.
 - Nobody can abdicate while the game is paused.
 - Pausing or starting over ends the button's short wait (below), so Begin and Resume always work.
+- A window has the same layout at any text size, and the words round the tree grow as far as the window is larger than that layout needs. The tree is a picture that takes the room that's left, so in a large window, larger words make it and its names a little smaller.
 - A finger's press is made when it lifts. It may wobble by 15 pixels, and beyond that it's scrolling, as is any other finger that's on the button with it. One that lifts behind a dialog does nothing.
 
 Decided by the owner:
@@ -46,6 +48,7 @@ Decided by the owner:
 - One well-timed press may win an invented kingdom.
 - A golden opening is about today only, so following one too late may end the line. None is hidden, and the help says that an opening can close between two presses.
 - The whole tree fits a short window. From 360 by 640 upright, or 640 by 360 sideways, the year, the unzoomed tree, the forecast, the button and the seals are in view without scrolling. So is the goal before the game begins, and the astrologer's years once asked for. None covers another, except that the goal may lie over the tree's foot. The parchments may need scrolling to.
+- That holds with the browser's text size anywhere from 16 to 24 pixels, and isn't promised above 24. Where there's no room, anything but the parchments and the dialogs may stay smaller than was asked for, though never smaller than at 16. The parchments and the dialogs still grow, and may need scrolling.
 - Starting over by any means, changing kingdom, going back and "See the tree" bring all of those into view, wherever the page had been scrolled to. Begin, Resume, abdicating and choosing a face scroll nothing.
 - The button's panel never hides the family.
 - When the keyboard reaches a relative, a zoomed tree moves to show that face, at the same zoom. Pointing at someone moves nothing.
@@ -65,7 +68,7 @@ Decided by the owner:
 - The player can go back to any year that began with hope, and no other. The pick starts two years before the win or the loss of hope, but not before the first year.
 - Going back gives exactly the game as that year began, paused, and before any press made in it. It can always still be won. Later abdications never happened, there's no limit or penalty, and saved bees are never taken away.
 - Resume waits its 0.4 seconds in every year, and a year whose hope ends within that wait can still be picked, as Proboscia's 1266 can. Such a year can be won only by resuming with P, which a phone doesn't have. An earlier year is only a step away.
-- From 360 by 640 or 640 by 360 up, the ribbon, the sentence on hope and "Go back" are in view without scrolling.
+- From 360 by 640 or 640 by 360 up, with text of 16 pixels, the ribbon, the sentence on hope and "Go back" are in view without scrolling.
 
 Decided here:
 
@@ -153,7 +156,7 @@ Here "can be won" allows any number of presses in a day, and ignores the button'
 - That the law's displayed words match what's applied. Every article is read back, and a plain model (model.tests) runs the succession from those words, counting steps as the help describes. It's compared with the game in generated kingdoms, and with the page in each of the six.
 - That the astrologer finds a plan, and that waiting doesn't win. This is tried on the six and on 20 invented ones. On 2,000 small kingdoms, it's also compared with playing every game: no plan is shorter, among those that press once a year in years whose monarch and heir don't change. A quicker hand may do better.
 - That a click, a tap, Space or Enter counts as one press, that it's timed by the real clock, and that nothing else changes the wait. A model counts the seals through generated runs of presses, pauses and restarts, and another does so for up to four fingers at once. The fingers are Chromium's emulated ones, and no real phone has been tried.
-- What's in view, and that nothing covers anything else. It's measured in 64 windows from 360 to 1920 wide and 360 to 1100 high, with Chromium's default text size.
+- What's in view, and that nothing covers anything else. It's measured in 64 windows from 360 to 1920 wide and 360 to 1100 high, with Chromium's default text size. With text of 19 and 24 pixels, that and the size of all the words are measured in 16 windows, and the dialogs in three.
 - That setting up a game, going back and "See the tree" scroll to the stage, and that playing doesn't. Each way is tried in three windows.
 - The size of the two names and the room round them, the parents in a tooltip and the lines to them, which tooltip shows after runs of taps and clicks, and that a zoomed tree follows the keyboard. That those lines, the names under the arrow, and the words over a zoomed tree are easy to see was judged from pictures.
 - How families grow, the names of relations, the chronicle's wording, the news and the layout.

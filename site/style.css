@@ -18,17 +18,37 @@
   --radius: 6px;
 }
 
-body { background: var(--deep-cloth) }
+/* The layout is chosen in pixels, so it's the same at any text size. A rem is the browser's text
+   size, but it grows past 16 pixels only while the window is still --across by --down of them. */
+:root {
+  --across: 22.5;
+  --down: 46;
+  --room: max(16px, min(100vw / var(--across), 100svh / var(--down)));
+  /* Without the thousandths, Chromium may not notice a change of text size until a reload. */
+  font-size: min(1rem, var(--room) + (1rem - 16px) / 1000);
+}
+
+@media (width >= 736px) { :root { --across: 38; --down: 42 } }
+@media (width >= 1024px) { :root { --across: 64 } }
+@media (height < 608px) and (width >= 544px) { :root { --down: 27 } }
+@media (height < 608px) and (544px <= width < 1024px) { :root { --across: 40 } }
+
+/* The parchments and the dialogs can scroll, so they go by --text, which is the size asked for. */
+@property --text { syntax: "<length>"; inherits: true; initial-value: 16px }
+
+body { --text: 1em; background: var(--deep-cloth); font-size: medium }
 
 @media (prefers-reduced-motion: reduce) {
   * { animation: none !important; transition: none !important }
 }
 
 dialog {
+  --font-size: var(--text);
   --secondary: #e8d8b0;
   --accent: #dfcb9a;
   --border: #a3222f33;
   border: 4px double #a8863a;
   background: var(--parchment);
   color: var(--ink);
+  font-size: var(--text);
 }

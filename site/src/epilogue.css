@@ -1,4 +1,4 @@
-.epilogue { width: min(38rem, 100vw - 1rem); max-width: none }
+.epilogue { width: min(38em, 100vw - 1rem); max-width: none }
 .covered, .covered::backdrop { opacity: 0 }
 
 header {
@@ -14,7 +14,7 @@ h2 {
   margin: 0;
   outline: none;
   color: var(--wax);
-  font-size: 2rem;
+  font-size: calc(2 * var(--text));
   font-style: italic;
   line-height: 1.1;
 }
@@ -34,11 +34,12 @@ footer {
 
 .epilogue :global(:is(table, tr, th, td)) { --row-background: var(--parchment); background: none }
 .epilogue :global(:is(th, td)) { padding: 0.2rem 0.5rem; box-shadow: none }
+.epilogue :global(th) { font-size: calc(0.93 * var(--text)) }
 .entry { display: grid; line-height: 1.15; white-space: normal }
 .entry i { color: var(--faded-ink) }
 
-@media (width < 46rem) {
+@media (width < 736px) {
   .epilogue { padding: 0.8rem }
-  .epilogue :global(table) { font-size: 0.85rem }
-  h2 { font-size: 1.5rem }
+  .epilogue :global(table) { font-size: calc(0.85 * var(--text)) }
+  h2 { font-size: calc(1.5 * var(--text)) }
 }

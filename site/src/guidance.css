@@ -1,4 +1,4 @@
-h2 { margin: 0; outline: none; color: var(--wax); font-size: 1.35rem; line-height: 1.2 }
+h2 { margin: 0; outline: none; color: var(--wax); font-size: 1.35em; line-height: 1.2 }
 
 .prologue {
   grid-area: goal;
@@ -23,21 +23,21 @@ h2 { margin: 0; outline: none; color: var(--wax); font-size: 1.35rem; line-heigh
 }
 .prophecy b { color: var(--honey); white-space: nowrap }
 
-.help { width: min(40rem, 100vw - 1rem); max-width: none; line-height: 1.35 }
+.help { width: min(40em, 100vw - 1rem); max-width: none; line-height: 1.35 }
 .help span { display: inline-flex; align-items: center; gap: 0.2em; vertical-align: bottom }
 .help p { margin: 0.7rem 0 0; color: inherit }
 
 /* The goal lies over the foot of a large tree, where few have been born yet. */
-@media (width >= 80rem) and (height >= 40rem) {
+@media (width >= 1280px) and (height >= 640px) {
   .prologue { position: absolute; inset: auto 1rem 0.3rem; grid-area: auto; margin: auto }
 }
 
-@media (width >= 80rem) and (height >= 46rem) {
+@media (width >= 1280px) and (height >= 736px) {
   .prologue { bottom: 0.7rem; max-width: 42rem; padding: 0.55rem 1.2rem; font-size: 1rem }
   .prologue h2 { font-size: 1.35rem }
 }
 
-@media (height < 46rem) and (width < 46rem), (height < 38rem) {
+@media (height < 736px) and (width < 736px), (height < 608px) {
   .prologue, .prophecy { font-size: 0.78rem }
   .prologue { position: relative; margin-top: -1.3rem } /* Over the sixth generation's row. */
   .prologue h2 { font-size: 0.92rem }

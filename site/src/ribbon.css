@@ -2,7 +2,7 @@
 
 .picker {
   position: relative;
-  padding-top: 1.9rem;
+  padding-top: calc(1.9 * var(--text));
   outline: none;
   cursor: pointer;
   touch-action: none;
@@ -24,10 +24,10 @@
 
 .date {
   position: absolute;
-  top: 0.75rem;
+  top: calc(0.75 * var(--text));
   translate: -50%;
   color: var(--faded-ink);
-  font-size: 0.8rem;
+  font-size: calc(0.8 * var(--text));
   line-height: 1;
 }
 .date::after { content: ""; position: absolute; top: 105%; left: 50%; height: 0.3rem; border-left: 1px solid }
@@ -77,7 +77,7 @@
   border-radius: 4px;
   background: var(--wax);
   color: #fff8e6;
-  font-size: 1rem;
+  font-size: var(--text);
   line-height: 1;
 }
 .clasp b::after {
@@ -114,24 +114,30 @@ path { fill: none; stroke: #b3202e; stroke-width: 2; vector-effect: non-scaling-
   height: 1.25rem;
   box-shadow: 0 1px 2px #33221a88;
   color: #ffe9dc;
-  font: 700 0.7rem / 1.25rem var(--font-sans);
+  font: 700 calc(0.7 * var(--text)) / 1.25rem var(--font-sans);
   text-align: center;
 }
 
 .legend {
   display: flex;
+  flex-wrap: wrap;
   justify-content: center;
-  gap: 1rem;
+  gap: 0.3rem 1rem;
   margin: 0.6rem 0 0.25rem;
   color: var(--faded-ink);
-  font-size: 0.82rem;
+  font-size: calc(0.82 * var(--text));
   line-height: 1;
   white-space: nowrap;
 }
 .pendants + .legend { margin-top: 0.3rem }
 .legend span { display: flex; align-items: center; gap: 0.3rem }
-.legend i { width: 0.8rem; height: 0.8rem }
+.legend i { width: calc(0.8 * var(--text)); aspect-ratio: 1 }
 
-@media (height < 30rem) {
+@media (height < 480px) {
   .ribbon { --band: 1.9rem }
+}
+
+/* Large text leaves a phone room for only half of the dates. */
+@media (360px <= width < 20rem) {
+  .date:nth-child(even) { display: none }
 }

@@ -7,7 +7,7 @@ section {
   background: var(--parchment);
   box-shadow: inset 0 0 1.6rem #b98c3a55;
   color: var(--ink);
-  font-size: 0.95rem;
+  font-size: calc(0.95 * var(--text));
   line-height: 1.2;
   overflow-anchor: none; /* Or the page would scroll to follow a row that moves up the line. */
 }
@@ -17,7 +17,7 @@ h2 {
   padding-bottom: 0.25rem;
   border-bottom: 1px solid #a3222f55;
   color: var(--wax);
-  font-size: 1.1rem;
+  font-size: calc(1.1 * var(--text));
   font-variant: small-caps;
   letter-spacing: 0.03em;
 }
@@ -27,11 +27,11 @@ ol { padding: 0; overflow: hidden auto; scrollbar-width: thin }
 p, i, small { color: var(--faded-ink) }
 small { font-size: 0.88em; white-space: nowrap }
 
-.law ol { padding-left: 1.7rem; list-style: upper-roman }
+.law ol { padding-left: calc(1.7 * var(--text)); list-style: upper-roman }
 .law li + li { margin-top: 0.25rem }
 .law li::marker { color: var(--wax); font-weight: 700 }
 
-.succession { --miniature-size: 1.55rem }
+.succession { --miniature-size: calc(1.55 * var(--text)) }
 .succession li {
   display: flex;
   align-items: center;
@@ -41,7 +41,7 @@ small { font-size: 0.88em; white-space: nowrap }
 }
 .succession li div { flex: 1; line-height: 1 }
 .succession .beekeeper { border-radius: 4px; background: #ffc53d80 }
-.place { min-width: 1rem; color: var(--wax); font-weight: 700; text-align: right }
+.place { min-width: var(--text); color: var(--wax); font-weight: 700; text-align: right }
 .tangled { color: #a32a63 }
 
 .chronicle li {
@@ -57,6 +57,6 @@ small { font-size: 0.88em; white-space: nowrap }
 @keyframes fresh-ink { from { background: var(--honey) } }
 
 /* Without this, Chromium may give a swipe on the button's panel to the list that lies under it. */
-@media (width < 64rem) {
+@media (width < 1024px) {
   ol { will-change: scroll-position }
 }

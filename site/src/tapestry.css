@@ -59,34 +59,36 @@ p, ul, li { margin: 0 }
 
 @keyframes announce { from { color: var(--honey); translate: -1rem } }
 
-@media (height < 46rem), (width < 64rem) {
+@media (height < 46rem), (width < 1024px) {
   .gazette li:nth-child(n + 4) { display: none }
 }
 
-/* A large tree leaves room for the date and the news in its corners. */
-@media (width >= 80rem) and (height >= 40rem) {
+/* A large tree leaves room for the date and the news in its corners, which widen with the window. */
+@media (width >= 1280px) and (height >= 640px) {
+  .tapestry { --corner: min(1rem, 1.25vw) }
   .almanac, .gazette {
     position: absolute;
     z-index: 1;
     top: 0.4rem;
     grid-area: auto;
     display: block;
+    font-size: calc(0.92 * var(--corner));
     line-height: inherit;
     pointer-events: none;
   }
   .zoomed > :is(.almanac, .gazette) { border-radius: 6px; background: var(--deep-cloth) }
   .almanac { left: 0.4rem }
   .gazette { right: 0.3rem }
-  .year { font-size: 3rem }
-  .candle { width: 10.5rem }
+  .year { font-size: calc(3 * var(--corner)) }
+  .candle { width: calc(10.5 * var(--corner)) }
   .picture :global(div:has(> button)) { inset: 0.7rem auto auto 14rem }
 }
 
-@media (width < 64rem) {
+@media (width < 1024px) {
   .picture::before { content: ""; display: block; aspect-ratio: 1000 / 570 }
 }
 
-@media (width < 46rem) {
+@media (width < 736px) {
   .tapestry {
     grid-template: "almanac" "gazette" "picture" minmax(0, 1fr) "goal" / minmax(0, 1fr);
   }
@@ -96,7 +98,7 @@ p, ul, li { margin: 0 }
 }
 
 /* The words go underneath, which also leaves room for a tooltip below the youngest. */
-@media (height < 38rem) and (width >= 34rem) {
+@media (height < 608px) and (width >= 544px) {
   .tapestry {
     grid-template:
       "picture picture" minmax(0, 1fr)

@@ -1,10 +1,10 @@
 .throne {
   --miniature-size: 2.9rem;
   display: grid;
-  grid-template: "advice power" auto "forecast power" auto / minmax(0, 1fr) 15rem;
-  gap: 0.9rem 1rem;
+  grid-template: "advice power" auto "forecast power" auto / minmax(0, 1fr) clamp(240px, 20vw, 15rem);
+  gap: 14.4px 16px;
   margin: 0;
-  padding: 0.6rem 1.1rem;
+  padding: 9.6px 17.6px;
   border: 2px solid #ffffff14;
   border-radius: 10px;
   background: #17413a;
@@ -126,7 +126,8 @@ button:focus-visible { outline: 2px solid var(--parchment); outline-offset: 3px 
   display: flex;
   align-items: center;
   justify-content: center;
-  gap: 0.3rem;
+  flex-wrap: wrap;
+  gap: 0 0.3rem;
   margin: 0;
   font-size: 0.95rem;
 }
@@ -141,7 +142,7 @@ button:focus-visible { outline: 2px solid var(--parchment); outline-offset: 3px 
 
 @keyframes step-up { from { opacity: 0; translate: 1rem } }
 
-@media (width < 64rem) and (height >= 34rem) {
+@media (width < 1024px) and (height >= 544px) {
   .throne {
     position: sticky;
     z-index: 2;
@@ -151,12 +152,12 @@ button:focus-visible { outline: 2px solid var(--parchment); outline-offset: 3px 
   }
 }
 
-@media (width < 46rem), (height < 38rem) {
+@media (width < 736px), (height < 608px) {
   .throne {
     --miniature-size: 2.2rem;
     grid-template: "advice" "forecast" "power" / minmax(0, 1fr);
     gap: 0.7rem;
-    padding: 0.5rem 0.5rem 0.8rem;
+    padding: 0.5rem 8px 0.8rem;
   }
   .advice { font-size: 0.88rem; text-align: center }
   .forecast {
@@ -166,12 +167,12 @@ button:focus-visible { outline: 2px solid var(--parchment); outline-offset: 3px 
   }
   .power { grid-template-columns: 1fr 8.6rem }
   .power button { height: 3.2rem; font-size: 1.45rem }
-  .seals { flex-wrap: wrap; align-content: center; row-gap: 0 }
+  .seals { align-content: center }
   .seals :last-child { width: 100%; text-align: center }
 }
 
 /* Beside the tree, the forecast has two rows. */
-@media (height < 38rem) and (width >= 34rem) {
+@media (height < 608px) and (width >= 544px) {
   .throne {
     --miniature-size: clamp(2.2rem, 9vh, 2.9rem);
     grid-template-rows: minmax(3.4rem, auto) auto auto;
@@ -194,7 +195,7 @@ button:focus-visible { outline: 2px solid var(--parchment); outline-offset: 3px 
   .seal { width: 1rem; height: 1rem }
 }
 
-@media (height < 38rem) and (34rem <= width < 64rem) {
+@media (height < 608px) and (544px <= width < 1024px) {
   .throne {
     position: sticky;
     inset: var(--gap) auto auto;
