@@ -74,11 +74,57 @@ async function ribbonsCanBeRead(tab) {
   assert(areAlike(hanging, inLegend), "the legend's seal isn't the ribbon's");
 }
 
+// A mark is a wordless element that's drawn by its background, which is what such a theme removes.
+async function everyMarkShows(tab, theme) {
+  await tab.setMedia({});
+  const names = await tab.run(() => {
+    window.marks = [...(document.querySelector(".look-back") ?? document).querySelectorAll("div, span, i")]
+      .filter((element) => element.childElementCount === 0 && element.textContent.trim().length <= 1)
+      .filter((element) => !getComputedStyle(element).background.startsWith("rgba(0, 0, 0, 0) none"));
+    return marks.map((mark) => `.${mark.parentElement.className} > .${mark.className}`);
+  });
+  assert(names.length >= 5, "the marks weren't found");
+
+  await tab.setMedia(theme);
+  const boxes = await tab.run(() => marks.map((mark) => mark.getBoundingClientRect().toJSON()));
+  const shown = await coloursOf(tab, boxes);
+  await tab.run(() => marks.forEach((mark) => { mark.style.visibility = "hidden" }));
+  const hidden = await coloursOf(tab, boxes);
+  await tab.run(() => marks.forEach((mark) => { mark.style.visibility = "" }));
+  assert.deepEqual(names.filter((_, i) => areAlike(shown[i], hidden[i])), [], "these marks don't show");
+}
+
+// The picked year stands out from each kind of year that it can be.
+async function thePickShows(tab) {
+  for (const key of ["Home", "End"]) {
+    await tab.run((key) => document.querySelector(".picker").dispatchEvent(new KeyboardEvent("keydown", { key, bubbles: true })), key);
+    const [clasp] = await boxesOf(tab, ".clasp");
+    const edge = [-1, 1, 3].map((offset) => ({ x: Math.round(clasp.x) + offset - 1, y: clasp.y, width: 2, height: clasp.height }));
+    const colours = await coloursOf(tab, edge);
+    assert(!areAlike(colours[1], colours[0]) && !areAlike(colours[1], colours[2]), `the pick doesn't show after ${key}`);
+  }
+}
+
+async function nothingIsLost(tab, theme) {
+  await tab.click("Mellifera");
+  await tab.click("Begin");
+  await tab.wait(6500);
+  await tab.click("Abdicate");
+  await everyMarkShows(tab, theme);
+  await tab.wait(3000);
+  await tab.click("Abdicate");
+  await lookBack(tab);
+  await everyMarkShows(tab, theme);
+  await thePickShows(tab);
+}
+
 await withChromium(async (open) => {
   for (const scheme of ["dark", "light"]) {
     const tab = await open();
     await tab.resize(1280, 800);
-    await tab.setMedia({ "forced-colors": "active", "prefers-color-scheme": scheme });
+    const theme = { "forced-colors": "active", "prefers-color-scheme": scheme };
+    await tab.setMedia(theme);
+    await nothingIsLost(tab, theme);
     await ribbonsCanBeRead(tab);
   }
 });
