@@ -68,6 +68,7 @@ Decided by the owner:
 - The player can go back to any year that began with hope, and no other. The pick starts two years before the win or the loss of hope, but not before the first year.
 - Going back gives exactly the game as that year began, paused, and before any press made in it. It can always still be won. Later abdications never happened, there's no limit or penalty, and saved bees are never taken away.
 - Resume waits its 0.4 seconds in every year, and a year whose hope ends within that wait can still be picked, as Proboscia's 1266 can. Such a year can be won only by resuming with P, which a phone doesn't have. An earlier year is only a step away.
+- In a high-contrast theme, dark or light, the ribbon's openings, abdications, lost hope, ordinary years and picked year can all be told apart, and the legend has the same marks.
 - From 360 by 640 or 640 by 360 up, with text of 16 pixels, the ribbon, the sentence on hope and "Go back" are in view without scrolling.
 
 Decided here:
@@ -76,6 +77,7 @@ Decided here:
 - The ribbon runs from the game's first year to the one that it ended in. Pointing at a year that can't be picked picks the nearest that can.
 - An opening that's still open when a death crowns the beekeeper was "Taken".
 - Only the living have birthdays, whether or not they're in line.
+- With forced colours, the ribbon uses the theme's own: an opening is solid, lost hope is hatched, and any other year is empty.
 - Going back leaves the astrologer's years showing, if they were asked for.
 
 ### The line under another face
@@ -151,6 +153,7 @@ Here "can be won" allows any number of presses in a day, and ignores the button'
 - That the page shows that no path remains, and hurries, from the search's answer, and that "Go back" pauses the game at the year that's picked.
 - When hope was lost, and whether an abdication lost it. That, hope itself, the openings and the years on offer are compared with a diary that the plain model keeps, trying every way of pressing in generated kingdoms.
 - The causes and the rest of the look back's words, the first pick, the ribbon, and picking by pointer, finger and keys. That the look back fits is measured in 29 windows from 360 to 1920 wide and 360 to 1100 high.
+- That the ribbon, its legend, the seals and the candle show with forced colours. It's read from the pixels, in Chromium's dark and light themes.
 - That hope causes no stutter was measured by hand. The search runs once a reign, and took about 3 ms at most in Chromium, in the hardest of 1,000 invented kingdoms. Opening the look back there took about 60 ms.
 
 - That the law's displayed words match what's applied. Every article is read back, and a plain model (model.tests) runs the succession from those words, counting steps as the help describes. It's compared with the game in generated kingdoms, and with the page in each of the six.

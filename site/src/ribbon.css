@@ -141,3 +141,22 @@ path { fill: none; stroke: #b3202e; stroke-width: 2; vector-effect: non-scaling-
 @media (360px <= width < 20rem) {
   .date:nth-child(even) { display: none }
 }
+
+/* A high-contrast theme removes backgrounds, so the marks are redrawn in its own colours. An opening
+   is solid, lost hope is hatched, and any other year is empty. */
+@media (forced-colors: active) {
+  .band, .clasp, .pendants, .legend i { forced-color-adjust: none }
+  .band { outline: 1px solid CanvasText; background: Canvas; box-shadow: none }
+  .band::before, .band::after { content: none }
+  .gold { background: Highlight }
+  .dark { background: repeating-linear-gradient(-45deg, CanvasText 0 1.5px, Canvas 1.5px 4px) }
+  .legend :is(.gold, .dark) { outline: 1px solid CanvasText }
+  .wax { background: CanvasText }
+  .pendants .wax { box-shadow: none; color: Canvas }
+  .pendants > svg { filter: drop-shadow(2px 0 Canvas) drop-shadow(-2px 0 Canvas) }
+  .pendants path { stroke: CanvasText }
+  .clasp { border-color: CanvasText; background: none; box-shadow: inset 0 0 0 1px Canvas, 0 0 0 2px Canvas }
+  .clasp b { background: CanvasText; color: Canvas }
+  .clasp b::after { border-top-color: CanvasText }
+  .picker:focus-visible b { outline-color: CanvasText }
+}

@@ -114,3 +114,7 @@ p, ul, li { margin: 0 }
   .gazette li { justify-content: end; text-align: end; white-space: normal }
   .gazette li + li { display: none }
 }
+
+@media (forced-colors: active) {
+  .candle div { background: CanvasText }
+}

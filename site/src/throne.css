@@ -203,3 +203,7 @@ button:focus-visible { outline: 2px solid var(--parchment); outline-offset: 3px 
     height: calc(100dvh - var(--masthead-height) - 3 * var(--gap));
   }
 }
+
+@media (forced-colors: active) {
+  .seal { background: CanvasText }
+}
