@@ -159,7 +159,7 @@ Here "can be won" allows any number of presses in a day, and ignores the button'
 - That the law's displayed words match what's applied. Every article is read back, and a plain model (model.tests) runs the succession from those words, counting steps as the help describes. It's compared with the game in generated kingdoms, and with the page in each of the six.
 - That the astrologer finds a plan, and that waiting doesn't win. This is tried on the six and on 20 invented ones. On 2,000 small kingdoms, it's also compared with playing every game: no plan is shorter, among those that press once a year in years whose monarch and heir don't change. A quicker hand may do better.
 - That a click, a tap, Space or Enter counts as one press, that it's timed by the real clock, and that nothing else changes the wait. A model counts the seals through generated runs of presses, pauses and restarts, and another does so for up to four fingers at once. The fingers are Chromium's emulated ones, and no real phone has been tried.
-- What's in view, and that nothing covers anything else. It's measured in 64 windows from 360 to 1920 wide and 360 to 1100 high, with Chromium's default text size. With text of 19 and 24 pixels, that and the size of all the words are measured in 16 windows, and the dialogs in three.
+- What's in view, and that nothing covers anything else. It's measured in 64 windows from 360 to 1920 wide and 360 to 1100 high, with Chromium's default text size. With text of 17, 20 and 24 pixels, that and the size of all the words are measured in 17 windows, and the dialogs in three.
 - That setting up a game, going back and "See the tree" scroll to the stage, and that playing doesn't. Each way is tried in three windows.
 - The size of the two names and the room round them, the parents in a tooltip and the lines to them, which tooltip shows after runs of taps and clicks, and that a zoomed tree follows the keyboard. That those lines, the names under the arrow, and the words over a zoomed tree are easy to see was judged from pictures.
 - How families grow, the names of relations, the chronicle's wording, the news and the layout.

@@ -63,7 +63,7 @@ const phones = [[360, 640], [640, 360]];
 
 // Each layout where it's smallest, and where its text has most room to grow in one direction.
 const layouts = [
-  ...phones, [390, 844], [735, 735], [735, 1100], [1023, 360], [736, 607], [1023, 607], [1920, 607],
+  ...phones, [390, 844], [735, 735], [735, 1100], [1023, 360], [736, 607], [932, 607], [1023, 607], [1920, 607],
   [736, 1100], [1023, 735], [1024, 608], [1024, 912], [1280, 736], [1366, 844], [1920, 1100],
 ];
 
@@ -73,7 +73,7 @@ async function expectFit(tab, windows, scene) {
     await tab.resize(width, height);
     await tab.setTextSize(16);
     const usual = await tab.run(textSizes);
-    for (const size of [19, 24]) {
+    for (const size of [17, 20, 24]) {
       await tab.setTextSize(size);
       const found = [
         ...(await tab.run(outOfView, `${stage}, .page > header, .prologue, .prophecy`)).map((part) => `${part} is out of view`),
@@ -121,6 +121,11 @@ await withChromium(async (open) => {
   await tab.wait(42000);
   await tab.click("Ask the astrologer");
   await expectFit(tab, layouts, "With the goal and the astrologer's years");
+
+  await tab.click("Mellifera");
+  await tab.click("Begin");
+  await tab.wait(39900);
+  await expectFit(tab, [[1024, 912]], "With a granddaughter in the narrowest parchment");
 
   await tab.click("Proboscia");
   await tab.click("Begin");

@@ -39,7 +39,7 @@ small { font-size: 0.88em; white-space: nowrap }
   padding: 2px 0;
   animation: fresh-ink 1.2s;
 }
-.succession li div { flex: 1; line-height: 1 }
+.succession li div { flex: 1; line-height: 1; overflow-wrap: anywhere }
 .succession .beekeeper { border-radius: 4px; background: #ffc53d80 }
 .place { min-width: var(--text); color: var(--wax); font-weight: 700; text-align: right }
 .tangled { color: #a32a63 }

@@ -178,7 +178,7 @@ button:focus-visible { outline: 2px solid var(--parchment); outline-offset: 3px 
     grid-template-rows: minmax(3.4rem, auto) auto auto;
     align-content: space-evenly;
     gap: 0.5rem;
-    padding: 0.4rem 0.3rem;
+    padding: 0.4rem 4.8px;
   }
   .advice { align-self: center }
   .forecast {
