@@ -11,7 +11,7 @@ It's written in Stet, whose pages are experimental. It has been tried only in Ch
 
 ## How to play
 
-Press the button, or Space, to begin and then to abdicate. P pauses, and R starts over. Space always means the big button, so use Enter on the others. To see where someone stands, point at them, tap them, or Tab to the beekeeper and use ← and →.
+Press the button, or Space, to begin and then to abdicate. P pauses, and R starts over. Those are the Latin letters, so they do nothing while the keyboard is set to another alphabet, but both have buttons. Space always means the big button, so use Enter on the others. To see where someone stands, point at them, tap them, or Tab to the beekeeper and use ← and →.
 
 The law counts steps of blood from whoever reigns, so each monarch has a different line of succession. The faces beside the button show where the crown would go if each abdicated today. They turn gold when a birth, a wedding or a death opens a path to the beekeeper. You can also move the crown early, to make an opening of your own. Choose one of the faces to see the line that person would have, and who's in the beekeeper's way.
 
