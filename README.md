@@ -37,7 +37,7 @@ Decided here, where the brief is silent:
 - Nobody can abdicate while the game is paused.
 - Pausing or starting over ends the button's short wait (below), so Begin and Resume always work.
 - A window has the same layout at any text size, and the words round the tree grow as far as the window is larger than that layout needs. The tree is a picture that takes the room that's left, so in a large window, larger words make it and its names a little smaller.
-- A finger's press is made when it lifts. It may wobble by 15 pixels, and beyond that it's scrolling, as is any other finger that's on the button with it. One that lifts behind a dialog does nothing.
+- A finger's press is made when it lifts. It may wobble by 15 pixels, and beyond that it's scrolling, as is any other finger that's on the button with it. One that holds still is pinching if the browser starts a pinch with it, or the page's zoom changes. One that lifts behind a dialog does nothing.
 
 Decided by the owner:
 
