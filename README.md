@@ -36,8 +36,6 @@ Decided here, where the brief is silent:
 - Marrying abroad bars someone from succeeding, but doesn't unseat a monarch.
 - Nobody can abdicate while the game is paused.
 - Pausing or starting over ends the button's short wait (below), so Begin and Resume always work.
-- A window has the same layout at any text size, and the words round the tree grow as far as the window is larger than that layout needs. The tree is a picture that takes the room that's left, so in a large window, larger words make it and its names a little smaller.
-- A finger's press is made when it lifts. It may wobble by 15 pixels, and beyond that it's scrolling, as is any other finger that's on the button with it. One that holds still is pinching if the browser starts a pinch with it, or the page's zoom changes. One that lifts behind a dialog does nothing.
 
 Decided by the owner:
 
@@ -45,6 +43,9 @@ Decided by the owner:
 - Starting or resuming never costs a seal. After the big button starts the clock, it does nothing for 0.4 seconds, while the clock runs. An ignored press doesn't lengthen that wait. There's none after resuming with P, or between abdications.
 - Outside that wait, each press while the clock runs and a seal is left abdicates exactly once.
 - Each finger that lands on the big button and lifts there is one press, whatever other fingers are doing. One that slides off, scrolls or pinches is no press, and one that landed before the clock started never abdicates.
+- A window has the same layout at any text size, and the words round the tree grow as far as the window is larger than that layout needs. The tree is a picture that takes the room that's left, so in a large window, larger words make it and its names a little smaller.
+- A finger's press is made when it lifts. It may wobble by 15 pixels, and beyond that it's scrolling, as is any other finger that's on the button with it. One that holds still is pinching if the browser starts a pinch with it, or the page's zoom changes. One that lifts behind a dialog does nothing.
+- Only the big button is promised to take a tap while another finger is down.
 - One well-timed press may win an invented kingdom.
 - A golden opening is about today only, so following one too late may end the line. None is hidden, and the help says that an opening can close between two presses.
 - The whole tree fits a short window. From 360 by 640 upright, or 640 by 360 sideways, the year, the unzoomed tree, the forecast, the button and the seals are in view without scrolling. So is the goal before the game begins, and the astrologer's years once asked for. None covers another, except that the goal may lie over the tree's foot. The parchments may need scrolling to.
