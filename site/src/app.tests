@@ -8,18 +8,12 @@ import random
 import test_tabs { BrowserTab, becomes_true, css, open_tab, role, wait }
 import ./atlas { Land }
 import ./model { Clerk }
+import ./player {
+  advice, big_button, forecast, has_reign, kingdom, line, numbers, places, play_for, relative,
+  tab_into_tree, watch_proboscia_until, year,
+}
 
 with test_tabs
-
-// Sound would move each test to Chromium, which is much slower.
-pub fn play_for(time: Duration) -> BrowserTab {
-  tab = open_tab("/")
-  tab.set_frame_rate(10)
-  tab.click("Turn sound off")
-  tab.click("Begin")
-  wait(time)
-  tab
-}
 
 fn win_mellifera() -> BrowserTab {
   tab = play_for(6.5s)
@@ -32,45 +26,9 @@ fn win_mellifera() -> BrowserTab {
   tab
 }
 
-pub fn kingdom(name: Str) -> Text { css("nav span", text: name) }
-
-pub fn year(tab: BrowserTab) -> Text { tab.texts(css(".year")).join("") }
-
-pub fn advice(tab: BrowserTab) -> Text { tab.texts(css(".advice")).join("") }
-
-// For a player who waits, Proboscia's years hurry by from 1266.
-pub fn watch_proboscia_until(tab: BrowserTab, until: Str) {
-  tab.click(kingdom("Proboscia"))
-  tab.click("Begin")
-  wait(24s)
-  tab.set_frame_rate(10)
-  expect becomes_true(3s, () => year(tab) == until)
-}
-
-pub fn forecast(tab: BrowserTab) -> List<Text> { tab.texts(css(".forecast b")) }
-
-pub fn line(tab: BrowserTab) -> List<Text> { tab.texts(css(".succession b")) }
-
-pub fn places(tab: BrowserTab) -> List<Text> {
-  (ranks, names) = (tab.texts(css(".succession .place")), line(tab))
-  merits = tab.texts(css(".succession small"))
-  List.filled_by(names.size, i => "{ranks[i]} {names[i]}, {merits[i]}")
-}
-
 fn law_in(tab: BrowserTab, land: Str) -> List<Text> {
   tab.click(kingdom(land))
   tab.texts(css(".law li"))
-}
-
-pub fn relative(name: Str) -> Text { css(".relative[aria-label^='{name},']") }
-
-pub fn numbers(text: Str?) -> List<Int> {
-  (text else "")
-    .replace("(", " ")
-    .replace(")", " ")
-    .words()
-    .list()
-    .filter_map(word => word.to_int())
 }
 
 fn touches(tab: BrowserTab, name: Str, point: [Int]) -> Bool {
@@ -214,12 +172,6 @@ test "a pause stops the clock, and the next press resumes without abdicating" {
   wait(1s)
   expect year(tab) == "1273" and tab.is_visible("6 seals left")
 }
-
-pub fn has_reign(tab: BrowserTab, monarch: Str, seals: Int) -> Bool {
-  forecast(tab)[0] == monarch and tab.is_visible("{seals.with_noun("seal", "seals")} left")
-}
-
-pub fn big_button() -> Text { css(".power button") }
 
 test "a double click, two taps or two presses of Space on Begin only start the clock" {
   tab = play_for(0s)
@@ -543,13 +495,6 @@ test "a tooltip goes with the pointer, on Escape, or with the child whom it desc
   way = each("pointer", "escape", "r")
   if way == "pointer" { tab.hover(css("h1")) } else { tab.press(way) }
   expect tab.texts(role(:tooltip)).is_empty()
-}
-
-pub fn tab_into_tree(tab: BrowserTab) {
-  tab.focus("How to play")
-  for _ in 0..5 {
-    if tab.count(css(".relative:focus")) == 0 { tab.press("tab") }
-  }
 }
 
 test "a player with no mouse can find out why the beekeeper isn't in line" {

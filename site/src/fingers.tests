@@ -1,8 +1,8 @@
 // The big button on a touch screen, in Mellifera.
 import random
 import test_tabs { BrowserTab, becomes_true, css, wait }
-import ./app { advice, big_button, has_reign, year }
-import ./window { open_phone, scrolled }
+import ./measuring { scrolled }
+import ./player { advice, big_button, has_reign, open_phone, year }
 
 with test_tabs
 

@@ -1,6 +1,6 @@
-import test_tabs { BoundingBox, BrowserTab, becomes_true, css, wait }
-import ./app { advice, forecast, has_reign, kingdom, play_for, relative, year }
-import ./window { are_clear, boxes, is_inside }
+import test_tabs { BoundingBox, BrowserTab, css, wait }
+import ./measuring { are_clear, boxes, is_inside }
+import ./player { advice, await_epilogue, forecast, has_reign, kingdom, play_for, relative, year }
 
 with test_tabs
 
@@ -16,10 +16,6 @@ fn finish(land: Str, presses: [Duration]) -> BrowserTab {
 
   await_epilogue(tab)
   tab
-}
-
-fn await_epilogue(tab: BrowserTab) {
-  expect becomes_true(45s, () => tab.count(css(".epilogue")) == 1)
 }
 
 fn look_back_on(land: Str, presses: [Duration]) -> BrowserTab {
@@ -297,7 +293,7 @@ fn tab_to(tab: BrowserTab, label: Str) {
   expect tab.is_focused(label)
 }
 
-fn expect_in_view(tab: BrowserTab, width: Int, height: Int) {
+fn expect_look_back_fits(tab: BrowserTab, width: Int, height: Int) {
   window = BoundingBox { x: 0.0, y: 0.0, width: F64(width), height: F64(height) }
   frame = tab.bounding_box(css(".look-back"))
   parts = tab.bounding_boxes(css(".look-back :is(h2, .ribbon, .loss, button, .openings)"))
@@ -321,7 +317,7 @@ test "on a phone either way up, the keyboard alone can look back from the tree, 
   expect are_clear(offer, boxes(tab, ".advice, .forecast li, .power"))
   tab.press("enter")
   wait(500ms)
-  expect_in_view(tab, width, height)
+  expect_look_back_fits(tab, width, height)
   expect tab.is_visible("Go back to 1521") and tab.is_focused(ribbon())
   for _ in 0..3 { tab.press("right") }
   expect tab.is_visible("Go back to 1523")
@@ -349,7 +345,7 @@ test "in any window, the ribbon, the sentence on hope and the way back are in vi
     for height in [360, 479, 480, 640, 1100] {
       if width < 640 and height < 640 { continue }
       tab.resize(width, height)
-      expect_in_view(tab, width, height)
+      expect_look_back_fits(tab, width, height)
     }
   }
 }

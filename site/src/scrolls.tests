@@ -1,11 +1,11 @@
 // Choosing a face by the button, and the line that the parchment then shows.
 import random
 import test_tabs { BrowserTab, css, open_tab, role, wait }
-import ./app {
-  advice, big_button, forecast, has_reign, kingdom, line, places, play_for, relative, year,
-}
 import ./atlas { Land }
-import ./window { open_at }
+import ./player {
+  advice, big_button, face, forecast, has_reign, kingdom, line, open_at, places, play_for, relative,
+  year,
+}
 
 with test_tabs
 
@@ -30,8 +30,6 @@ fn begin(land: Str, time: Duration) -> BrowserTab {
   wait(time)
   tab
 }
-
-fn face(name: Str) -> Text { css(".forecast b", text: name) }
 
 fn heading(tab: BrowserTab) -> Text { tab.texts(css(".succession h2")).join("") }
 

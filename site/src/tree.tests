@@ -1,12 +1,13 @@
 import random
 import test_tabs { BrowserTab, css, role, wait }
-import ./app { kingdom, numbers, play_for, relative, tab_into_tree, watch_proboscia_until }
 import ./atlas { Land }
-import ./window { are_clear, boxes, expect_leads_named, is_inside, open_at, open_phone }
+import ./measuring { are_clear, boxes, expect_leads_named, is_inside }
+import ./player {
+  kingdom, numbers, open_at, open_phone, play_for, portrait, relative, tab_into_tree,
+  watch_proboscia_until,
+}
 
 with test_tabs
-
-fn face(name: Str) -> Text { css(".relative[aria-label^='{name},'] .frame") }
 
 fn is_framed(tab: BrowserTab, target: Str) -> Bool {
   is_inside(tab.bounding_box(target), tab.bounding_box(css(".picture")))
@@ -24,7 +25,7 @@ test "a zoomed tree moves to show whoever the keyboard reaches" {
   tab.press("right")
   wait(1s)
   expect tab.is_focused(relative("Tabitha"))
-  expect is_framed(tab, face("Tabitha")) and zoom_of(tab) == "4.00"
+  expect is_framed(tab, portrait("Tabitha")) and zoom_of(tab) == "4.00"
   expect is_framed(tab, role(:tooltip))
   expect tab.texts(role(:tooltip))
     == ["Tabitha, age 16. Too distant, at 6 steps from the monarch. Child of Emmeline."]
@@ -60,10 +61,10 @@ test "Tab comes back to a beekeeper who is far below the frame" {
   tab_into_tree(tab)
   tab.press("home")
   wait(1s)
-  expect is_framed(tab, face("Clovis")) and not is_framed(tab, face("Ludwig"))
+  expect is_framed(tab, portrait("Clovis")) and not is_framed(tab, portrait("Ludwig"))
   tab_into_tree(tab)
   wait(1s)
-  expect is_framed(tab, face("Ludwig")) and is_framed(tab, role(:tooltip))
+  expect is_framed(tab, portrait("Ludwig")) and is_framed(tab, role(:tooltip))
   expect are_clear(boxes(tab, ".traced"), boxes(tab, "#introduction"))
   expect tab.bounding_box(css("header")).y >= 0.0
 }
@@ -76,9 +77,9 @@ test "pointing at someone, clicking or tapping describes them and moves nothing"
   tab.press("left")
   before = tab.bounding_box(css(".tree"))
   match each("point", "click", "tap") {
-    "point" => tab.hover(face("Fulk"))
-    "click" => tab.click(face("Fulk"))
-    else => tab.tap(face("Fulk"))
+    "point" => tab.hover(portrait("Fulk"))
+    "click" => tab.click(portrait("Fulk"))
+    else => tab.tap(portrait("Fulk"))
   }
 
   wait(1s)
@@ -97,13 +98,13 @@ fn are_traced(tab: BrowserTab, child: Str, parents: [Str]) -> Bool {
 test "a tooltip names the parents, and just the lines to them stand out while it shows" {
   set_time_limit(120s)
   tab = play_for(6s)
-  tab.hover(face("Pepin"))
+  tab.hover(portrait("Pepin"))
   expect tab.texts(role(:tooltip))
     == ["Pepin, age 0. In line, at 1 step from the monarch. Child of Quentin and Tabitha."]
   expect are_traced(tab, "Pepin", ["Quentin", "Tabitha"])
-  tab.hover(face("Clovis"))
+  tab.hover(portrait("Clovis"))
   expect tab.texts(role(:tooltip)) == ["Clovis, 1157–1231."] and are_traced(tab, "Clovis", [])
-  tab.hover(face("Horace"))
+  tab.hover(portrait("Horace"))
   expect tab.texts(role(:tooltip)) == ["Horace, 1218–1275. Child of Sigmund."]
   expect are_traced(tab, "Horace", ["Sigmund"])
   tab.press("escape")
@@ -118,7 +119,7 @@ test "the youngest generation's tooltips don't cover the lines to their parents"
   for (width, height) in [(1366, 768), (360, 640), (640, 360), (844, 390), (1280, 560)] {
     tab.hover(css("h1"))
     tab.resize(width, height)
-    tab.hover(face("Rowena"))
+    tab.hover(portrait("Rowena"))
     wait(250ms)
     expect tab.has_text(role(:tooltip), "Child of Winifred and Ethelred.")
     expect are_traced(tab, "Rowena", ["Winifred", "Ethelred"])
@@ -175,13 +176,13 @@ test "every tap on Ludwig leaves his tooltip showing, until a tap elsewhere" {
   set_time_limit(120s)
   tab = open_phone(360, 640)
   for _ in 0..4 {
-    tab.tap(face("Ludwig"))
+    tab.tap(portrait("Ludwig"))
     wait(1s)
     expect tab.texts(role(:tooltip))
       == ["Ludwig, age 18. Too distant, at 6 steps from the monarch. Child of Emmeline."]
   }
 
-  tab.tap(face("Quentin"))
+  tab.tap(portrait("Quentin"))
   expect tab.texts(role(:tooltip)) == ["Quentin, age 18. On the throne, for now. Child of Horace."]
   tab.tap(css(".year"))
   expect tab.texts(role(:tooltip)).is_empty()
@@ -211,7 +212,7 @@ test "whatever came before, the tooltip is that of whoever was last tapped or cl
     way = Pointing.all[rng.below(Pointing.all.size)]
     if rng.below(4) == 0 { tab.press("escape") }
     if [some("Ludwig"), "Ludwig", "Quentin", none][rng.below(4)] is some(name) {
-      point_out(tab, face(name), way)
+      point_out(tab, portrait(name), way)
       wait(750ms)
       expect tab.texts(role(:tooltip)) == [tab.name_of(relative(name))]
     } else {
@@ -226,8 +227,8 @@ test "a swipe or a drag that starts on a relative leaves no tooltip" {
   set_time_limit(120s)
   tab = open_phone(360, 640)
   if each(false, true) { tab.tap("Zoom in") }
-  tab.finger_down(face("Ludmila"), 9.0, 9.0)
-  tab.finger_move(face("Ludmila"), 9.0, -80.0)
+  tab.finger_down(portrait("Ludmila"), 9.0, 9.0)
+  tab.finger_move(portrait("Ludmila"), 9.0, -80.0)
   tab.finger_up()
   expect tab.texts(role(:tooltip)).is_empty()
 }

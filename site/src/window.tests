@@ -1,55 +1,15 @@
 // What's in view without scrolling, in windows of many sizes.
-import test_tabs { BoundingBox, BrowserTab, becomes_true, css, open_blank_tab, wait }
-import ./app { big_button, kingdom, watch_proboscia_until, year }
+import test_tabs { BoundingBox, BrowserTab, becomes_true, css, wait }
+import ./measuring { are_clear, boxes, expect_leads_named, is_inside, scrolled }
+import ./player { big_button, kingdom, open_at, open_phone, watch_proboscia_until, year }
 
 with test_tabs
-
-pub fn open_at(width: Int, height: Int, has_touch_screen: Bool = false) -> BrowserTab {
-  tab = open_blank_tab()
-  if has_touch_screen { tab.add_touch_screen() }
-  tab.visit("/")
-  tab.set_frame_rate(4)
-  tab.set_reduced_motion(true)
-  tab.resize(width, height)
-  tab.click("Turn sound off")
-  tab
-}
-
-pub fn open_phone(width: Int, height: Int) -> BrowserTab {
-  open_at(width, height, has_touch_screen: true)
-}
-
-// How many pixels of the page are above the window.
-pub fn scrolled(tab: BrowserTab) -> F64 { 0.0 - tab.bounding_box(css(".page")).y }
-
-pub fn boxes(tab: BrowserTab, selector: Str) -> List<BoundingBox> {
-  if tab.is_visible(css(selector)) { tab.bounding_boxes(css(selector)) } else { [] }
-}
-
-pub fn is_inside(inner: BoundingBox, outer: BoundingBox) -> Bool {
-  outer.x <= inner.x
-    and inner.x + inner.width <= outer.x + outer.width
-    and outer.y <= inner.y
-    and inner.y + inner.height <= outer.y + outer.height
-}
-
-pub fn are_clear(these: [BoundingBox], those: [BoundingBox]) -> Bool {
-  these.all(box => not those.any(other => box.overlaps(other)))
-}
 
 // These should be wholly in the window, and all but the panel's own parts clear of the panel.
 fn expect_in_view(tab: BrowserTab, width: Int, height: Int, selector: Str) {
   window = BoundingBox { x: 0.0, y: 0.0, width: F64(width), height: F64(height) }
   expect tab.bounding_boxes(css("header, {selector}, .throne")).all(box => is_inside(box, window))
   expect are_clear(tab.bounding_boxes(css(selector)), boxes(tab, ".throne"))
-}
-
-pub fn expect_leads_named(tab: BrowserTab) {
-  (leads, frame) = (boxes(tab, ".lead .name"), tab.bounding_box(css(".tree")))
-  expect leads.size == tab.count(css(".lead"))
-  expect leads.all(name => name.height >= 11.0 and is_inside(name, frame))
-  expect are_clear(leads[..1], leads[1..])
-  expect are_clear(leads, boxes(tab, ".relative:not(.lead) .name"))
 }
 
 test "in a small window, the goal shows before Begin, and the whole family after it" {
