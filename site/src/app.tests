@@ -9,14 +9,14 @@ import test_tabs { BrowserTab, becomes_true, css, open_tab, role, wait }
 import ./atlas { Land }
 import ./model { Clerk }
 import ./player {
-  advice, big_button, forecast, has_reign, kingdom, line, numbers, places, play_for, relative,
-  tab_into_tree, watch_proboscia_until, year,
+  advice, big_button, forecast, has_reign, kingdom, line, numbers, open_kingdom, places, play,
+  relative, tab_into_tree, wait_for_hurried_year, year,
 }
 
 with test_tabs
 
 fn win_mellifera() -> BrowserTab {
-  tab = play_for(6.5s)
+  tab = play("Mellifera", 6.5s)
   for _ in 0..3 {
     tab.click("Abdicate")
     wait(400ms)
@@ -66,14 +66,14 @@ test "time waits for the player, and then passes at a year a second" {
 }
 
 test "cousins are joined when they marry, and their child has a line to each" {
-  tab = play_for(3s)
+  tab = play("Mellifera", 3s)
   expect tab.count(css(".marriage")) == 0
   wait(3s)
   expect tab.count(css(".marriage")) == 1 and tab.count(css(".descent.tangled")) == 2
 }
 
 test "one birth makes an opening, and the next closes it" {
-  tab = play_for(5s)
+  tab = play("Mellifera", 5s)
   expect tab.is_visible("If each abdicated today, the crown would miss Ludwig:")
   wait(1s)
   expect tab.is_visible("An opening! Abdicate 3 times to crown Ludwig.")
@@ -86,7 +86,7 @@ test "one birth makes an opening, and the next closes it" {
 }
 
 test "taking the opening crowns the beekeeper, and a press too many does no harm" {
-  tab = play_for(6.5s)
+  tab = play("Mellifera", 6.5s)
   tab.click("Abdicate")
   expect tab.is_visible("An opening! Abdicate twice to crown Ludwig.")
   for _ in 0..4 { tab.press("space") }
@@ -104,9 +104,7 @@ test "in each land, an opening counts down the presses that are left, and the la
     ("Spinstria", "Ludmila"),
     ("Vice-Versa", "Odo"),
   )
-  tab = play_for(0s)
-  tab.click(kingdom(land))
-  tab.click("Begin")
+  tab = play(land, 0s)
   for _ in 0..40 {
     if tab.count(css(".throne.opening")) == 1 { break }
     wait(1s)
@@ -124,7 +122,7 @@ test "in each land, an opening counts down the presses that are left, and the la
 }
 
 test "once the seals are spent, the years hurry by until the beekeeper dies" {
-  tab = play_for(400ms)
+  tab = play("Mellifera", 400ms)
   for _ in 0..6 { tab.click("Abdicate") }
   expect tab.is_disabled("Abdicate") and tab.count(css(".seal.spent")) == 6
   wait(6s)
@@ -132,10 +130,7 @@ test "once the seals are spent, the years hurry by until the beekeeper dies" {
 }
 
 test "from the birth that ends all hope, the player is told, and the years hurry by" {
-  tab = play_for(0s)
-  tab.click(kingdom("Proboscia"))
-  tab.click("Begin")
-  wait(23.9s)
+  tab = play("Proboscia", 23.9s)
   expect year(tab) == "1265" and advice(tab) == "An opening! Abdicate 4 times to crown Aldith."
   while tab.count(relative("Fergus")) == 0 {
     expect advice(tab).starts_with("An opening!")
@@ -150,7 +145,7 @@ test "from the birth that ends all hope, the player is told, and the years hurry
 }
 
 test "a press that loses hope is told at once, and the seals that are left can still be spent" {
-  tab = play_for(2.5s)
+  tab = play("Mellifera", 2.5s)
   for _ in 0..6 {
     tab.click("Abdicate")
     expect tab.is_visible("0 seals left") or advice(tab) == "No path to Ludwig remains."
@@ -164,7 +159,7 @@ test "a press that loses hope is told at once, and the seals that are left can s
 }
 
 test "a pause stops the clock, and the next press resumes without abdicating" {
-  tab = play_for(2.5s)
+  tab = play("Mellifera", 2.5s)
   tab.click("Pause")
   wait(1m)
   expect year(tab) == "1272" and tab.is_visible("Resume")
@@ -174,8 +169,7 @@ test "a pause stops the clock, and the next press resumes without abdicating" {
 }
 
 test "a double click, two taps or two presses of Space on Begin only start the clock" {
-  tab = play_for(0s)
-  tab.click(kingdom("High Muddle"))
+  tab = open_kingdom("High Muddle")
   first_year = year(tab)
   way = each("mouse", "finger", "space")
   if way == "mouse" {
@@ -192,7 +186,7 @@ test "a double click, two taps or two presses of Space on Begin only start the c
 }
 
 test "a press that's ignored after Begin doesn't lengthen the wait" {
-  tab = play_for(300ms)
+  tab = play("Mellifera", 300ms)
   tab.click("Abdicate")
   expect has_reign(tab, "Quentin", 6)
   wait(300ms)
@@ -201,7 +195,7 @@ test "a press that's ignored after Begin doesn't lengthen the wait" {
 }
 
 test "a double click on Resume is free, and quick presses after it all count" {
-  tab = play_for(6.2s)
+  tab = play("Mellifera", 6.2s)
   tab.click("Pause")
   tab.double_click("Resume")
   expect has_reign(tab, "Quentin", 6)
@@ -217,7 +211,7 @@ test "a double click on Resume is free, and quick presses after it all count" {
 }
 
 test "there's no wait after resuming with P" {
-  tab = play_for(2s)
+  tab = play("Mellifera", 2s)
   for key in ["p", "p", "space"] { tab.press(key) }
   expect has_reign(tab, "Horace", 5)
 }
@@ -226,7 +220,7 @@ type Gesture = click | space | enter | p | r | wait_100 | wait_299 | wait_400
 
 // Mellifera has no opening in its first five years, so a game starts over before it can end.
 fn check_seals(gestures: [Gesture], by_finger: Bool = false) {
-  tab = play_for(0s)
+  tab = play("Mellifera", 0s)
   var is_running = true, seals = 6, now = 0s, played = 0s, started: Duration? = 0s
   for drawn in gestures {
     gesture: Gesture = if seals == 0 or played > 4.5s { :r } else { drawn }
@@ -275,7 +269,7 @@ test "by mouse or finger, the wait is exactly 0.4 seconds, and ends if the clock
 }
 
 test "no years go by in a hidden tab" {
-  tab = play_for(2.2s)
+  tab = play("Mellifera", 2.2s)
   tab.hide()
   wait(1m)
   tab.show()
@@ -284,7 +278,7 @@ test "no years go by in a hidden tab" {
 }
 
 test "starting over in the middle restores the year, the monarch and the seals" {
-  tab = play_for(4s)
+  tab = play("Mellifera", 4s)
   tab.click("Abdicate")
   tab.press("r")
   wait(2s)
@@ -296,7 +290,7 @@ test "starting over in the middle restores the year, the monarch and the seals" 
 
 test "a held key abdicates only once" {
   key = each("space", "enter")
-  tab = play_for(1s)
+  tab = play("Mellifera", 1s)
   tab.key_down(key)
   for _ in 0..3 { tab.key_repeat(key) }
   tab.key_up(key)
@@ -305,7 +299,7 @@ test "a held key abdicates only once" {
 
 // The button has the focus, so Space could reach it both as a shortcut and as a click.
 test "a click, Space and Enter each end exactly one reign" {
-  tab = play_for(500ms)
+  tab = play("Mellifera", 500ms)
   tab.click("Abdicate")
   expect forecast(tab)[0] == "Horace" and tab.count(css(".chronicle li")) == 2
   tab.press("space")
@@ -364,8 +358,7 @@ test "each of the other lands displays its own law" {
 // Cecily is born in 1243 to King Fulk and his second cousin Frieda, and so has kin on both sides.
 // Her great-aunt Gudrun is within reach, but is over 50.
 test "Proboscia's line runs from the longest nose to the shortest" {
-  tab = play_for(0s)
-  tab.click(kingdom("Proboscia"))
+  tab = open_kingdom("Proboscia")
   expect places(tab) == ["1 Rupert, 49 mm", "2 Humphrey, 33 mm"]
   tab.click("Begin")
   wait(2.5s)
@@ -378,8 +371,7 @@ test "Proboscia's line runs from the longest nose to the shortest" {
 
 // Bertha was born the day after Lettice. She, Sigrid and Edmund are each related by two routes.
 test "Cradlemark's line runs from the youngest to the eldest, to the day" {
-  tab = open_tab("/")
-  tab.click(kingdom("Cradlemark"))
+  tab = open_kingdom("Cradlemark")
   expect places(tab) == [
     "1 Sigrid, age 8", "2 Bertha, age 13", "3 Lettice, age 13", "4 Frieda, age 15",
     "5 Edmund, age 16", "6 Egbert, age 40", "7 Hester, age 45", "8 Dorcas, age 63",
@@ -389,8 +381,7 @@ test "Cradlemark's line runs from the youngest to the eldest, to the day" {
 
 // King Albert's mother, brothers and uncles are all older than these, and have all married.
 test "Spinstria's line has only the unmarried, from the eldest to the youngest" {
-  tab = open_tab("/")
-  tab.click(kingdom("Spinstria"))
+  tab = open_kingdom("Spinstria")
   expect places(tab) == [
     "1 Wystan, age 17", "2 Tancred, age 17", "3 Jasper, age 8", "4 Sigrid, age 6",
     "5 Cuthbert, age 5", "6 Olga, age 4",
@@ -399,8 +390,7 @@ test "Spinstria's line has only the unmarried, from the eldest to the youngest" 
 
 // Olga's only brother is the king who abdicates, and her cousin Dagobert is a step too far.
 test "Vice-Versa's line has only women under a king, and none under a queen" {
-  tab = play_for(0s)
-  tab.click(kingdom("Vice-Versa"))
+  tab = open_kingdom("Vice-Versa")
   expect places(tab)
     == ["1 Olga, age 9", "2 Gertrude, age 32", "3 Eudora, age 38", "4 Lettice, age 59"]
   tab.click("Begin")
@@ -411,8 +401,7 @@ test "Vice-Versa's line has only women under a king, and none under a queen" {
 
 // King Osbert's daughter, brother and sister are all under 16.
 test "High Muddle's line starts with the youngest adult" {
-  tab = open_tab("/")
-  tab.click(kingdom("High Muddle"))
+  tab = open_kingdom("High Muddle")
   expect places(tab) == [
     "1 Cordelia, age 21", "2 Agatha, age 27", "3 Muriel, age 32", "4 Nesta, age 42",
     "5 Alaric, age 42", "6 Lambert, age 43", "7 Aldith, age 58", "8 Griselda, age 64",
@@ -422,8 +411,7 @@ test "High Muddle's line starts with the youngest adult" {
 test "through a game in each land, the list and the tree's numbers follow the words on the page" {
   set_time_limit(120s)
   land = Land.all[each(0..6)].kingdom()
-  tab = play_for(0s)
-  tab.click(kingdom(land.name))
+  tab = open_kingdom(land.name)
   var clerk = Clerk(land, tab.texts(css(".law li")))
   tab.click("Begin")
   var tenths = 0
@@ -452,7 +440,7 @@ test "through a game in each land, the list and the tree's numbers follow the wo
 }
 
 test "a son who is also a cousin is listed once, and a father who abdicated isn't listed" {
-  tab = play_for(6s)
+  tab = play("Mellifera", 6s)
   expect line(tab) == ["Pepin", "Lavinia", "Mabel", "Oswald", "Alaric", "Edmund", "Conrad", "Nesta"]
   expect tab.texts(css(".succession .tangled")) == ["son and second cousin once removed"]
   tab.click("Abdicate")
@@ -469,7 +457,7 @@ test "pointing at someone says why they aren't in line" {
 
 test "an heir who dies under the pointer is no longer said to be in line" {
   set_time_limit(120s)
-  tab = play_for(1s)
+  tab = play("Mellifera", 1s)
   tab.hover(relative("Horace"))
   wait(6s)
   expect tab.texts(role(:tooltip)) == ["Horace, 1218–1275. Child of Sigmund."]
@@ -478,7 +466,7 @@ test "an heir who dies under the pointer is no longer said to be in line" {
 test "whoever is pointed at is described as they are now, through years, presses and a restart" {
   set_time_limit(120s)
   target = relative(each("Quentin", "Horace", "Mabel", "Tabitha", "Ludwig", "Fulk"))
-  tab = play_for(0s)
+  tab = play("Mellifera", 0s)
   tab.hover(target)
   for step in ["wait", "wait", "wait", "space", "space", "wait", "p", "r"] {
     if step == "wait" { wait(2s) } else { tab.press(step) }
@@ -488,7 +476,7 @@ test "whoever is pointed at is described as they are now, through years, presses
 
 test "a tooltip goes with the pointer, on Escape, or with the child whom it describes" {
   set_time_limit(120s)
-  tab = play_for(6s)
+  tab = play("Mellifera", 6s)
   tab.hover(relative("Pepin"))
   expect tab.texts(role(:tooltip))
     == ["Pepin, age 0. In line, at 1 step from the monarch. Child of Quentin and Tabitha."]
@@ -507,10 +495,7 @@ test "a player with no mouse can find out why the beekeeper isn't in line" {
 test "the keyboard reaches the words of everyone on the tree, including those born in play" {
   set_time_limit(120s)
   (land, time) = each(("Mellifera", 6s), ("Cradlemark", 0s))
-  tab = play_for(0s)
-  tab.click(kingdom(land))
-  tab.click("Begin")
-  wait(time)
+  tab = play(land, time)
   tab.press("p")
   tab_into_tree(tab)
   var told = Set<Text>()
@@ -526,7 +511,7 @@ test "the keyboard reaches the words of everyone on the tree, including those bo
 }
 
 test "in an opening, a path is drawn through each monarch to come" {
-  tab = play_for(5s)
+  tab = play("Mellifera", 5s)
   expect tab.count(css(".hop")) == 1 and is_hop(tab, 1, "Quentin", "Horace")
   wait(1s)
   expect tab.count(css(".hop")) == 3 and is_hop(tab, 1, "Quentin", "Pepin")
@@ -534,7 +519,7 @@ test "in an opening, a path is drawn through each monarch to come" {
 }
 
 test "the chronicle records every reign, down to one of less than a day" {
-  tab = play_for(6.5s)
+  tab = play("Mellifera", 6.5s)
   tab.click("Abdicate")
   wait(200ms)
   tab.click("Abdicate")
@@ -551,7 +536,7 @@ test "the chronicle records every reign, down to one of less than a day" {
 
 // Horace dies in 1275, before Pepin's birth, and leaves the crown to his daughter.
 test "the chronicle has a death in its place between two abdications" {
-  tab = play_for(1.5s)
+  tab = play("Mellifera", 1.5s)
   tab.click("Abdicate")
   tab.set_frame_rate(20)
   wait(750ms)
@@ -565,7 +550,7 @@ test "the chronicle has a death in its place between two abdications" {
 }
 
 test "a birth and a death are foretold, and then reported" {
-  tab = play_for(5.1s)
+  tab = play("Mellifera", 5.1s)
   expect tab.count(css(".omen")) == 2 and tab.count(css(".omen .birth")) == 1
   expect tab.count(css(".omen .death")) == 1 and tab.is_visible("Ludwig has 35 years to live")
   wait(1s)
@@ -581,7 +566,7 @@ test "a birth and a death are foretold, and then reported" {
 // The six lands have no such life. In this kingdom, Eudora marries in 1365 and dies in 1367.
 test "someone who is soon to marry and to die has both omens, side by side" {
   set_time_limit(120s)
-  tab = play_for(0s)
+  tab = open_kingdom("Mellifera")
   for _ in 0..13 { tab.click("Invent one") }
   tab.click("Begin")
   wait(3.5s)
@@ -628,7 +613,7 @@ fn days_shown(length: Text) -> Int {
 
 test "in won and lost games, each column sorts by what it shows, both ways" {
   set_time_limit(120s)
-  tab = play_for(each(1.5s, 6.5s))
+  tab = play("Mellifera", each(1.5s, 6.5s))
   pause = each(0s, 200ms)
   for turn in 0..6 {
     tab.press("space")
@@ -647,7 +632,7 @@ test "in won and lost games, each column sorts by what it shows, both ways" {
 }
 
 test "a lost game's epilogue has each reign once, from the first to the one that's going on" {
-  tab = play_for(1.5s)
+  tab = play("Mellifera", 1.5s)
   tab.click("Abdicate")
   wait(41s)
   expect tab.texts(css("dialog tbody b")).map(it => Text(it.cut_text(" the ").0))
@@ -656,7 +641,7 @@ test "a lost game's epilogue has each reign once, from the first to the one that
 }
 
 test "a player who only watches loses, and can see the tree before trying again" {
-  tab = play_for(42s)
+  tab = play("Mellifera", 42s)
   expect tab.is_visible("Someone must tell the bees")
   tab.press("escape")
   expect not tab.is_visible("Someone must tell the bees") and year(tab) == "1310"
@@ -665,7 +650,7 @@ test "a player who only watches loses, and can see the tree before trying again"
 }
 
 test "starting over just after the end cancels the epilogue" {
-  tab = play_for(40.5s)
+  tab = play("Mellifera", 40.5s)
   tab.press("r")
   wait(3s)
   expect tab.is_visible("Begin") and tab.count(css("dialog")) == 0
@@ -681,9 +666,8 @@ test "a win is remembered, and leads on to the next kingdom" {
 
 test "a wasteful win earns fewer bees, and doesn't replace a better one" {
   earlier = each(0, 2)
-  tab = play_for(0s)
+  tab = open_kingdom("Proboscia")
   tab.store(:local, "honours", "\{\"bees_by_land\":\{\"proboscia\":{earlier}}}")
-  tab.click(kingdom("Proboscia"))
   tab.press("space")
   wait(11s)
   for _ in 0..5 { tab.press("space") }
@@ -694,14 +678,11 @@ test "a wasteful win earns fewer bees, and doesn't replace a better one" {
 }
 
 test "the player is warned before the line ends, and earns nothing by ending it" {
-  tab = play_for(0s)
-  tab.click(kingdom("Spinstria"))
-  tab.click("Begin")
   (time, warning) = each(
     (5s, "There is no heir. To abdicate now would end the line."),
     (400ms, "No path to Ludmila remains."),
   )
-  wait(time)
+  tab = play("Spinstria", time)
   expect forecast(tab).last() == "Nobody"
   while forecast(tab).size > 2 { tab.click("Abdicate") }
   expect advice(tab) == warning and tab.count(css(".throne.peril")) == 1
@@ -713,7 +694,7 @@ test "the player is warned before the line ends, and earns nothing by ending it"
 }
 
 test "a kingdom can be invented in the middle of a game, and starting over keeps it" {
-  tab = play_for(35s)
+  tab = play("Mellifera", 35s)
   tab.click("Invent one")
   invented = tab.screen()
   expect not tab.is_visible("The Law of Mellifera") and tab.is_visible("5 seals left")
@@ -723,9 +704,19 @@ test "a kingdom can be invented in the middle of a game, and starting over keeps
   expect tab.screen() == invented
 }
 
+test "a kingdom that's chosen in the middle of a game waits for Begin, and then plays from its start" {
+  tab = play("Mellifera", 2s)
+  tab.click(kingdom("Proboscia"))
+  wait(2s)
+  expect year(tab) == "1242" and has_reign(tab, "Fulk", 5)
+  tab.click("Begin")
+  wait(1.5s)
+  expect year(tab) == "1243" and has_reign(tab, "Fulk", 5)
+}
+
 test "moving from a large family to a small one leaves nobody behind" {
-  tab = play_for(0s)
-  watch_proboscia_until(tab, "1281")
+  tab = play("Proboscia", 24s)
+  wait_for_hurried_year(tab, "1281")
   tab.click(kingdom("Mellifera"))
   expect tab.count(css(".relative")) == 21 and line(tab)[0] == "Horace"
 }
@@ -739,7 +730,7 @@ test "the goal is given until the game begins" {
 }
 
 test "a shared child is no route between cousins, and the help says which routes count" {
-  tab = play_for(6s)
+  tab = play("Mellifera", 6s)
   expect tab.name_of(relative("Tabitha"))
     .ends_with("Too distant, at 6 steps from the monarch. Child of Emmeline.")
   tab.click("How to play")
@@ -765,7 +756,7 @@ test "the help explains hope, looking back and going back" {
 }
 
 test "reading the help pauses the game, and its keys don't reach the throne" {
-  tab = play_for(1.5s)
+  tab = play("Mellifera", 1.5s)
   tab.click("How to play")
   tab.press("space")
   wait(1m)
@@ -778,7 +769,7 @@ test "reading the help pauses the game, and its keys don't reach the throne" {
 
 test "after a loss, doing as the astrologer says wins" {
   set_time_limit(120s)
-  tab = play_for(42s)
+  tab = play("Mellifera", 42s)
   tab.click("Ask the astrologer")
   expect tab.texts(css(".prophecy b")) == ["1276, 1277, 1278"]
   tab.click("Begin")
@@ -794,7 +785,7 @@ test "after a loss, doing as the astrologer says wins" {
 
 // The astrologer's years are 1276, 1277 and 1278.
 test "the advice wins with a press at the end of one year and another at the start of the next" {
-  tab = play_for(6.9s)
+  tab = play("Mellifera", 6.9s)
   for (foretold, pause) in [("1276", 100ms), ("1277", 1.9s), ("1278", 0s)] {
     expect year(tab) == foretold
     tab.click("Abdicate")
@@ -848,7 +839,7 @@ test "sound stays off after a reload" {
 
 test "a game can be won with the sound turned on part way through" {
   set_time_limit(120s)
-  tab = play_for(5s)
+  tab = play("Mellifera", 5s)
   tab.click("Turn sound on")
   wait(1s)
   for _ in 0..3 { tab.press("space") }
@@ -857,8 +848,8 @@ test "a game can be won with the sound turned on part way through" {
 }
 
 test "once the beekeeper has outlived the law's age limit, the advice is still that no path remains" {
-  tab = play_for(0s)
-  watch_proboscia_until(tab, "1272")
+  tab = play("Proboscia", 24s)
+  wait_for_hurried_year(tab, "1272")
   expect advice(tab) == "No path to Aldith remains."
   expect tab.attribute(relative("Aldith"), "aria-label")
     == "Aldith, age 50. Too old to succeed. Child of Gudrun."
@@ -866,11 +857,11 @@ test "once the beekeeper has outlived the law's age limit, the advice is still t
 
 test "the page survives random use" {
   set_time_limit(120s)
-  play_for(0s).run_random_steps(60)
+  play("Mellifera", 0s).run_random_steps(60)
 }
 
 test "the crown is drawn on the monarch, and dark glasses on whoever abdicated" {
-  tab = play_for(6s)
+  tab = play("Mellifera", 6s)
   tab.click("Abdicate")
   crown = (tab.attribute(css(".tree .crown"), "style") else "").replace("px", " ")
   expect numbers(crown) == numbers(tab.attribute(relative("Pepin"), "transform"))
@@ -878,7 +869,7 @@ test "the crown is drawn on the monarch, and dark glasses on whoever abdicated" 
 }
 
 test "a child's lines of descent start under its own parents" {
-  tab = play_for(6s)
+  tab = play("Mellifera", 6s)
   (parent, child) = each(("Quentin", "Pepin"), ("Tabitha", "Pepin"), ("Emmeline", "Ludwig"))
   from = numbers(tab.attribute(relative(parent), "transform"))
   to = numbers(tab.attribute(relative(child), "transform"))

@@ -2,7 +2,7 @@
 import random
 import test_tabs { BrowserTab, becomes_true, css, wait }
 import ./measuring { scrolled }
-import ./player { advice, big_button, has_reign, open_phone, year }
+import ./player { advice, big_button, has_reign, open_kingdom, phone, year }
 
 with test_tabs
 
@@ -16,7 +16,7 @@ fn rest_on_edge(tab: BrowserTab, finger: Int) {
 }
 
 fn await_opening() -> BrowserTab {
-  tab = open_phone(360, 640)
+  tab = open_kingdom("Mellifera", window: phone(360, 640))
   tab.tap("Begin")
   expect becomes_true(7s, () => advice(tab) == "An opening! Abdicate 3 times to crown Ludwig.")
   expect year(tab) == "1275"
@@ -55,7 +55,7 @@ test "three taps crown Ludwig while another finger rests on the page's edge" {
 
 test "a second thumb on Begin and a swipe from the button are free, and a tap then isn't" {
   set_time_limit(120s)
-  tab = open_phone(360, 640)
+  tab = open_kingdom("Mellifera", window: phone(360, 640))
   for finger in [1, 2] { land(tab, finger) }
   tab.finger_up(finger: 1)
   expect tab.texts(big_button()) == ["Abdicate"]
@@ -82,7 +82,7 @@ type Step = thumb | other_thumb | forefinger | wobble | swipe | edge | edge_scro
 type Pose = up | tapping | spent
 
 fn check_presses(steps: [Step]) {
-  tab = open_phone(360, 640)
+  tab = open_kingdom("Mellifera", window: phone(360, 640))
   var poses: List<Pose> = [:up, :up, :up], is_on_edge = false, is_scrolling = false
   var label = "Begin", seals = 6, wait_left = 0s, played = 0s
   for drawn in steps {
@@ -174,7 +174,7 @@ test "a tap that wobbles counts with two more fingers down" {
 
 test "a finger that slips off the button's edge, or holds still in a pinch, is no press" {
   set_time_limit(120s)
-  tab = open_phone(360, 640)
+  tab = open_kingdom("Mellifera", window: phone(360, 640))
   tab.tap("Begin")
   wait(500ms)
   way = each("slip", "pinch", "scroll, then pinch")
@@ -194,7 +194,7 @@ test "a finger that slips off the button's edge, or holds still in a pinch, is n
 
 test "Begin works though another finger came and went while it was held" {
   set_time_limit(120s)
-  tab = open_phone(360, 640)
+  tab = open_kingdom("Mellifera", window: phone(360, 640))
   land(tab, 1)
   rest_on_edge(tab, 2)
   for finger in [2, 1] { tab.finger_up(finger: finger) }
@@ -203,7 +203,7 @@ test "Begin works though another finger came and went while it was held" {
 
 test "a tap leaves the focus on the button, for Enter" {
   set_time_limit(120s)
-  tab = open_phone(360, 640)
+  tab = open_kingdom("Mellifera", window: phone(360, 640))
   tab.press("space")
   wait(500ms)
   tab.tap(big_button())
@@ -223,7 +223,7 @@ test "fingers that are held until the epilogue opens don't start the game over" 
 
 test "a double tap on a dialog's button doesn't press the big button under it" {
   set_time_limit(120s)
-  tab = open_phone(360, 640)
+  tab = open_kingdom("Mellifera", window: phone(360, 640))
   tab.tap("Begin")
   wait(600ms)
   tab.tap(big_button())

@@ -1,25 +1,11 @@
 import test_tabs { BoundingBox, BrowserTab, css, wait }
 import ./measuring { are_clear, boxes, is_inside }
-import ./player { advice, await_epilogue, forecast, has_reign, kingdom, play_for, relative, year }
+import ./player { advice, forecast, has_reign, play_to_epilogue, relative, wait_for_epilogue, year }
 
 with test_tabs
 
-// Plays a land to its epilogue, with a press at each of these times after Begin.
-fn finish(land: Str, presses: [Duration]) -> BrowserTab {
-  tab = play_for(0s)
-  tab.click(kingdom(land))
-  tab.click("Begin")
-  for i, time in presses {
-    wait(time - if i == 0 { 0s } else { presses[i - 1] })
-    tab.click("Abdicate")
-  }
-
-  await_epilogue(tab)
-  tab
-}
-
 fn look_back_on(land: Str, presses: [Duration]) -> BrowserTab {
-  tab = finish(land, presses)
+  tab = play_to_epilogue(land, presses)
   tab.click("Look back")
   tab
 }
@@ -59,13 +45,13 @@ test "Spinstria's openings come and go with weddings" {
 test "looking back is the epilogue's main button only after a loss" {
   (presses, main) =
     each<(List<Duration>, Text)>(([2.5s], "Look back"), ([6.5s, 6.9s, 7.5s], "On to Proboscia"))
-  tab = finish("Mellifera", presses)
+  tab = play_to_epilogue("Mellifera", presses)
   expect tab.texts(css("dialog .primary")) == [main] and tab.is_visible("Look back")
 }
 
 test "closing the look back returns to where it was opened, and the game's keys don't reach past it" {
   set_time_limit(120s)
-  tab = finish("Mellifera", each<List<Duration>>([2.5s], [6.5s, 6.9s, 7.5s]))
+  tab = play_to_epilogue("Mellifera", each<List<Duration>>([2.5s], [6.5s, 6.9s, 7.5s]))
   if each("epilogue", "tree") == "tree" { tab.click("See the tree") }
   before = tab.screen()
   for way in ["escape", "button"] {
@@ -180,7 +166,7 @@ test "going back to an opening that was missed, the player can take it" {
   tab.click("Resume")
   wait(1.3s)
   for _ in 0..4 { tab.click("Abdicate") }
-  await_epilogue(tab)
+  wait_for_epilogue(tab)
   expect tab.is_visible("Long live Queen Aldith!") and bees(tab, "dialog") == "2 of 3 bees"
   tab.click("Look back")
   expect told_openings(tab)[1] == "Opened in 1263: Gertrude turns 50. Taken in 1265."
@@ -216,7 +202,7 @@ test "going back to the year of a fatal press undoes it" {
 
 test "earlier abdications stand, later ones aren't replayed, and saved bees stay" {
   set_time_limit(120s)
-  tab = finish("Mellifera", [6.5s, 6.9s, 9.5s])
+  tab = play_to_epilogue("Mellifera", [6.5s, 6.9s, 9.5s])
   chronicle = tab.texts(css(".chronicle li")).reversed()
   tab.click("Look back")
   expect told_loss(tab) == ["Hope was lost in 1279: Jasper is born to Quentin and Tabitha."]
@@ -229,7 +215,7 @@ test "earlier abdications stand, later ones aren't replayed, and saved bees stay
   expect has_reign(tab, "Tabitha", 4)
   wait(500ms)
   tab.click("Abdicate")
-  await_epilogue(tab)
+  wait_for_epilogue(tab)
   expect tab.has_text(css("dialog"), "after 3 abdications") and bees(tab, "dialog") == "3 of 3 bees"
   tab.click("Look back")
   expect told_openings(tab)
@@ -245,7 +231,7 @@ test "earlier abdications stand, later ones aren't replayed, and saved bees stay
     wait(1s)
   }
 
-  await_epilogue(tab)
+  wait_for_epilogue(tab)
   tab.click("Look back")
   expect told_openings(tab)[1]
     == "Opened in 1304: Pepin dies, aged 28. Closed in 1310: Ludwig dies, aged 58."
@@ -270,7 +256,7 @@ test "a game whose line ended in its first year can be gone back into" {
 
 test "a double click on Look back doesn't go back, even where the one button opens under the other" {
   set_time_limit(120s)
-  tab = finish("Spinstria", [])
+  tab = play_to_epilogue("Spinstria", [])
   tab.resize(640, 360)
   tab.click("See the tree")
   offer = tab.bounding_box("Look back")
@@ -306,7 +292,7 @@ fn expect_look_back_fits(tab: BrowserTab, width: Int, height: Int) {
 test "on a phone either way up, the keyboard alone can look back from the tree, and go back" {
   set_time_limit(120s)
   (width, height) = each((360, 640), (640, 360))
-  tab = finish("Spinstria", [])
+  tab = play_to_epilogue("Spinstria", [])
   tab.resize(width, height)
   tab_to(tab, "See the tree")
   tab.press("enter")

@@ -1,40 +1,68 @@
 // What the page's tests share: opening the page, playing, and reading back what it shows.
-import test_tabs { BrowserTab, becomes_true, css, open_blank_tab, open_tab, wait }
+import test_tabs { BrowserTab, becomes_true, css, open_blank_tab, wait }
 
 // Opening the page and playing
 
-// Sound would move each test to Chromium, which is much slower.
-pub fn play_for(time: Duration) -> BrowserTab {
-  tab = open_tab("/")
-  tab.set_frame_rate(10)
+// A test that gives its window a size runs in Chromium, which is much slower.
+pub data TestWindow { width: Int, height: Int, has_touch_screen: Bool }
+
+pub fn sized(width: Int, height: Int) -> TestWindow {
+  TestWindow { width, height, has_touch_screen: false }
+}
+
+pub fn phone(width: Int, height: Int) -> TestWindow {
+  TestWindow { width, height, has_touch_screen: true }
+}
+
+// A kingdom before Begin. The sound is off, since that would need Chromium too.
+pub fn open_kingdom(land: Str, window: TestWindow? = none, browser: Str = "tab") -> BrowserTab {
+  tab = open_blank_tab(browser: browser)
+  if window?.has_touch_screen == true { tab.add_touch_screen() }
+  tab.visit("/")
+  tab.set_frame_rate(if window is none { 10 } else { 4 })
+  if window is some(size) {
+    tab.set_reduced_motion(true)
+    tab.resize(size.width, size.height)
+  }
+
   tab.click("Turn sound off")
+
+  // The page opens on Mellifera.
+  if land != "Mellifera" { tab.click(kingdom(land)) }
+  tab
+}
+
+// A kingdom this long after Begin.
+pub fn play(land: Str, time: Duration, window: TestWindow? = none) -> BrowserTab {
+  tab = open_kingdom(land, window: window)
   tab.click("Begin")
   wait(time)
   tab
 }
 
-pub fn open_at(width: Int, height: Int, has_touch_screen: Bool = false) -> BrowserTab {
-  tab = open_blank_tab()
-  if has_touch_screen { tab.add_touch_screen() }
-  tab.visit("/")
-  tab.set_frame_rate(4)
-  tab.set_reduced_motion(true)
-  tab.resize(width, height)
-  tab.click("Turn sound off")
+// A kingdom's epilogue, after a press at each of these times after Begin.
+pub fn play_to_epilogue(land: Str, presses: [Duration]) -> BrowserTab {
+  tab = play(land, 0s)
+  for i, time in presses {
+    wait(time - if i == 0 { 0s } else { presses[i - 1] })
+    tab.click("Abdicate")
+  }
+
+  wait_for_epilogue(tab)
   tab
 }
 
-pub fn open_phone(width: Int, height: Int) -> BrowserTab {
-  open_at(width, height, has_touch_screen: true)
+pub fn has_epilogue(tab: BrowserTab) -> Bool { tab.count(css(".epilogue")) == 1 }
+
+// No game lasts 45 seconds.
+pub fn wait_for_epilogue(tab: BrowserTab, within: Duration = 45s) {
+  expect becomes_true(within, () => has_epilogue(tab))
 }
 
-// For a player who waits, Proboscia's years hurry by from 1266.
-pub fn watch_proboscia_until(tab: BrowserTab, until: Str) {
-  tab.click(kingdom("Proboscia"))
-  tab.click("Begin")
-  wait(24s)
+// Once hope is gone, eight years pass each second, so fewer frames than this could skip one.
+pub fn wait_for_hurried_year(tab: BrowserTab, awaited: Str) {
   tab.set_frame_rate(10)
-  expect becomes_true(3s, () => year(tab) == until)
+  expect becomes_true(3s, () => year(tab) == awaited)
 }
 
 pub fn tab_into_tree(tab: BrowserTab) {
@@ -42,10 +70,6 @@ pub fn tab_into_tree(tab: BrowserTab) {
   for _ in 0..5 {
     if tab.count(css(".relative:focus")) == 0 { tab.press("tab") }
   }
-}
-
-pub fn await_epilogue(tab: BrowserTab) {
-  expect becomes_true(45s, () => tab.count(css(".epilogue")) == 1)
 }
 
 // Things to point at

@@ -1,10 +1,10 @@
 // Choosing a face by the button, and the line that the parchment then shows.
 import random
-import test_tabs { BrowserTab, css, open_tab, role, wait }
+import test_tabs { BrowserTab, css, role, wait }
 import ./atlas { Land }
 import ./player {
-  advice, big_button, face, forecast, has_reign, kingdom, line, open_at, places, play_for, relative,
-  year,
+  advice, big_button, face, forecast, has_epilogue, has_reign, kingdom, line, open_kingdom, places,
+  play, relative, sized, year,
 }
 
 with test_tabs
@@ -17,19 +17,6 @@ const casimirs_line: List<Text> = [
   "Hubert", "Lettice", "Horace", "Gustav", "Rollo", "Egbert", "Hester", "Yolande", "Basil", "Odile",
   "Jasper",
 ]
-
-fn before_begin(land: Str) -> BrowserTab {
-  tab = play_for(0s)
-  tab.click(kingdom(land))
-  tab
-}
-
-fn begin(land: Str, time: Duration) -> BrowserTab {
-  tab = before_begin(land)
-  tab.click("Begin")
-  wait(time)
-  tab
-}
 
 fn heading(tab: BrowserTab) -> Text { tab.texts(css(".succession h2")).join("") }
 
@@ -46,7 +33,7 @@ fn has_no_choice(tab: BrowserTab) -> Bool {
 }
 
 test "a click on a face shows that person's line, and another brings back the real one" {
-  tab = before_begin("Spinstria")
+  tab = open_kingdom("Spinstria")
   (told, tooltip) = (advice(tab), tab.name_of(relative("Olga")))
   tab.click(face("Wystan"))
   expect is_chosen(tab, "Wystan") and places(tab) == wystans_line
@@ -61,7 +48,7 @@ test "a click on a face shows that person's line, and another brings back the re
 }
 
 test "choosing another face moves the choice, a line may be empty, and Nobody can't be chosen" {
-  tab = before_begin("Spinstria")
+  tab = open_kingdom("Spinstria")
   tab.click(face("Wystan"))
   tab.click(face("Olga"))
   expect is_chosen(tab, "Olga") and line(tab).is_empty() and tab.is_visible("Nobody at all.")
@@ -70,7 +57,7 @@ test "choosing another face moves the choice, a line may be empty, and Nobody ca
 }
 
 test "steps are counted from the chosen face, which may be the beekeeper's" {
-  tab = play_for(6s)
+  tab = play("Mellifera", 6s)
   tab.click(face("Pepin"))
   expect places(tab)[..3] == ["1 Tabitha, 1 step", "2 Lavinia, 3 steps", "3 Ludwig, 3 steps"]
   tab.click(face("Ludwig"))
@@ -81,7 +68,7 @@ test "steps are counted from the chosen face, which may be the beekeeper's" {
 }
 
 test "someone who marries abroad leaves the faces, and is no longer chosen" {
-  tab = before_begin("Spinstria")
+  tab = open_kingdom("Spinstria")
   tab.click(face("Wystan"))
   tab.click("Begin")
   wait(1s)
@@ -92,7 +79,7 @@ test "someone who marries abroad leaves the faces, and is no longer chosen" {
 }
 
 test "the chosen line keeps up with the years" {
-  tab = begin("Spinstria", 4.2s)
+  tab = play("Spinstria", 4.2s)
   tab.click(face("Jasper"))
   expect is_chosen(tab, "Jasper") and places(tab) == ["1 Olga, age 8"]
   expect relations(tab) == ["first cousin"]
@@ -105,7 +92,7 @@ test "the chosen line keeps up with the years" {
 }
 
 fn choose_casimir_by_keyboard() -> BrowserTab {
-  tab = begin("Cradlemark", 8.3s)
+  tab = play("Cradlemark", 8.3s)
   tab.press("p")
   tab.focus("How to play")
   for _ in 0..10 {
@@ -142,8 +129,7 @@ test "Space on a face is the big button, and an abdication ends the choice" {
 test "a held Space on a face chooses nothing, and a held Enter chooses once" {
   set_time_limit(120s)
   key = each("space", "enter")
-  tab = open_at(1366, 768)
-  tab.click(kingdom("Spinstria"))
+  tab = open_kingdom("Spinstria", window: sized(1366, 768))
   tab.focus(css(".forecast li:nth-child(2) button"))
   tab.key_down(key)
   for _ in 0..3 { tab.key_repeat(key) }
@@ -153,7 +139,7 @@ test "a held Space on a face chooses nothing, and a held Enter chooses once" {
 }
 
 test "starting over or choosing the kingdom again forgets the choice, even before Begin" {
-  tab = if each(true, false) { begin("Spinstria", 500ms) } else { before_begin("Spinstria") }
+  tab = if each(true, false) { play("Spinstria", 500ms) } else { open_kingdom("Spinstria") }
   tab.click(face("Wystan"))
   expect is_chosen(tab, "Wystan")
   if each(true, false) { tab.press("r") } else { tab.click(kingdom("Spinstria")) }
@@ -162,7 +148,7 @@ test "starting over or choosing the kingdom again forgets the choice, even befor
 
 // The press loses hope, so the years hurry by until Horace dies in 1275.
 test "a choice ends with an abdication or a monarch's death, though the face stays" {
-  tab = play_for(500ms)
+  tab = play("Mellifera", 500ms)
   tab.click(face("Mabel"))
   tab.press("space")
   expect forecast(tab).has("Mabel") and has_no_choice(tab)
@@ -175,7 +161,7 @@ test "a choice ends with an abdication or a monarch's death, though the face sta
 
 // Lavinia is off the faces during the opening, from Pepin's birth to Jasper's.
 test "someone who comes back to the faces isn't chosen again" {
-  tab = play_for(5s)
+  tab = play("Mellifera", 5s)
   tab.click(face("Lavinia"))
   expect is_chosen(tab, "Lavinia")
   wait(5s)
@@ -184,7 +170,7 @@ test "someone who comes back to the faces isn't chosen again" {
 
 test "the end of the game forgets the choice, and going back doesn't recall it" {
   set_time_limit(120s)
-  tab = play_for(39s)
+  tab = play("Mellifera", 39s)
   (monarch, heir) = (forecast(tab)[0], forecast(tab)[1])
   tab.click(face(heir))
   expect is_chosen(tab, heir)
@@ -205,17 +191,14 @@ test "choosing never changes the game, and a choice lasts just as long as the ru
   set_time_limit(120s)
   seed = each(0..6)
   var rng = random.new(seed), chosen: Text? = none
-  (tab, untouched) = (open_tab("/"), open_tab("/", browser: "another"))
-  for player in [tab, untouched] {
-    player.set_frame_rate(4)
-    player.click("Turn sound off")
-    player.click(kingdom(Land.all[seed].title))
-  }
+  land = Land.all[seed].title
+  (tab, untouched) = (open_kingdom(land), open_kingdom(land, browser: "another"))
+  for player in [tab, untouched] { player.set_frame_rate(4) }
 
   for _ in 0..80 {
     faces = forecast(tab)
     roll = rng.below(24)
-    if tab.count(css(".epilogue")) == 1 {
+    if has_epilogue(tab) {
       for player in [tab, untouched] { player.click("Play again") }
     } else if roll < 5 {
       key = ["r", "p", "space", "space", "space"][roll]
@@ -246,8 +229,7 @@ test "choosing never changes the game, and a choice lasts just as long as the ru
 test "on a phone, a tap marks a face, and moves and scrolls nothing" {
   set_time_limit(120s)
   (width, height) = each((360, 640), (640, 360))
-  tab = open_at(width, height)
-  tab.click(kingdom("Spinstria"))
+  tab = open_kingdom("Spinstria", window: sized(width, height))
   scrolled = each(0.0, 420.0)
   tab.scroll_by(css(".page"), 0.0, scrolled)
   wait(250ms)
@@ -264,10 +246,7 @@ test "on a phone, a tap marks a face, and moves and scrolls nothing" {
 test "choosing doesn't scroll a parchment that's being read, or the page round it" {
   set_time_limit(120s)
   (width, height, down) = each((1366, 768, 0.0), (360, 640, 640.0), (640, 360, 560.0))
-  tab = open_at(width, height)
-  tab.click(kingdom("Cradlemark"))
-  tab.click("Begin")
-  wait(8.3s)
+  tab = play("Cradlemark", 8.3s, window: sized(width, height))
   tab.press("p")
   tab.scroll_by(css(".page"), 0.0, down)
   tab.scroll_by(css(".succession ol"), 0.0, 60.0)
@@ -285,8 +264,7 @@ test "choosing doesn't scroll a parchment that's being read, or the page round i
 
 test "when the focused face leaves, the page stays put, and Tab goes on from the faces" {
   set_time_limit(120s)
-  tab = open_at(360, 640)
-  tab.click(kingdom("Spinstria"))
+  tab = open_kingdom("Spinstria", window: sized(360, 640))
   tab.scroll_by(css(".page"), 0.0, 420.0)
   wait(250ms)
   tab.tap(face("Wystan"))

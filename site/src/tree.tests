@@ -3,8 +3,8 @@ import test_tabs { BrowserTab, css, role, wait }
 import ./atlas { Land }
 import ./measuring { are_clear, boxes, expect_leads_named, is_inside }
 import ./player {
-  kingdom, numbers, open_at, open_phone, play_for, portrait, relative, tab_into_tree,
-  watch_proboscia_until,
+  numbers, open_kingdom, phone, play, portrait, relative, sized, tab_into_tree,
+  wait_for_hurried_year,
 }
 
 with test_tabs
@@ -19,7 +19,7 @@ fn zoom_of(tab: BrowserTab) -> Text {
 
 test "a zoomed tree moves to show whoever the keyboard reaches" {
   set_time_limit(120s)
-  tab = open_at(1366, 768)
+  tab = open_kingdom("Mellifera", window: sized(1366, 768))
   for _ in 0..2 { tab.click("Zoom in") }
   tab_into_tree(tab)
   tab.press("right")
@@ -35,9 +35,7 @@ test "a zoomed tree moves to show whoever the keyboard reaches" {
 test "at any zoom, the keyboard's relative is in the frame and described, and the page stays put" {
   set_time_limit(4m)
   (width, height, clicks) = each((1366, 768, 2), (360, 640, 2), (844, 390, 1))
-  tab = open_at(width, height)
-  tab.click("Begin")
-  wait(10s)
+  tab = play("Mellifera", 10s, window: sized(width, height))
   tab.press("p")
   for _ in 0..clicks { tab.click("Zoom in") }
   scale = zoom_of(tab)
@@ -55,7 +53,7 @@ test "at any zoom, the keyboard's relative is in the frame and described, and th
 
 test "Tab comes back to a beekeeper who is far below the frame" {
   set_time_limit(120s)
-  tab = open_at(844, 390)
+  tab = open_kingdom("Mellifera", window: sized(844, 390))
   tab.set_reduced_motion(false)
   for _ in 0..2 { tab.click("Zoom in") }
   tab_into_tree(tab)
@@ -71,7 +69,7 @@ test "Tab comes back to a beekeeper who is far below the frame" {
 
 test "pointing at someone, clicking or tapping describes them and moves nothing" {
   set_time_limit(120s)
-  tab = open_at(1366, 768)
+  tab = open_kingdom("Mellifera", window: sized(1366, 768))
   tab.click("Zoom in")
   tab_into_tree(tab)
   tab.press("left")
@@ -97,7 +95,7 @@ fn are_traced(tab: BrowserTab, child: Str, parents: [Str]) -> Bool {
 
 test "a tooltip names the parents, and just the lines to them stand out while it shows" {
   set_time_limit(120s)
-  tab = play_for(6s)
+  tab = play("Mellifera", 6s)
   tab.hover(portrait("Pepin"))
   expect tab.texts(role(:tooltip))
     == ["Pepin, age 0. In line, at 1 step from the monarch. Child of Quentin and Tabitha."]
@@ -113,8 +111,8 @@ test "a tooltip names the parents, and just the lines to them stand out while it
 
 test "the youngest generation's tooltips don't cover the lines to their parents" {
   set_time_limit(120s)
-  tab = open_at(1366, 768)
-  watch_proboscia_until(tab, "1279")
+  tab = play("Proboscia", 24s, window: sized(1366, 768))
+  wait_for_hurried_year(tab, "1279")
   tab.press("p")
   for (width, height) in [(1366, 768), (360, 640), (640, 360), (844, 390), (1280, 560)] {
     tab.hover(css("h1"))
@@ -129,10 +127,7 @@ test "the youngest generation's tooltips don't cover the lines to their parents"
 
 test "in each land, every monarch's name is legible, on a phone and on a tablet" {
   set_time_limit(120s)
-  tab = open_at(360, 640)
-  tab.click(kingdom(Land.all[each(0..6)].title))
-  tab.click("Begin")
-  wait(7s)
+  tab = play(Land.all[each(0..6)].title, 7s, window: sized(360, 640))
   for _ in 0..4 {
     for (width, height) in [(360, 640), (600, 900)] {
       tab.resize(width, height)
@@ -144,14 +139,14 @@ test "in each land, every monarch's name is legible, on a phone and on a tablet"
 }
 
 test "the arrows are drawn under every name" {
-  tab = play_for(6s)
+  tab = play("Mellifera", 6s)
   expect tab.count(css(".hop")) == 3
   expect tab.count(css("g:has(> .hop) ~ .relative .name")) == tab.count(css(".name"))
 }
 
 test "the year and the news are either off a zoomed tree or on a ground of their own" {
   set_time_limit(120s)
-  tab = open_at(1280, 640)
+  tab = open_kingdom("Mellifera", window: sized(1280, 640))
   expect tab.count(css(".tapestry.zoomed")) == 0
   tab.click("Zoom in")
   expect tab.count(css(".tapestry.zoomed > :is(.almanac, .gazette)")) == 2
@@ -163,7 +158,7 @@ test "the year and the news are either off a zoomed tree or on a ground of their
 
 test "on a phone, zooming makes room for the other names" {
   set_time_limit(120s)
-  tab = open_at(360, 640)
+  tab = open_kingdom("Mellifera", window: sized(360, 640))
   expect tab.texts(css(".name")) == ["Quentin", "Ludwig"]
   for _ in 0..2 {
     tab.click("Zoom in")
@@ -174,7 +169,7 @@ test "on a phone, zooming makes room for the other names" {
 
 test "every tap on Ludwig leaves his tooltip showing, until a tap elsewhere" {
   set_time_limit(120s)
-  tab = open_phone(360, 640)
+  tab = open_kingdom("Mellifera", window: phone(360, 640))
   for _ in 0..4 {
     tab.tap(portrait("Ludwig"))
     wait(1s)
@@ -206,7 +201,7 @@ fn point_out(tab: BrowserTab, target: Str, way: Pointing) {
 test "whatever came before, the tooltip is that of whoever was last tapped or clicked" {
   set_time_limit(4m)
   var rng = random.new(each(0..2))
-  tab = open_phone(360, 640)
+  tab = open_kingdom("Mellifera", window: phone(360, 640))
   tab.tap("Begin")
   for _ in 0..30 {
     way = Pointing.all[rng.below(Pointing.all.size)]
@@ -225,7 +220,7 @@ test "whatever came before, the tooltip is that of whoever was last tapped or cl
 
 test "a swipe or a drag that starts on a relative leaves no tooltip" {
   set_time_limit(120s)
-  tab = open_phone(360, 640)
+  tab = open_kingdom("Mellifera", window: phone(360, 640))
   if each(false, true) { tab.tap("Zoom in") }
   tab.finger_down(portrait("Ludmila"), 9.0, 9.0)
   tab.finger_move(portrait("Ludmila"), 9.0, -80.0)

@@ -1,7 +1,9 @@
 // What's in view without scrolling, in windows of many sizes.
-import test_tabs { BoundingBox, BrowserTab, becomes_true, css, wait }
+import test_tabs { BoundingBox, BrowserTab, css, wait }
 import ./measuring { are_clear, boxes, expect_leads_named, is_inside, scrolled }
-import ./player { big_button, kingdom, open_at, open_phone, watch_proboscia_until, year }
+import ./player {
+  big_button, open_kingdom, phone, play, sized, wait_for_epilogue, wait_for_hurried_year, year,
+}
 
 with test_tabs
 
@@ -15,7 +17,7 @@ fn expect_in_view(tab: BrowserTab, width: Int, height: Int, selector: Str) {
 test "in a small window, the goal shows before Begin, and the whole family after it" {
   set_time_limit(120s)
   (width, height) = each((360, 640), (390, 700), (640, 360), (844, 390), (1000, 650))
-  tab = open_at(width, height)
+  tab = open_kingdom("Mellifera", window: sized(width, height))
   expect_in_view(tab, width, height, ".prologue")
   tab.click("Begin")
   wait(7.3s)
@@ -27,8 +29,8 @@ test "in a small window, the goal shows before Begin, and the whole family after
 
 test "on a phone held sideways, all six generations of Proboscia are in view" {
   set_time_limit(120s)
-  tab = open_at(844, 390)
-  watch_proboscia_until(tab, "1279")
+  tab = play("Proboscia", 24s, window: sized(844, 390))
+  wait_for_hurried_year(tab, "1279")
   expect tab.count(css(".relative[aria-label^='Fergus,']")) == 1
   expect_in_view(tab, 844, 390, ".relative .frame")
 }
@@ -63,10 +65,7 @@ fn try_every_window(tab: BrowserTab) {
 
 test "in any window, there's room for the goal and the astrologer's years together" {
   set_time_limit(4m)
-  tab = open_at(1366, 768)
-  tab.click(kingdom(each("Mellifera", "High Muddle")))
-  tab.click("Begin")
-  wait(42s)
+  tab = play(each("Mellifera", "High Muddle"), 42s, window: sized(1366, 768))
   tab.click("Ask the astrologer")
   expect tab.is_visible(css(".prologue")) and tab.is_visible(css(".prophecy"))
   try_every_window(tab)
@@ -74,8 +73,8 @@ test "in any window, there's room for the goal and the astrologer's years togeth
 
 test "in any window, there's room for a full tree" {
   set_time_limit(16m)
-  tab = open_at(1366, 768)
-  watch_proboscia_until(tab, "1280")
+  tab = play("Proboscia", 24s, window: sized(1366, 768))
+  wait_for_hurried_year(tab, "1280")
   try_every_window(tab)
 }
 
@@ -83,7 +82,7 @@ test "in any window, there's room for a full tree" {
 test "however far the page is scrolled, the panel stays off the tree" {
   set_time_limit(120s)
   (width, height) = each((360, 640), (640, 360), (1000, 650), (1280, 400), (568, 320), (320, 256))
-  tab = open_at(width, height)
+  tab = open_kingdom("Mellifera", window: sized(width, height))
   for _ in 0..4 {
     expect are_clear(boxes(tab, ".tree"), boxes(tab, ".throne"))
     if width >= 360 and height >= 360 {
@@ -109,7 +108,7 @@ fn lose_while_scrolled(tab: BrowserTab, pixels: F64) {
   wait(600ms)
   tab.tap("Abdicate")
   scroll_down(tab, pixels)
-  expect becomes_true(10s, () => tab.count(css(".epilogue")) == 1)
+  wait_for_epilogue(tab, within: 10s)
 }
 
 fn expect_stage(tab: BrowserTab, width: Int, height: Int, shown_year: Str, label: Str) {
@@ -121,7 +120,7 @@ fn expect_stage(tab: BrowserTab, width: Int, height: Int, shown_year: Str, label
 test "on a scrolled phone, asking the astrologer shows the tree, the goal and the years" {
   set_time_limit(120s)
   (width, height) = each((360, 640), (640, 360))
-  tab = open_phone(width, height)
+  tab = open_kingdom("Mellifera", window: phone(width, height))
   lose_while_scrolled(tab, 480.0)
   tab.tap("Ask the astrologer")
   expect_stage(tab, width, height, "1270", "Begin")
@@ -131,7 +130,7 @@ test "on a scrolled phone, asking the astrologer shows the tree, the goal and th
 
 test "on a scrolled phone, playing again, going back and seeing the tree all show the tree" {
   set_time_limit(120s)
-  tab = open_phone(360, 640)
+  tab = open_kingdom("Mellifera", window: phone(360, 640))
   lose_while_scrolled(tab, 480.0)
   tab.tap("Play again")
   expect_stage(tab, 360, 640, "1270", "Begin")
@@ -152,7 +151,7 @@ test "on a scrolled phone, playing again, going back and seeing the tree all sho
 test "however a game is set up or gone back into, the stage comes into view, and only then" {
   set_time_limit(4m)
   (width, height, pixels) = each((360, 640, 9999.0), (640, 360, 9999.0), (1000, 650, 150.0))
-  tab = open_at(width, height)
+  tab = open_kingdom("Mellifera", window: sized(width, height))
   kingdoms = ["Proboscia", "Invent one", "Mellifera"].map(name => css("nav button", showing: name))
   for control in kingdoms + ["Start over"] {
     tab.focus(control)
@@ -174,9 +173,7 @@ test "however a game is set up or gone back into, the stage comes into view, and
       expect scrolled(tab) == place or (tab.bounding_box(css("aside")).y - parchments).abs() < 1.0
     }
 
-    if way != "r" {
-      expect becomes_true(10s, () => tab.count(css(".epilogue")) == 1)
-    }
+    if way != "r" { wait_for_epilogue(tab, within: 10s) }
 
     match way {
       "Go back to 1270" => tab.click("Look back")
