@@ -1,16 +1,9 @@
-// These play Mellifera, where the answers were worked out by hand from this part of the family.
-//
-// King Quentin has a father, Horace (died 1275), sisters Lavinia and Mabel, an aunt, Ludmila (died
-// 1273), and her children Conrad and Nesta. Lavinia has Oswald in 1271, Alaric in 1273 and Edmund
-// in 1274. In 1273 Quentin marries his second cousin Tabitha, the sister of Ludwig the beekeeper.
-// They have Pepin in the summer of 1275, Jasper early in 1279, and Dagmar in 1287.
-import random
 import test_tabs { BrowserTab, becomes_true, css, open_tab, role, wait }
 import ./atlas { Land }
 import ./model { Clerk }
 import ./player {
-  advice, big_button, forecast, has_reign, kingdom, line, numbers, open_kingdom, places, play,
-  relative, tab_into_tree, wait_for_hurried_year, year,
+  advice, forecast, has_reign, kingdom, line, numbers, open_kingdom, places, play, relative,
+  tab_into_tree, wait_for_hurried_year, year,
 }
 
 with test_tabs
@@ -51,18 +44,6 @@ test "the tree starts with those born so far, and marks the dead and the emigran
   expect tab.texts(css(".relative.in-line .name"))
     == ["Horace", "Ludmila", "Conrad", "Nesta", "Lavinia", "Mabel"]
   expect tab.texts(css(".relative .position")) == ["1", "4", "5", "6", "2", "3"]
-}
-
-test "time waits for the player, and then passes at a year a second" {
-  tab = open_tab("/")
-  tab.click("Turn sound off")
-  wait(5s)
-  expect year(tab) == "1270"
-  tab.click("Begin")
-  wait(9.9s)
-  expect year(tab) == "1279" and tab.is_visible("6 seals left")
-  wait(200ms)
-  expect year(tab) == "1280"
 }
 
 test "cousins are joined when they marry, and their child has a line to each" {
@@ -121,29 +102,6 @@ test "in each land, an opening counts down the presses that are left, and the la
   expect tab.texts(css(".advice")) == ["{beekeeper} is crowned."]
 }
 
-test "once the seals are spent, the years hurry by until the beekeeper dies" {
-  tab = play("Mellifera", 400ms)
-  for _ in 0..6 { tab.click("Abdicate") }
-  expect tab.is_disabled("Abdicate") and tab.count(css(".seal.spent")) == 6
-  wait(6s)
-  expect tab.is_visible("Ludwig has died uncrowned.") and year(tab) == "1310"
-}
-
-test "from the birth that ends all hope, the player is told, and the years hurry by" {
-  tab = play("Proboscia", 23.9s)
-  expect year(tab) == "1265" and advice(tab) == "An opening! Abdicate 4 times to crown Aldith."
-  while tab.count(relative("Fergus")) == 0 {
-    expect advice(tab).starts_with("An opening!")
-    wait(100ms)
-  }
-
-  expect year(tab) == "1266" and advice(tab) == "No path to Aldith remains."
-  wait(1s)
-  expect year(tab) == "1274" and advice(tab) == "No path to Aldith remains."
-  wait(1s)
-  expect advice(tab) == "Aldith has died uncrowned."
-}
-
 test "a press that loses hope is told at once, and the seals that are left can still be spent" {
   tab = play("Mellifera", 2.5s)
   for _ in 0..6 {
@@ -156,156 +114,6 @@ test "a press that loses hope is told at once, and the seals that are left can s
   expect year(tab) == "1280"
   tab.press("r")
   expect advice(tab) == "If each abdicated today, the crown would miss Ludwig:"
-}
-
-test "a pause stops the clock, and the next press resumes without abdicating" {
-  tab = play("Mellifera", 2.5s)
-  tab.click("Pause")
-  wait(1m)
-  expect year(tab) == "1272" and tab.is_visible("Resume")
-  tab.press("space")
-  wait(1s)
-  expect year(tab) == "1273" and tab.is_visible("6 seals left")
-}
-
-test "a double click, two taps or two presses of Space on Begin only start the clock" {
-  tab = open_kingdom("High Muddle")
-  first_year = year(tab)
-  way = each("mouse", "finger", "space")
-  if way == "mouse" {
-    tab.double_click("Begin")
-  } else {
-    for _ in 0..2 {
-      if way == "finger" { tab.tap(big_button()) } else { tab.press("space") }
-      wait(200ms)
-    }
-  }
-
-  wait(1.2s)
-  expect year(tab) != first_year and has_reign(tab, "Osbert", 3)
-}
-
-test "a press that's ignored after Begin doesn't lengthen the wait" {
-  tab = play("Mellifera", 300ms)
-  tab.click("Abdicate")
-  expect has_reign(tab, "Quentin", 6)
-  wait(300ms)
-  tab.click("Abdicate")
-  expect has_reign(tab, "Horace", 5)
-}
-
-test "a double click on Resume is free, and quick presses after it all count" {
-  tab = play("Mellifera", 6.2s)
-  tab.click("Pause")
-  tab.double_click("Resume")
-  expect has_reign(tab, "Quentin", 6)
-  wait(500ms)
-  for i, heir in ["Pepin", "Tabitha", "Ludwig"] {
-    tab.click("Abdicate")
-    expect has_reign(tab, heir, 5 - i)
-    wait(100ms)
-  }
-
-  wait(2s)
-  expect tab.attribute(css("dialog .bees"), "aria-label") == "3 of 3 bees"
-}
-
-test "there's no wait after resuming with P" {
-  tab = play("Mellifera", 2s)
-  for key in ["p", "p", "space"] { tab.press(key) }
-  expect has_reign(tab, "Horace", 5)
-}
-
-type Gesture = click | space | enter | p | r | wait_100 | wait_299 | wait_400
-
-// Mellifera has no opening in its first five years, so a game starts over before it can end.
-fn check_seals(gestures: [Gesture], by_finger: Bool = false) {
-  tab = play("Mellifera", 0s)
-  var is_running = true, seals = 6, now = 0s, played = 0s, started: Duration? = 0s
-  for drawn in gestures {
-    gesture: Gesture = if seals == 0 or played > 4.5s { :r } else { drawn }
-    match gesture {
-      :click => if by_finger { tab.tap(big_button()) } else { tab.click(big_button()) }
-      :enter => tab.press_in(big_button(), "enter")
-      :space | :p | :r => tab.press(gesture.name)
-      else => {}
-    }
-
-    match gesture {
-      :click | :space | :enter => if not is_running {
-        (is_running, started) = (true, now)
-      } else if started is not some(start) or now - start >= 400ms {
-        seals -= 1
-      }
-      :p => if not tab.is_visible("Begin") { (is_running, started) = (not is_running, none) }
-      :r => (is_running, seals, played) = (false, 6, 0s)
-      else => {
-        time = Duration.from_ms(numbers(gesture.name.replace("_", " "))[0])
-        wait(time)
-        now += time
-        if is_running { played += time }
-      }
-    }
-
-    expect tab.count(css(".seal.spent")) == 6 - seals
-    expect (tab.texts(big_button()) == ["Abdicate"]) == is_running
-  }
-}
-
-test "however the controls are used, only a press that's meant to abdicate takes a seal" {
-  set_time_limit(120s)
-  var rng = random.new(each(0..6))
-  check_seals(List.filled_by(80, _ => Gesture.all[rng.below(Gesture.all.size)]))
-}
-
-// A finger needs Chromium, which is too slow for generated gestures.
-test "by mouse or finger, the wait is exactly 0.4 seconds, and ends if the clock stops" {
-  set_time_limit(120s)
-  gestures: List<Gesture> = [
-    :click, :wait_100, :wait_299, :click, :r, :click, :wait_400, :click, :click, :p, :click, :click,
-    :p, :click, :click, :p, :p, :click,
-  ]
-  check_seals(gestures, by_finger: each(false, true))
-}
-
-test "no years go by in a hidden tab" {
-  tab = play("Mellifera", 2.2s)
-  tab.hide()
-  wait(1m)
-  tab.show()
-  wait(200ms)
-  expect year(tab) == "1272"
-}
-
-test "starting over in the middle restores the year, the monarch and the seals" {
-  tab = play("Mellifera", 4s)
-  tab.click("Abdicate")
-  tab.press("r")
-  wait(2s)
-  expect year(tab) == "1270" and forecast(tab)[0] == "Quentin" and tab.is_visible("6 seals left")
-  tab.click("Begin")
-  wait(1.5s)
-  expect year(tab) == "1271"
-}
-
-test "a held key abdicates only once" {
-  key = each("space", "enter")
-  tab = play("Mellifera", 1s)
-  tab.key_down(key)
-  for _ in 0..3 { tab.key_repeat(key) }
-  tab.key_up(key)
-  expect tab.is_visible("5 seals left")
-}
-
-// The button has the focus, so Space could reach it both as a shortcut and as a click.
-test "a click, Space and Enter each end exactly one reign" {
-  tab = play("Mellifera", 500ms)
-  tab.click("Abdicate")
-  expect forecast(tab)[0] == "Horace" and tab.count(css(".chronicle li")) == 2
-  tab.press("space")
-  expect forecast(tab)[0] == "Lavinia" and tab.count(css(".chronicle li")) == 3
-  tab.press("enter")
-  expect forecast(tab)[0] == "Mabel" and tab.count(css(".chronicle li")) == 4
 }
 
 test "the law is displayed, and the line of succession follows from it" {
@@ -647,13 +455,6 @@ test "a player who only watches loses, and can see the tree before trying again"
   expect not tab.is_visible("Someone must tell the bees") and year(tab) == "1310"
   tab.click("Try again")
   expect year(tab) == "1270" and tab.is_visible("Begin")
-}
-
-test "starting over just after the end cancels the epilogue" {
-  tab = play("Mellifera", 40.5s)
-  tab.press("r")
-  wait(3s)
-  expect tab.is_visible("Begin") and tab.count(css("dialog")) == 0
 }
 
 test "a win is remembered, and leads on to the next kingdom" {

@@ -1,4 +1,10 @@
 // What the page's tests share: opening the page, playing, and reading back what it shows.
+//
+// Most of them play Mellifera, where the answers were worked out by hand from this part of the
+// family. King Quentin has a father, Horace (died 1275), sisters Lavinia and Mabel, an aunt,
+// Ludmila (died 1273), and her children Conrad and Nesta. Lavinia has Oswald in 1271, Alaric in
+// 1273 and Edmund in 1274. In 1273 Quentin marries his second cousin Tabitha, the sister of Ludwig
+// the beekeeper. They have Pepin in the summer of 1275, Jasper early in 1279, and Dagmar in 1287.
 import test_tabs { BrowserTab, becomes_true, css, open_blank_tab, wait }
 
 // Opening the page and playing
