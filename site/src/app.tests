@@ -1,8 +1,5 @@
-import test_tabs { BrowserTab, becomes_true, css, open_tab, role, wait }
-import ./player {
-  has_reign, kingdom, line, numbers, open_kingdom, play, relative, tab_into_tree,
-  wait_for_hurried_year, year,
-}
+import test_tabs { BrowserTab, becomes_true, css, open_tab, wait }
+import ./player { has_reign, kingdom, numbers, open_kingdom, play, relative, year }
 
 with test_tabs
 
@@ -15,131 +12,6 @@ fn win_mellifera() -> BrowserTab {
 
   wait(2s)
   tab
-}
-
-fn touches(tab: BrowserTab, name: Str, point: [Int]) -> Bool {
-  place = numbers(tab.attribute(relative(name), "transform"))
-  (place[0] - point[0]).abs() < 30 and (place[1] - point[1]).abs() < 30
-}
-
-fn is_hop(tab: BrowserTab, number: Int, from: Str, to: Str) -> Bool {
-  path = numbers(tab.attribute(css(".hop:nth-of-type({number})"), "d"))
-  touches(tab, from, path[..2]) and touches(tab, to, path[4..])
-}
-
-test "the tree starts with those born so far, and marks the dead and the emigrants" {
-  tab = open_tab("/")
-  expect tab.count(css(".relative")) == 21 and tab.count(css(".descent")) == 20
-  expect tab.texts(css(".relative.lead .name")) == ["Quentin", "Ludwig"]
-  expect tab.texts(css(".relative.dead .name"))
-    == ["Clovis", "Humphrey", "Sigmund", "Edith", "Otto", "Beatrix", "Emmeline"]
-  expect tab.texts(css(".relative:has(.ship) .name")) == ["Fulk", "Cordelia"]
-  expect tab.texts(css(".relative.in-line .name"))
-    == ["Horace", "Ludmila", "Conrad", "Nesta", "Lavinia", "Mabel"]
-  expect tab.texts(css(".relative .position")) == ["1", "4", "5", "6", "2", "3"]
-}
-
-test "cousins are joined when they marry, and their child has a line to each" {
-  tab = play("Mellifera", 3s)
-  expect tab.count(css(".marriage")) == 0
-  wait(3s)
-  expect tab.count(css(".marriage")) == 1 and tab.count(css(".descent.tangled")) == 2
-}
-
-test "pointing at someone says why they aren't in line" {
-  tab = open_tab("/")
-  tab.hover(relative("Ludwig"))
-  wait(1s)
-  expect tab.texts(role(:tooltip))
-    == ["Ludwig, age 18. Too distant, at 6 steps from the monarch. Child of Emmeline."]
-}
-
-test "an heir who dies under the pointer is no longer said to be in line" {
-  set_time_limit(120s)
-  tab = play("Mellifera", 1s)
-  tab.hover(relative("Horace"))
-  wait(6s)
-  expect tab.texts(role(:tooltip)) == ["Horace, 1218–1275. Child of Sigmund."]
-}
-
-test "whoever is pointed at is described as they are now, through years, presses and a restart" {
-  set_time_limit(120s)
-  target = relative(each("Quentin", "Horace", "Mabel", "Tabitha", "Ludwig", "Fulk"))
-  tab = play("Mellifera", 0s)
-  tab.hover(target)
-  for step in ["wait", "wait", "wait", "space", "space", "wait", "p", "r"] {
-    if step == "wait" { wait(2s) } else { tab.press(step) }
-    expect tab.texts(role(:tooltip)) == [tab.name_of(target)]
-  }
-}
-
-test "a tooltip goes with the pointer, on Escape, or with the child whom it describes" {
-  set_time_limit(120s)
-  tab = play("Mellifera", 6s)
-  tab.hover(relative("Pepin"))
-  expect tab.texts(role(:tooltip))
-    == ["Pepin, age 0. In line, at 1 step from the monarch. Child of Quentin and Tabitha."]
-  way = each("pointer", "escape", "r")
-  if way == "pointer" { tab.hover(css("h1")) } else { tab.press(way) }
-  expect tab.texts(role(:tooltip)).is_empty()
-}
-
-test "a player with no mouse can find out why the beekeeper isn't in line" {
-  tab = open_tab("/")
-  if each("keys", "finger") == "keys" { tab_into_tree(tab) } else { tab.tap(relative("Ludwig")) }
-  expect tab.texts(role(:tooltip))
-    == ["Ludwig, age 18. Too distant, at 6 steps from the monarch. Child of Emmeline."]
-}
-
-test "the keyboard reaches the words of everyone on the tree, including those born in play" {
-  set_time_limit(120s)
-  (land, time) = each(("Mellifera", 6s), ("Cradlemark", 0s))
-  tab = play(land, time)
-  tab.press("p")
-  tab_into_tree(tab)
-  var told = Set<Text>()
-  everyone = tab.count(css(".tree [aria-label]"))
-  for _ in 0..everyone {
-    tab.press("right")
-    for words in tab.texts(role(:tooltip)) {
-      if tab.count(css(".tree [aria-label=\"{words}\"]")) == 1 { told.add(words) }
-    }
-  }
-
-  expect told.size == everyone and everyone > 20
-}
-
-test "in an opening, a path is drawn through each monarch to come" {
-  tab = play("Mellifera", 5s)
-  expect tab.count(css(".hop")) == 1 and is_hop(tab, 1, "Quentin", "Horace")
-  wait(1s)
-  expect tab.count(css(".hop")) == 3 and is_hop(tab, 1, "Quentin", "Pepin")
-  expect is_hop(tab, 2, "Pepin", "Tabitha") and is_hop(tab, 3, "Tabitha", "Ludwig")
-}
-
-test "a birth and a death are foretold, and then reported" {
-  tab = play("Mellifera", 5.1s)
-  expect tab.count(css(".omen")) == 2 and tab.count(css(".omen .birth")) == 1
-  expect tab.count(css(".omen .death")) == 1 and tab.is_visible("Ludwig has 35 years to live")
-  wait(1s)
-  expect tab.count(css(".omen .birth, .omen .death")) == 0
-  expect tab.texts(css(".gazette li")) == [
-    "Pepin is born to Quentin and Tabitha",
-    "Horace dies, aged 56",
-    "Edmund is born to Lavinia",
-    "Alaric is born to Lavinia",
-  ]
-}
-
-// The six lands have no such life. In this kingdom, Eudora marries in 1365 and dies in 1367.
-test "someone who is soon to marry and to die has both omens, side by side" {
-  set_time_limit(120s)
-  tab = open_kingdom("Mellifera")
-  for _ in 0..13 { tab.click("Invent one") }
-  tab.click("Begin")
-  wait(3.5s)
-  wedding = tab.bounding_box(css(".omen:has(+ .omen) .wedding"))
-  expect not wedding.overlaps(tab.bounding_box(css(".omen + .omen .death")))
 }
 
 test "the epilogue lists every reign, and outlasts a late press" {
@@ -259,13 +131,6 @@ test "a kingdom that's chosen in the middle of a game waits for Begin, and then 
   expect year(tab) == "1243" and has_reign(tab, "Fulk", 5)
 }
 
-test "moving from a large family to a small one leaves nobody behind" {
-  tab = play("Proboscia", 24s)
-  wait_for_hurried_year(tab, "1281")
-  tab.click(kingdom("Mellifera"))
-  expect tab.count(css(".relative")) == 21 and line(tab)[0] == "Horace"
-}
-
 test "the goal is given until the game begins" {
   tab = open_tab("/")
   goal = "Crown Ludwig, King Quentin’s beekeeping second cousin."
@@ -367,21 +232,4 @@ test "a game can be won with the sound turned on part way through" {
 test "the page survives random use" {
   set_time_limit(120s)
   play("Mellifera", 0s).run_random_steps(60)
-}
-
-test "the crown is drawn on the monarch, and dark glasses on whoever abdicated" {
-  tab = play("Mellifera", 6s)
-  tab.click("Abdicate")
-  crown = (tab.attribute(css(".tree .crown"), "style") else "").replace("px", " ")
-  expect numbers(crown) == numbers(tab.attribute(relative("Pepin"), "transform"))
-  expect tab.texts(css(".relative:has(path.eye) .name")) == ["Quentin"]
-}
-
-test "a child's lines of descent start under its own parents" {
-  tab = play("Mellifera", 6s)
-  (parent, child) = each(("Quentin", "Pepin"), ("Tabitha", "Pepin"), ("Emmeline", "Ludwig"))
-  from = numbers(tab.attribute(relative(parent), "transform"))
-  to = numbers(tab.attribute(relative(child), "transform"))
-  ends = "[d^='M {from[0]} {from[1] + 41} '][d$=' {to[0]} {to[1] - 20}']"
-  expect tab.count(css(".descent{ends}")) == 1
 }

@@ -113,6 +113,17 @@ pub fn places(tab: BrowserTab) -> List<Text> {
   List.filled_by(names.size, i => "{ranks[i]} {names[i]}, {merits[i]}")
 }
 
+// Where someone stands on the tree, as x and y in its own units.
+pub fn position_of(tab: BrowserTab, name: Str) -> List<Int> {
+  numbers(tab.attribute(relative(name), "transform"))
+}
+
+// Whether just one of these lines runs from under the parent's name to the child's portrait.
+pub fn has_descent(tab: BrowserTab, parent: Str, child: Str, among: Str = ".descent") -> Bool {
+  (from, to) = (position_of(tab, parent), position_of(tab, child))
+  tab.count(css("{among}[d^='M {from[0]} {from[1] + 41} '][d$=' {to[0]} {to[1] - 20}']")) == 1
+}
+
 pub fn numbers(text: Str?) -> List<Int> {
   (text else "")
     .replace("(", " ")

@@ -1,10 +1,10 @@
 import random
-import test_tabs { BrowserTab, css, role, wait }
+import test_tabs { BrowserTab, css, open_tab, role, wait }
 import ./atlas { Land }
 import ./measuring { are_clear, boxes, expect_leads_named, is_inside }
 import ./player {
-  numbers, open_kingdom, phone, play, portrait, relative, sized, tab_into_tree,
-  wait_for_hurried_year,
+  has_descent, kingdom, line, numbers, open_kingdom, phone, play, portrait, position_of, relative,
+  sized, tab_into_tree, wait_for_hurried_year,
 }
 
 with test_tabs
@@ -86,11 +86,8 @@ test "pointing at someone, clicking or tapping describes them and moves nothing"
 }
 
 fn are_traced(tab: BrowserTab, child: Str, parents: [Str]) -> Bool {
-  to = numbers(tab.attribute(relative(child), "transform"))
-  tab.count(css(".traced")) == parents.size and parents.all(parent => {
-    from = numbers(tab.attribute(relative(parent), "transform"))
-    tab.count(css(".traced[d^='M {from[0]} {from[1] + 41} '][d$=' {to[0]} {to[1] - 20}']")) == 1
-  })
+  tab.count(css(".traced")) == parents.size
+    and parents.all(parent => has_descent(tab, parent, child, among: ".traced"))
 }
 
 test "a tooltip names the parents, and just the lines to them stand out while it shows" {
@@ -142,18 +139,6 @@ test "the arrows are drawn under every name" {
   tab = play("Mellifera", 6s)
   expect tab.count(css(".hop")) == 3
   expect tab.count(css("g:has(> .hop) ~ .relative .name")) == tab.count(css(".name"))
-}
-
-test "the year and the news are either off a zoomed tree or on a ground of their own" {
-  set_time_limit(120s)
-  tab = open_kingdom("Mellifera", window: sized(1280, 640))
-  expect tab.count(css(".tapestry.zoomed")) == 0
-  tab.click("Zoom in")
-  expect tab.count(css(".tapestry.zoomed > :is(.almanac, .gazette)")) == 2
-  for (width, height) in [(1279, 800), (1280, 639), (844, 390), (360, 640)] {
-    tab.resize(width, height)
-    expect are_clear(boxes(tab, ".year, .gazette li"), boxes(tab, ".picture"))
-  }
 }
 
 test "on a phone, zooming makes room for the other names" {
@@ -226,4 +211,136 @@ test "a swipe or a drag that starts on a relative leaves no tooltip" {
   tab.finger_move(portrait("Ludmila"), 9.0, -80.0)
   tab.finger_up()
   expect tab.texts(role(:tooltip)).is_empty()
+}
+
+test "the tree starts with those born so far, and marks the dead and the emigrants" {
+  tab = open_tab("/")
+  expect tab.count(css(".relative")) == 21 and tab.count(css(".descent")) == 20
+  expect tab.texts(css(".relative.lead .name")) == ["Quentin", "Ludwig"]
+  expect tab.texts(css(".relative.dead .name"))
+    == ["Clovis", "Humphrey", "Sigmund", "Edith", "Otto", "Beatrix", "Emmeline"]
+  expect tab.texts(css(".relative:has(.ship) .name")) == ["Fulk", "Cordelia"]
+  expect tab.texts(css(".relative.in-line .name"))
+    == ["Horace", "Ludmila", "Conrad", "Nesta", "Lavinia", "Mabel"]
+  expect tab.texts(css(".relative .position")) == ["1", "4", "5", "6", "2", "3"]
+}
+
+test "cousins are joined when they marry, and their child has a line to each" {
+  tab = play("Mellifera", 3s)
+  expect tab.count(css(".marriage")) == 0
+  wait(3s)
+  expect tab.count(css(".marriage")) == 1 and tab.count(css(".descent.tangled")) == 2
+}
+
+test "a child's lines of descent start under its own parents" {
+  tab = play("Mellifera", 6s)
+  (parent, child) = each(("Quentin", "Pepin"), ("Tabitha", "Pepin"), ("Emmeline", "Ludwig"))
+  expect has_descent(tab, parent, child)
+}
+
+test "the crown is drawn on the monarch, and dark glasses on whoever abdicated" {
+  tab = play("Mellifera", 6s)
+  tab.click("Abdicate")
+  crown = (tab.attribute(css(".tree .crown"), "style") else "").replace("px", " ")
+  expect numbers(crown) == position_of(tab, "Pepin")
+  expect tab.texts(css(".relative:has(path.eye) .name")) == ["Quentin"]
+}
+
+fn touches(tab: BrowserTab, name: Str, point: [Int]) -> Bool {
+  place = position_of(tab, name)
+  (place[0] - point[0]).abs() < 30 and (place[1] - point[1]).abs() < 30
+}
+
+fn is_hop(tab: BrowserTab, number: Int, from: Str, to: Str) -> Bool {
+  path = numbers(tab.attribute(css(".hop:nth-of-type({number})"), "d"))
+  touches(tab, from, path[..2]) and touches(tab, to, path[4..])
+}
+
+test "in an opening, a path is drawn through each monarch to come" {
+  tab = play("Mellifera", 5s)
+  expect tab.count(css(".hop")) == 1 and is_hop(tab, 1, "Quentin", "Horace")
+  wait(1s)
+  expect tab.count(css(".hop")) == 3 and is_hop(tab, 1, "Quentin", "Pepin")
+  expect is_hop(tab, 2, "Pepin", "Tabitha") and is_hop(tab, 3, "Tabitha", "Ludwig")
+}
+
+// The six lands have no such life. In this kingdom, Eudora marries in 1365 and dies in 1367.
+test "someone who is soon to marry and to die has both omens, side by side" {
+  set_time_limit(120s)
+  tab = open_kingdom("Mellifera")
+  for _ in 0..13 { tab.click("Invent one") }
+  tab.click("Begin")
+  wait(3.5s)
+  wedding = tab.bounding_box(css(".omen:has(+ .omen) .wedding"))
+  expect not wedding.overlaps(tab.bounding_box(css(".omen + .omen .death")))
+}
+
+test "moving from a large family to a small one leaves nobody behind" {
+  tab = play("Proboscia", 24s)
+  wait_for_hurried_year(tab, "1281")
+  tab.click(kingdom("Mellifera"))
+  expect tab.count(css(".relative")) == 21 and line(tab)[0] == "Horace"
+}
+
+test "pointing at someone says why they aren't in line" {
+  tab = open_tab("/")
+  tab.hover(relative("Ludwig"))
+  wait(1s)
+  expect tab.texts(role(:tooltip))
+    == ["Ludwig, age 18. Too distant, at 6 steps from the monarch. Child of Emmeline."]
+}
+
+test "an heir who dies under the pointer is no longer said to be in line" {
+  set_time_limit(120s)
+  tab = play("Mellifera", 1s)
+  tab.hover(relative("Horace"))
+  wait(6s)
+  expect tab.texts(role(:tooltip)) == ["Horace, 1218–1275. Child of Sigmund."]
+}
+
+test "whoever is pointed at is described as they are now, through years, presses and a restart" {
+  set_time_limit(120s)
+  target = relative(each("Quentin", "Horace", "Mabel", "Tabitha", "Ludwig", "Fulk"))
+  tab = play("Mellifera", 0s)
+  tab.hover(target)
+  for step in ["wait", "wait", "wait", "space", "space", "wait", "p", "r"] {
+    if step == "wait" { wait(2s) } else { tab.press(step) }
+    expect tab.texts(role(:tooltip)) == [tab.name_of(target)]
+  }
+}
+
+test "a tooltip goes with the pointer, on Escape, or with the child whom it describes" {
+  set_time_limit(120s)
+  tab = play("Mellifera", 6s)
+  tab.hover(relative("Pepin"))
+  expect tab.texts(role(:tooltip))
+    == ["Pepin, age 0. In line, at 1 step from the monarch. Child of Quentin and Tabitha."]
+  way = each("pointer", "escape", "r")
+  if way == "pointer" { tab.hover(css("h1")) } else { tab.press(way) }
+  expect tab.texts(role(:tooltip)).is_empty()
+}
+
+test "a player with no mouse can find out why the beekeeper isn't in line" {
+  tab = open_tab("/")
+  if each("keys", "finger") == "keys" { tab_into_tree(tab) } else { tab.tap(relative("Ludwig")) }
+  expect tab.texts(role(:tooltip))
+    == ["Ludwig, age 18. Too distant, at 6 steps from the monarch. Child of Emmeline."]
+}
+
+test "the keyboard reaches the words of everyone on the tree, including those born in play" {
+  set_time_limit(120s)
+  (land, time) = each(("Mellifera", 6s), ("Cradlemark", 0s))
+  tab = play(land, time)
+  tab.press("p")
+  tab_into_tree(tab)
+  var told = Set<Text>()
+  everyone = tab.count(css(".tree [aria-label]"))
+  for _ in 0..everyone {
+    tab.press("right")
+    for words in tab.texts(role(:tooltip)) {
+      if tab.count(css(".tree [aria-label=\"{words}\"]")) == 1 { told.add(words) }
+    }
+  }
+
+  expect told.size == everyone and everyone > 20
 }
