@@ -2,7 +2,7 @@
 import random
 import test_tabs { css, open_tab, wait }
 import ./player {
-  advice, big_button, forecast, has_reign, numbers, open_kingdom, play, relative, year,
+  advice, bees, big_button, forecast, has_reign, numbers, open_kingdom, play, relative, year,
 }
 
 with test_tabs
@@ -118,7 +118,7 @@ test "a double click on Resume is free, and quick presses after it all count" {
   }
 
   wait(2s)
-  expect tab.attribute(css("dialog .bees"), "aria-label") == "3 of 3 bees"
+  expect bees(tab, "dialog") == "3 of 3 bees"
 }
 
 test "there's no wait after resuming with P" {

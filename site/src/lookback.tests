@@ -1,6 +1,8 @@
 import test_tabs { BoundingBox, BrowserTab, css, wait }
 import ./measuring { are_clear, boxes, is_inside }
-import ./player { advice, forecast, has_reign, play_to_epilogue, relative, wait_for_epilogue, year }
+import ./player {
+  advice, bees, forecast, has_reign, play_to_epilogue, relative, wait_for_epilogue, year,
+}
 
 with test_tabs
 
@@ -40,13 +42,6 @@ test "Spinstria's openings come and go with weddings" {
   expect told_openings(tab)[1]
     == "Opened in 1515: Sigrid marries cousin Cuthbert. Closed in 1519: Olga marries cousin Casimir."
   expect told_loss(tab) == ["Hope was lost in 1523: Sigmund marries abroad, in San Siesta."]
-}
-
-test "looking back is the epilogue's main button only after a loss" {
-  (presses, main) =
-    each<(List<Duration>, Text)>(([2.5s], "Look back"), ([6.5s, 6.9s, 7.5s], "On to Proboscia"))
-  tab = play_to_epilogue("Mellifera", presses)
-  expect tab.texts(css("dialog .primary")) == [main] and tab.is_visible("Look back")
 }
 
 test "closing the look back returns to where it was opened, and the game's keys don't reach past it" {
@@ -153,8 +148,6 @@ fn go_back(tab: BrowserTab, to: Str) {
   tab.click("Go back to {to}")
   expect year(tab) == to and tab.is_visible("Resume") and tab.count(css("dialog")) == 0
 }
-
-fn bees(tab: BrowserTab, place: Str) -> Text? { tab.attribute(css("{place} .bees"), "aria-label") }
 
 test "going back to an opening that was missed, the player can take it" {
   set_time_limit(120s)

@@ -113,6 +113,11 @@ pub fn places(tab: BrowserTab) -> List<Text> {
   List.filled_by(names.size, i => "{ranks[i]} {names[i]}, {merits[i]}")
 }
 
+// Such as "2 of 3 bees", in the epilogue or by a kingdom's name.
+pub fn bees(tab: BrowserTab, place: Str) -> Text? {
+  tab.attribute(css("{place} .bees"), "aria-label")
+}
+
 // Where someone stands on the tree, as x and y in its own units.
 pub fn position_of(tab: BrowserTab, name: Str) -> List<Int> {
   numbers(tab.attribute(relative(name), "transform"))

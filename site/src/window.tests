@@ -1,5 +1,5 @@
 // What's in view without scrolling, in windows of many sizes.
-import test_tabs { BoundingBox, BrowserTab, css, wait }
+import test_tabs { BoundingBox, BrowserTab, css, open_tab, wait }
 import ./measuring { are_clear, boxes, expect_leads_named, is_inside, scrolled }
 import ./player {
   big_button, open_kingdom, phone, play, sized, wait_for_epilogue, wait_for_hurried_year, year,
@@ -195,4 +195,11 @@ test "however a game is set up or gone back into, the stage comes into view, and
     expect_stage(tab, width, height, shown_year, label)
     tab.press("r")
   }
+}
+
+test "on a phone, the page fits and the button is on the screen" {
+  tab = open_tab("/")
+  tab.resize(390, 700)
+  button = tab.bounding_box("Begin")
+  expect not tab.overflows_horizontally(css("html")) and button.y + button.height <= 700.0
 }
