@@ -58,6 +58,13 @@ pub fn play_to_epilogue(land: Str, presses: [Duration]) -> BrowserTab {
   tab
 }
 
+// The look back at such a game.
+pub fn look_back_on(land: Str, presses: [Duration]) -> BrowserTab {
+  tab = play_to_epilogue(land, presses)
+  tab.click("Look back")
+  tab
+}
+
 pub fn has_epilogue(tab: BrowserTab) -> Bool { tab.count(css(".epilogue")) == 1 }
 
 // No game lasts 45 seconds.
@@ -93,6 +100,8 @@ pub fn relative(name: Str) -> Text { css(".relative[aria-label^='{name},']") }
 // Just the round picture of someone on the tree.
 pub fn portrait(name: Str) -> Text { css(".relative[aria-label^='{name},'] .frame") }
 
+pub fn ribbon() -> Text { css(".picker") }
+
 // What the page shows
 
 pub fn year(tab: BrowserTab) -> Text { tab.texts(css(".year")).join("") }
@@ -111,6 +120,20 @@ pub fn places(tab: BrowserTab) -> List<Text> {
   (ranks, names) = (tab.texts(css(".succession .place")), line(tab))
   merits = tab.texts(css(".succession small"))
   List.filled_by(names.size, i => "{ranks[i]} {names[i]}, {merits[i]}")
+}
+
+// The year that's picked on the ribbon.
+pub fn pick(tab: BrowserTab) -> Text { tab.texts(css(".clasp")).join("") }
+
+// The first year that the keys can pick, the one that's picked to start with, and the last.
+pub fn picks(tab: BrowserTab) -> List<Text> {
+  start = pick(tab)
+  for key in ["home", "left"] { tab.press(key) }
+  first = pick(tab)
+  for key in ["end", "right"] { tab.press(key) }
+  expect tab.attribute(ribbon(), "aria-valuemin") == first
+  expect tab.attribute(ribbon(), "aria-valuemax") == pick(tab)
+  [first, start, pick(tab)]
 }
 
 // Such as "2 of 3 bees", in the epilogue or by a kingdom's name.
