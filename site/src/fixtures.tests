@@ -109,6 +109,12 @@ pub fn tangled_kingdom(seed: Int) -> Kingdom {
 
 fn crowded_day(edit rng: Rng, year: Int) -> Day { years(year) + [0, 180, 364][rng.below(3)] }
 
+// A day in this year or one of the next few that's on, just before or just after one of those on
+// which a tangled family's events fall. It may be before today.
+pub fn day_near_an_event(edit rng: Rng, today: Day, within_years: Int) -> Day {
+  years(today / 365 + rng.below(within_years)) + [0, 1, 179, 180, 363, 364][rng.below(6)]
+}
+
 // Tries each press on each of these days of its year, whichever days the other presses are on.
 pub fn always_wins(realm: Realm, plan: [Int], days_of_year: [Int]) -> Bool {
   year = plan.first() else {

@@ -2,7 +2,7 @@ import random
 import ./astrologer { find_plan }
 import ./atlas { Land }
 import ./calendar { year_of, years }
-import ./fixtures { felix, ivo, small_family, small_kingdom, tangled_kingdom }
+import ./fixtures { day_near_an_event, felix, ivo, small_family, small_kingdom, tangled_kingdom }
 import ./model { Clerk, Findings }
 
 fn hope_ends_in(kingdom: Kingdom) -> Day { Oracle(kingdom).hope_ends(Standing(Realm(kingdom))) }
@@ -45,7 +45,7 @@ test "there's hope just when a clerk who tries everything can win" (seed: u32) {
       realm.abdicate()
       clerk.press()
     } else {
-      day = years(realm.day / 365 + rng.below(3)) + [0, 1, 179, 180, 363, 364][rng.below(6)]
+      day = day_near_an_event(edit rng, realm.day, 3)
       realm.advance_to(day)
       clerk.wait(day - clerk.day)
     }

@@ -1,6 +1,8 @@
 import random
 import ./calendar { years }
-import ./fixtures { ada, bruno, clara, dora, edgar, felix, greta, hilda, ivo, small_kingdom }
+import ./fixtures {
+  ada, bruno, clara, day_near_an_event, dora, edgar, felix, greta, hilda, ivo, small_kingdom,
+}
 import ./model { Clerk }
 
 fn realm_in(year: Int, reach: Int = 4) -> Realm {
@@ -81,7 +83,6 @@ test "abdications use up the seals, and deaths don't" {
   expect realm.seals_left() == 0 and realm.monarch == dora and not realm.is_over()
 }
 
-// The waits land on, just before and just after the days on which a tangled family's events fall.
 test "a whole game goes as a clerk would run it from the displayed law" (seed: u32) {
   kingdom = fixtures.tangled_kingdom(seed)
   var realm = Realm(kingdom), clerk = Clerk(kingdom, kingdom.law.articles())
@@ -91,7 +92,7 @@ test "a whole game goes as a clerk would run it from the displayed law" (seed: u
       realm.abdicate()
       clerk.press()
     } else {
-      day = years(realm.day / 365 + rng.below(4)) + [0, 1, 179, 180, 363, 364][rng.below(6)]
+      day = day_near_an_event(edit rng, realm.day, 4)
       realm.advance_to(day)
       clerk.wait(day - clerk.day)
     }
@@ -116,7 +117,7 @@ test "a finished game gives back each day just as it began" (seed: u32) {
   var dawns: List<Realm> = [realm]
   while not realm.is_over() {
     while rng.chance(0.1) { realm.abdicate() }
-    day = years(realm.day / 365 + rng.below(4)) + [0, 1, 179, 180, 363, 364][rng.below(6)]
+    day = day_near_an_event(edit rng, realm.day, 4)
     if day > realm.day and not realm.is_over() {
       realm.advance_to(day)
       dawns.push(realm)
