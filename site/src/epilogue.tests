@@ -1,5 +1,5 @@
 import test_tabs { BrowserTab, css, wait }
-import ./player { numbers, play, play_to_epilogue, year }
+import ./player { advice, bees, big_button, numbers, open_kingdom, play, play_to_epilogue, year }
 
 with test_tabs
 
@@ -85,4 +85,52 @@ test "looking back is the epilogue's main button only after a loss" {
     each<(List<Duration>, Text)>(([2.5s], "Look back"), ([6.5s, 6.9s, 7.5s], "On to Proboscia"))
   tab = play_to_epilogue("Mellifera", presses)
   expect tab.texts(css("dialog .primary")) == [main] and tab.is_visible("Look back")
+}
+
+fn goal(tab: BrowserTab) -> Text { tab.texts(css(".prologue p")).join("") }
+
+fn told_in_epilogue(tab: BrowserTab) -> List<Text> {
+  tab.texts(css(".epilogue header :is(p, small)"))
+}
+
+test "High Muddle's opening has to be made, and winning it leads on to an invented kingdom" {
+  set_time_limit(120s)
+  expect goal(open_kingdom("High Muddle", browser: "another")).ends_with(
+    "there’s wax to seal only 3 abdications. Here no opening comes by itself. You’ll have to make one."
+  )
+
+  tab = play_to_epilogue("High Muddle", [8.5s, 12.5s, 13.5s])
+  expect told_in_epilogue(tab) == [
+    "In 1416, after 3 abdications, Crispin is fetched from the hives to rule High Muddle.",
+    "The court astrologer needed 3.",
+  ]
+  expect bees(tab, "dialog") == "3 of 3 bees"
+  expect tab.texts(css("dialog .primary")) == ["Invent a kingdom"]
+  tab.click("Invent a kingdom")
+  expect tab.texts(css("nav [aria-pressed='true'] span")) == ["Invent one"]
+  expect tab.texts(big_button()) == ["Begin"] and tab.is_visible("5 seals left")
+  expect bees(tab, "nav :nth-child(6)") == "3 of 3 bees"
+}
+
+test "a win in Proboscia with one abdication too many is told how to earn the third bee" {
+  set_time_limit(120s)
+  expect goal(open_kingdom("Proboscia", browser: "another")).ends_with(
+    "there’s wax to seal only 5 abdications. Watch for the golden opening, and be quick."
+  )
+
+  tab = play_to_epilogue("Proboscia", [23.3s, 23.3s, 23.3s, 23.3s])
+  expect bees(tab, "dialog") == "2 of 3 bees"
+  expect told_in_epilogue(tab)[1] == "The court astrologer needed 3. Match that for all three bees."
+  expect tab.texts(css("dialog .primary")) == ["On to Cradlemark"]
+}
+
+test "when the line ends in Vice-Versa, the epilogue has both reigns" {
+  tab = play_to_epilogue("Vice-Versa", [500ms, 500ms])
+  expect advice(tab) == "The line has ended."
+  expect told_in_epilogue(tab) == [
+    "In 1496 the law runs out of heirs. Vice-Versa passes to a committee, and Odo never hears of it.",
+  ]
+  expect tab.texts(css("dialog tbody b")).map(it => Text(it.cut_text(" the ").0))
+    == ["King Leopold", "Queen Olga"]
+  expect tab.texts(css("dialog tbody tr > :nth-child(3)")) == ["182 days", "less than a day"]
 }

@@ -1,5 +1,5 @@
 import test_tabs { becomes_true, css, open_tab, wait }
-import ./player { play, relative, year }
+import ./player { big_button, kingdom, play, play_to_epilogue, relative, wait_for_epilogue, year }
 
 with test_tabs
 
@@ -75,4 +75,23 @@ test "the advice wins with a press at the end of one year and another at the sta
   }
 
   expect tab.is_visible("Ludwig is crowned.")
+}
+
+test "the astrologer's plan outlasts going back and starting over, but not choosing the kingdom" {
+  set_time_limit(120s)
+  tab = play_to_epilogue("Mellifera", [2.5s])
+  tab.click("Ask the astrologer")
+  tab.click("Begin")
+  wait(2.5s)
+  tab.click("Abdicate")
+  wait_for_epilogue(tab)
+  tab.click("Look back")
+  tab.click("Go back to 1270")
+  expect tab.texts(css(".prophecy b")) == ["1276, 1277, 1278"]
+  expect tab.texts(big_button()) == ["Resume"]
+  tab.press("r")
+  expect tab.texts(css(".prophecy b")) == ["1276, 1277, 1278"]
+  expect tab.texts(big_button()) == ["Begin"]
+  tab.click(kingdom("Mellifera"))
+  expect tab.count(css(".prophecy")) == 0
 }

@@ -1,5 +1,5 @@
 import test_tabs { BrowserTab, css }
-import ./player { look_back_on, pick, picks, ribbon }
+import ./player { look_back_on, pick, picks, play_to_epilogue, ribbon }
 
 with test_tabs
 
@@ -67,4 +67,22 @@ test "a pointer or a finger picks the year under it, and can't be dragged into t
   if by_finger { tab.finger_up() } else { tab.pointer_up() }
   tab.hover(ribbon())
   expect pick(tab) == "1270"
+}
+
+test "after a win, the crowned beekeeper hangs after the seals, and only a plain arrow picks" {
+  set_time_limit(120s)
+  tab = play_to_epilogue("Mellifera", [6.5s, 6.9s, 7.5s])
+  expect tab.texts(css(".chronicle li:first-child > *"))
+    == ["King Ludwig the Beekeeper", "ever after", "1277. Wore the crown over the veil."]
+  tab.click("Look back")
+  expect tab.texts(css(".pendants .wax")) == ["Q", "P", "T"]
+  expect tab.count(css(".victor .beekeeper")) == 1 and tab.count(css(".victor .ruby")) == 1
+  hanging = tab.bounding_boxes(css(".pendants > :is(.wax, .victor)")).map(box => box.x)
+  expect hanging.size == 4 and hanging == hanging.sorted()
+  expect hanging[3] == tab.bounding_box(css(".victor")).x
+  expect pick(tab) == "1275"
+  for (key, picked) in [("ctrl+left", "1275"), ("alt+right", "1275"), ("left", "1274")] {
+    tab.press(key)
+    expect pick(tab) == picked
+  }
 }

@@ -1,6 +1,6 @@
 import test_tabs { css, wait }
 import ./measuring { are_clear, boxes }
-import ./player { open_kingdom, play, sized }
+import ./player { open_kingdom, play, sized, wait_for_epilogue, year }
 
 with test_tabs
 
@@ -28,4 +28,16 @@ test "the year and the news are either off a zoomed tree or on a ground of their
     tab.resize(width, height)
     expect are_clear(boxes(tab, ".year, .gazette li"), boxes(tab, ".picture"))
   }
+}
+
+test "the words by the year count down the beekeeper's last years, and then mourn" {
+  set_time_limit(120s)
+  tab = play("Mellifera", 38.5s)
+  words = css(".almanac p:not(.year)")
+  expect tab.texts(words) == ["Ludwig has 2 years to live"]
+  wait(1s)
+  expect tab.texts(words) == ["Ludwig has 1 year to live"]
+  wait_for_epilogue(tab)
+  expect year(tab) == "1310" and tab.texts(words) == ["The bees are in mourning"]
+  expect tab.is_visible("Ludwig dies in 1310, having ruled nothing but forty thousand insects.")
 }

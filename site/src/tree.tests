@@ -344,3 +344,19 @@ test "the keyboard reaches the words of everyone on the tree, including those bo
 
   expect told.size == everyone and everyone > 20
 }
+
+test "the arrow keys go along each row, on to the next and round, but not with Ctrl" {
+  tab = open_kingdom("Mellifera")
+  tab.focus(relative("Ludwig"))
+  for (key, name) in [("ctrl+right", "Ludwig"), ("right", "Tabitha"), ("right", "Ida")] {
+    tab.press(key)
+    expect tab.is_focused(relative(name))
+  }
+
+  expect tab.texts(role(:tooltip))
+    == ["Ida, age 3. Too distant, at 5 steps from the monarch. Child of Conrad."]
+  for (key, name) in [("home", "Clovis"), ("left", "Jocasta")] {
+    tab.press(key)
+    expect tab.is_focused(relative(name))
+  }
+}
