@@ -1,4 +1,5 @@
 @import "stet/look";
+@import "./layouts.css";
 
 @palette { color: #a3222f; gray: warm }
 
@@ -28,10 +29,10 @@
   font-size: min(1rem, var(--room) + (1rem - 16px) / 1000);
 }
 
-@media (width >= 736px) { :root { --across: 38; --down: 42 } }
-@media (width >= 1024px) { :root { --across: 64 } }
-@media (height < 608px) and (width >= 544px) { :root { --down: 27 } }
-@media (height < 608px) and (544px <= width < 1024px) { :root { --across: 40 } }
+@variant not-narrow { :root { --across: 38; --down: 42 } }
+@variant not-one-column { :root { --across: 64 } }
+@variant sideways { :root { --down: 27 } }
+@variant sideways-in-one-column { :root { --across: 40 } }
 
 /* The parchments and the dialogs can scroll, so they go by --text, which is the size asked for. */
 @property --text { syntax: "<length>"; inherits: true; initial-value: 16px }

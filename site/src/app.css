@@ -24,7 +24,7 @@ aside {
 
 /* In one column, the page is longer than the window by just the parchments. So the button can stay
    in reach while they're scrolled to, and never lie over the stage. */
-@media (width < 1024px) {
+@variant one-column {
   .page {
     --gap: 6.4px;
     --parchments: calc(41 * var(--text));
@@ -39,17 +39,16 @@ aside {
   aside { flex: none; height: var(--parchments) }
 }
 
-@media (width < 1024px) and (height >= 544px) {
+@variant sticky-panel {
   .page { max-height: var(--length) }
 }
 
-/* In a short window, the throne goes beside the tree. */
-@media (height < 608px) and (width >= 544px) {
+@variant sideways {
   .page { --gap: 6.4px; gap: var(--gap); padding: var(--gap) 8px }
   main { grid-template: minmax(0, 1fr) / minmax(0, 1fr) var(--throne-width) }
 }
 
-@media (height < 608px) and (544px <= width < 1024px) {
+@variant sideways-in-one-column {
   .page {
     display: grid;
     grid-template: auto minmax(0, 1fr) auto / minmax(0, 1fr) var(--throne-width);
@@ -57,7 +56,6 @@ aside {
   }
 }
 
-/* A query's rem is the text size that was asked for, which the parchments have. */
-@media (height < 38rem) and (width >= 1024px) {
+@variant cramped-parchments {
   aside { grid-template-rows: max-content repeat(2, minmax(9em, 1fr)); overflow-y: auto }
 }

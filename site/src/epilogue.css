@@ -38,7 +38,7 @@ footer {
 .entry { display: grid; line-height: 1.15; white-space: normal }
 .entry i { color: var(--faded-ink) }
 
-@media (width < 736px) {
+@variant narrow {
   .epilogue { padding: 0.8rem }
   .epilogue :global(table) { font-size: calc(0.85 * var(--text)) }
   h2 { font-size: calc(1.5 * var(--text)) }

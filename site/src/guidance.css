@@ -28,16 +28,16 @@ h2 { margin: 0; outline: none; color: var(--wax); font-size: 1.35em; line-height
 .help p { margin: 0.7rem 0 0; color: inherit }
 
 /* The goal lies over the foot of a large tree, where few have been born yet. */
-@media (width >= 1280px) and (height >= 640px) {
+@variant large-tree {
   .prologue { position: absolute; inset: auto 1rem 0.3rem; grid-area: auto; margin: auto }
+
+  @variant tall {
+    .prologue { bottom: 0.7rem; max-width: 42rem; padding: 0.55rem 1.2rem; font-size: 1rem }
+    .prologue h2 { font-size: 1.35rem }
+  }
 }
 
-@media (width >= 1280px) and (height >= 736px) {
-  .prologue { bottom: 0.7rem; max-width: 42rem; padding: 0.55rem 1.2rem; font-size: 1rem }
-  .prologue h2 { font-size: 1.35rem }
-}
-
-@media (height < 736px) and (width < 736px), (height < 608px) {
+@variant small-guidance {
   .prologue, .prophecy { font-size: 0.78rem }
   .prologue { position: relative; margin-top: -1.3rem } /* Over the sixth generation's row. */
   .prologue h2 { font-size: 0.92rem }

@@ -32,7 +32,7 @@ p.openings { color: var(--faded-ink); font-style: italic }
 li { margin: 0; padding: 0.1rem 0 0.1rem 0.6rem; border-left: 0.35rem solid #f2b21e }
 li + li { margin-top: 0.45rem }
 
-@media (width < 736px), (height < 480px) {
+@variant small-look-back {
   .look-back { gap: 0.5rem; padding: 0.5rem 0.8rem 0.7rem; font-size: calc(0.92 * var(--text)) }
   h2 { font-size: calc(1.25 * var(--text)) }
   .loss { font-size: var(--text) }

@@ -27,18 +27,18 @@ nav button[aria-pressed="true"] {
 .controls { display: flex }
 .controls button { width: 2.3rem; height: 2.3rem; border-radius: 50% }
 
-@media (width < 1152px) {
+@variant crowded-masthead {
   header { flex-wrap: wrap; column-gap: 0 }
   h1 { font-size: min(1.4rem, 5.4vw) } /* A second row would take room from the tree. */
   nav { order: 1; width: 100% }
 }
 
-@media (height < 736px) and (width < 1152px), (height < 608px) {
+@variant small-kingdoms {
   nav { --bees-width: 2.4rem }
   nav button { grid-template-rows: auto 0.8rem; padding: 0.1rem 0.5rem; font-size: 0.88rem }
 }
 
-@media (height < 608px) and (width >= 544px), (height < 736px) and (736px <= width < 1152px) {
+@variant squeezed-masthead {
   header { flex-wrap: nowrap; column-gap: 0.5rem; height: var(--masthead-height) }
   h1 { font-size: 1.1rem }
   nav { order: 0; width: auto }

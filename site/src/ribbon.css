@@ -133,12 +133,11 @@ path { fill: none; stroke: #b3202e; stroke-width: 2; vector-effect: non-scaling-
 .legend span { display: flex; align-items: center; gap: 0.3rem }
 .legend i { width: calc(0.8 * var(--text)); aspect-ratio: 1 }
 
-@media (height < 480px) {
+@variant very-short {
   .ribbon { --band: 1.9rem }
 }
 
-/* Large text leaves a phone room for only half of the dates. */
-@media (360px <= width < 20rem) {
+@variant sparse-dates {
   .date:nth-child(even) { display: none }
 }
 

@@ -57,6 +57,6 @@ small { font-size: 0.88em; white-space: nowrap }
 @keyframes fresh-ink { from { background: var(--honey) } }
 
 /* Without this, Chromium may give a swipe on the button's panel to the list that lies under it. */
-@media (width < 1024px) {
+@variant one-column {
   ol { will-change: scroll-position }
 }

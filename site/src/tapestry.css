@@ -59,12 +59,12 @@ p, ul, li { margin: 0 }
 
 @keyframes announce { from { color: var(--honey); translate: -1rem } }
 
-@media (height < 46rem), (width < 1024px) {
+@variant brief-news {
   .gazette li:nth-child(n + 4) { display: none }
 }
 
 /* A large tree leaves room for the date and the news in its corners, which widen with the window. */
-@media (width >= 1280px) and (height >= 640px) {
+@variant large-tree {
   .tapestry { --corner: min(1rem, 1.25vw) }
   .almanac, .gazette {
     position: absolute;
@@ -84,11 +84,11 @@ p, ul, li { margin: 0 }
   .picture :global(div:has(> button)) { inset: 0.7rem auto auto 14rem }
 }
 
-@media (width < 1024px) {
+@variant one-column {
   .picture::before { content: ""; display: block; aspect-ratio: 1000 / 570 }
 }
 
-@media (width < 736px) {
+@variant narrow {
   .tapestry {
     grid-template: "almanac" "gazette" "picture" minmax(0, 1fr) "goal" / minmax(0, 1fr);
   }
@@ -98,7 +98,7 @@ p, ul, li { margin: 0 }
 }
 
 /* The words go underneath, which also leaves room for a tooltip below the youngest. */
-@media (height < 608px) and (width >= 544px) {
+@variant sideways {
   .tapestry {
     grid-template:
       "picture picture" minmax(0, 1fr)

@@ -142,7 +142,7 @@ button:focus-visible { outline: 2px solid var(--parchment); outline-offset: 3px 
 
 @keyframes step-up { from { opacity: 0; translate: 1rem } }
 
-@media (width < 1024px) and (height >= 544px) {
+@variant sticky-panel {
   .throne {
     position: sticky;
     z-index: 2;
@@ -152,7 +152,7 @@ button:focus-visible { outline: 2px solid var(--parchment); outline-offset: 3px 
   }
 }
 
-@media (width < 736px), (height < 608px) {
+@variant stacked-panel {
   .throne {
     --miniature-size: 2.2rem;
     grid-template: "advice" "forecast" "power" / minmax(0, 1fr);
@@ -172,7 +172,7 @@ button:focus-visible { outline: 2px solid var(--parchment); outline-offset: 3px 
 }
 
 /* Beside the tree, the forecast has two rows. */
-@media (height < 608px) and (width >= 544px) {
+@variant sideways {
   .throne {
     --miniature-size: clamp(2.2rem, 9vh, 2.9rem);
     grid-template-rows: minmax(3.4rem, auto) auto auto;
@@ -195,7 +195,7 @@ button:focus-visible { outline: 2px solid var(--parchment); outline-offset: 3px 
   .seal { width: 1rem; height: 1rem }
 }
 
-@media (height < 608px) and (544px <= width < 1024px) {
+@variant sideways-in-one-column {
   .throne {
     position: sticky;
     inset: var(--gap) auto auto;

@@ -93,7 +93,7 @@ marker { fill: var(--honey) }
 
 /* Below 0.8 of its size, the leads' names grow. Below 0.55, the others are too small to read.
    Neither happens in a large window, and saying so spares most tests from needing Chromium. */
-@media (width < 1280px), (height < 800px) {
+@variant maybe-small-tree {
   @container (width < 8em) or (height < 4.56em) {
     .crowded { display: none }
   }
