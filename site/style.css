@@ -19,22 +19,38 @@
   --radius: 6px;
 }
 
-/* The layout is chosen in pixels, so it's the same at any text size. A rem is the browser's text
-   size, but it grows past 16 pixels only while the window is still --across by --down of them. */
+/* Which length to use:
+
+     px       For what mustn't grow with the text, such as borders and the gaps round the tree.
+     rem      For the words that have to stay in the window, the room round them, and padding anywhere.
+              It's the text size that the player asked for, as far as the window has room for that.
+     --text   For the words of the parchments and the dialogs. Those can scroll, so this is always
+              the size that was asked for.
+     em       For what goes with the words beside it, whichever of those two they follow.
+
+   A rem grows past 16 pixels only while the window is still --across rems wide and --down rems high.
+   So each pair, times 16, is the window that a layout has to outgrow before its words do. */
 :root {
-  --across: 22.5;
-  --down: 46;
+  --across: 22.5; /* 360 pixels, the narrowest phone that's promised to fit. */
+  --down: 46; /* 736 pixels, below which an upright phone is already using its smaller words. */
   --room: max(16px, min(100vw / var(--across), 100svh / var(--down)));
   /* Without the thousandths, Chromium may not notice a change of text size until a reload. */
   font-size: min(1rem, var(--room) + (1rem - 16px) / 1000);
 }
 
+/* With the button beside the faces, and the news beside the year, the stage needs more width and less
+   height. These two, at 608 by 672 pixels, and the 27 below aren't exact limits, but leave a margin. */
 @variant not-narrow { :root { --across: 38; --down: 42 } }
+
+/* 1024 pixels, the least that has the parchments beside the tree. */
 @variant not-one-column { :root { --across: 64 } }
+
+/* 432 pixels. The whole panel has to fit under the masthead, so a phone's words stay as they are. */
 @variant sideways { :root { --down: 27 } }
+
+/* 640 pixels, the narrowest phone on its side that's promised to fit. */
 @variant sideways-in-one-column { :root { --across: 40 } }
 
-/* The parchments and the dialogs can scroll, so they go by --text, which is the size asked for. */
 @property --text { syntax: "<length>"; inherits: true; initial-value: 16px }
 
 body { --text: 1em; background: var(--deep-cloth); font-size: medium }
