@@ -1,17 +1,42 @@
 @import "stet/look";
 @import "./layouts.css";
 
+/* This is --wax. The build works the widgets' colours out from it, so it can't be a variable. */
 @palette { color: #a3222f; gray: warm }
 
+/* The colours that the style sheets share. Those with eight digits are see-through. */
 :root {
   --cloth: #10302b;
   --deep-cloth: #0a211e;
+  --light-cloth: #17413a;
+  --cloth-shade: #10302b8c;
+  --cloth-gloom: #10302bb8;
+  --sheen: #ffffff1f;
+
   --parchment: #f6ecd4;
+  --parchment-stitch: #f6ecd4a6;
+  --parchment-stain: #b98c3a55;
+  --ivory: #fff8e6;
+
   --ink: #33221a;
   --faded-ink: #6f5a48;
+  --ink-shadow: #33221a66;
+  --dark-ink-shadow: #33221a88;
+
   --honey: #ffc53d;
+  --honey-glow: #ffc53d55;
+  --honey-wash: #ffc53d80;
+  --brass: #a8863a;
+
   --wax: #a3222f;
+  --bright-wax: #c7343f;
+  --wax-rim: #d63d48;
+  --wax-rule: #a3222f55;
+  --wax-hairline: #a3222f33;
   --rose: #f39db4;
+}
+
+:root {
   --spring: cubic-bezier(0.3, 1.4, 0.5, 1);
   --font-sans: "Iowan Old Style", "Palatino Linotype", Palatino, "Liberation Serif", serif;
   --font-heading: var(--font-sans);
@@ -63,8 +88,8 @@ dialog {
   --font-size: var(--text);
   --secondary: #e8d8b0;
   --accent: #dfcb9a;
-  --border: #a3222f33;
-  border: 4px double #a8863a;
+  --border: var(--wax-hairline);
+  border: 4px double var(--brass);
   background: var(--parchment);
   color: var(--ink);
   font-size: var(--text);

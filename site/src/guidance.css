@@ -6,7 +6,7 @@ h2 { margin: 0; outline: none; color: var(--wax); font-size: 1.35em; line-height
   padding: 0.3rem;
   border-radius: 4px;
   background: var(--parchment);
-  box-shadow: inset 0 0 1.6rem #b98c3a55, 0 4px 1rem #0008;
+  box-shadow: inset 0 0 1.6rem var(--parchment-stain), 0 4px 1rem #0008;
   color: var(--ink);
   font-size: 0.92rem;
   text-align: center;

@@ -23,7 +23,7 @@ p { margin: 0; color: inherit }
   flex: 0 1 auto;
   min-height: 2.2rem;
   padding: 0.7rem 0 0;
-  border-top: 1px solid #a3222f55;
+  border-top: 1px solid var(--wax-rule);
   overflow-y: auto;
   scrollbar-width: thin;
   list-style: none;

@@ -8,7 +8,7 @@ header {
 h1 { margin: 0; color: var(--honey); font-size: 1.7rem; font-style: italic; white-space: nowrap }
 
 button { display: grid; flex: none; place-items: center; width: auto; color: inherit }
-button:hover:enabled { background: #ffffff1f }
+button:hover:enabled { background: var(--sheen) }
 button:focus-visible { outline: 2px solid var(--parchment); outline-offset: -2px }
 
 nav { --bees-width: 3rem; display: flex; gap: 0.15rem; overflow-x: auto; scrollbar-width: thin }
@@ -19,8 +19,8 @@ nav button {
   line-height: 1.2;
 }
 nav button[aria-pressed="true"] {
-  background: #17413a;
-  box-shadow: inset 0 0 0 1px #a8863a;
+  background: var(--light-cloth);
+  box-shadow: inset 0 0 0 1px var(--brass);
   color: var(--honey);
 }
 

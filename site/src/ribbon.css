@@ -15,7 +15,7 @@
   bottom: -0.4rem;
   width: calc(var(--tail) + 0.6rem);
   height: var(--band);
-  background: linear-gradient(to right, #2f7565, #17413a 65%);
+  background: linear-gradient(to right, #2f7565, var(--light-cloth) 65%);
   clip-path: polygon(0 0, 100% 0, 100% 100%, 0 100%, 38% 50%);
   pointer-events: none;
 }
@@ -38,7 +38,7 @@
   height: var(--band);
   overflow: hidden;
   background: linear-gradient(#4fa08c, #35806e 55%, #2a6a5b);
-  box-shadow: 0 2px 5px #33221a66;
+  box-shadow: 0 2px 5px var(--ink-shadow);
 }
 .band > div { position: absolute; inset-block: 0; min-width: 3px }
 
@@ -49,7 +49,7 @@
   background: linear-gradient(to right, #ffffff1c 1px, transparent 1px calc(100% - 1px), #00000026 0)
     0 / calc(100% / var(--years));
 }
-.band::after { inset: 0.2rem 0; border-block: 1px dashed #f6ecd4a6 }
+.band::after { inset: 0.2rem 0; border-block: 1px dashed var(--parchment-stitch) }
 
 .gold { background: linear-gradient(#ffe699, var(--honey) 45%, #e89c0c) }
 .dark { background: repeating-linear-gradient(-45deg, #17121a 0 4px, #2a222e 4px 6px) }
@@ -65,7 +65,7 @@
   border: 2px solid var(--wax);
   border-radius: 4px;
   background: #ffffff26;
-  box-shadow: inset 0 0 0 1px #fff8e6, 0 0 0 1px #fff8e6;
+  box-shadow: inset 0 0 0 1px var(--ivory), 0 0 0 1px var(--ivory);
   transition: left 0.08s;
 }
 .clasp b {
@@ -76,7 +76,7 @@
   padding: 0.15rem 0.4rem;
   border-radius: 4px;
   background: var(--wax);
-  color: #fff8e6;
+  color: var(--ivory);
   font-size: var(--text);
   line-height: 1;
 }
@@ -107,12 +107,12 @@ path { fill: none; stroke: #b3202e; stroke-width: 2; vector-effect: non-scaling-
 
 .wax {
   border-radius: 48% 54% 45% 55%;
-  background: radial-gradient(#c7343f 48%, #7c1521 54% 58%, #d63d48 64%);
+  background: radial-gradient(var(--bright-wax) 48%, #7c1521 54% 58%, var(--wax-rim) 64%);
 }
 .pendants .wax {
   width: 1.25rem;
   height: 1.25rem;
-  box-shadow: 0 1px 2px #33221a88;
+  box-shadow: 0 1px 2px var(--dark-ink-shadow);
   color: #ffe9dc;
   font: 700 calc(0.7 * var(--text)) / 1.25rem var(--font-sans);
   text-align: center;

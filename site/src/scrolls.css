@@ -5,7 +5,7 @@ section {
   padding: 0.55rem 0.85rem 0.6rem;
   border-radius: 4px;
   background: var(--parchment);
-  box-shadow: inset 0 0 1.6rem #b98c3a55;
+  box-shadow: inset 0 0 1.6rem var(--parchment-stain);
   color: var(--ink);
   font-size: calc(0.95 * var(--text));
   line-height: 1.2;
@@ -15,7 +15,7 @@ section {
 h2 {
   margin: 0 0 0.35rem;
   padding-bottom: 0.25rem;
-  border-bottom: 1px solid #a3222f55;
+  border-bottom: 1px solid var(--wax-rule);
   color: var(--wax);
   font-size: calc(1.1 * var(--text));
   font-variant: small-caps;
@@ -40,7 +40,7 @@ small { font-size: 0.88em; white-space: nowrap }
   animation: fresh-ink 1.2s;
 }
 .succession li div { flex: 1; line-height: 1; overflow-wrap: anywhere }
-.succession .beekeeper { border-radius: 4px; background: #ffc53d80 }
+.succession .beekeeper { border-radius: 4px; background: var(--honey-wash) }
 .place { min-width: var(--text); color: var(--wax); font-weight: 700; text-align: right }
 .tangled { color: #a32a63 }
 

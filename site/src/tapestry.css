@@ -1,4 +1,5 @@
 .tapestry {
+  --weave: #ffffff06;
   position: relative;
   display: grid;
   flex: auto;
@@ -7,12 +8,12 @@
     "picture picture" minmax(0, 1fr)
     "goal goal" auto / auto minmax(0, 1fr);
   min-height: 0;
-  border: 3px double #a8863a;
+  border: 3px double var(--brass);
   border-radius: 10px;
   background:
     radial-gradient(transparent 55%, #0005),
-    repeating-linear-gradient(45deg, #ffffff06 0 1px, transparent 1px 22px),
-    repeating-linear-gradient(-45deg, #ffffff06 0 1px, transparent 1px 22px),
+    repeating-linear-gradient(45deg, var(--weave) 0 1px, transparent 1px 22px),
+    repeating-linear-gradient(-45deg, var(--weave) 0 1px, transparent 1px 22px),
     var(--cloth);
 }
 
@@ -21,7 +22,7 @@
 
 /* The zoom buttons go at the top, where the tree is narrow and they cover nobody. */
 .picture :global(div:has(> button)) { inset: 0 auto auto 0.4rem }
-.picture :global(button) { border: none; background: #17413a; color: var(--parchment) }
+.picture :global(button) { border: none; background: var(--light-cloth); color: var(--parchment) }
 
 /* A tooltip may lie over the big button, and mustn't take a press. */
 .tapestry :global(#introduction) { pointer-events: none }
@@ -38,7 +39,7 @@ p, ul, li { margin: 0 }
   align-items: end;
 }
 .year { grid-row: span 2; font-size: 2.3rem; font-variant-numeric: tabular-nums; line-height: 1 }
-.candle { margin: 0.2rem 0; border-radius: 3px; background: #ffffff1f }
+.candle { margin: 0.2rem 0; border-radius: 3px; background: var(--sheen) }
 .candle div {
   height: 5px;
   border-radius: inherit;

@@ -1,4 +1,7 @@
 .throne {
+  --gilt: #e2b24a;
+  --dark-wax: #8e1a27;
+  --wax-shadow: #540d16;
   --miniature-size: 2.9rem;
   display: grid;
   grid-template: "advice power" auto "forecast power" auto / minmax(0, 1fr) clamp(240px, 20vw, 15rem);
@@ -7,11 +10,11 @@
   padding: 9.6px 17.6px;
   border: 2px solid #ffffff14;
   border-radius: 10px;
-  background: #17413a;
+  background: var(--light-cloth);
   transition: background 0.2s, border-color 0.2s, box-shadow 0.2s;
 }
 
-.opening { border-color: var(--honey); background: #4d4314; box-shadow: 0 0 2rem #ffc53d55 }
+.opening { border-color: var(--honey); background: #4d4314; box-shadow: 0 0 2rem var(--honey-glow) }
 .peril { border-color: #e0606a; background: #45191f }
 
 .advice { grid-area: advice; margin: 0; font-size: 1.1rem; font-style: italic; line-height: 1.25 }
@@ -92,23 +95,23 @@ li:has([aria-pressed="true"]) + li::before { visibility: hidden }
   place-self: center end;
   width: auto;
   padding: 0.55rem 1rem;
-  border: 1px solid #e2b24a;
+  border: 1px solid var(--gilt);
   border-radius: 2rem;
   background: var(--parchment);
   color: var(--ink);
   font-weight: 700;
 }
-.review:hover { background: #fff8e6 }
+.review:hover { background: var(--ivory) }
 
 .power { grid-area: power; display: grid; gap: 0.9rem; align-content: center }
 .power button {
   height: 4.4rem;
   justify-content: center;
-  border: 2px solid #e2b24a;
+  border: 2px solid var(--gilt);
   border-radius: 2.2rem;
-  background: linear-gradient(#c7343f, #8e1a27);
-  box-shadow: 0 5px 0 #540d16, inset 0 2px 0 #ffffff40;
-  color: #fff8e6;
+  background: linear-gradient(var(--bright-wax), var(--dark-wax));
+  box-shadow: 0 5px 0 var(--wax-shadow), inset 0 2px 0 #ffffff40;
+  color: var(--ivory);
   font-size: 1.75rem;
   font-weight: 700;
   letter-spacing: 0.03em;
@@ -117,7 +120,7 @@ li:has([aria-pressed="true"]) + li::before { visibility: hidden }
   user-select: none;
 }
 .power button:hover:enabled { filter: brightness(1.1) }
-.power button:active:enabled { translate: 0 4px; box-shadow: 0 1px 0 #540d16 }
+.power button:active:enabled { translate: 0 4px; box-shadow: 0 1px 0 var(--wax-shadow) }
 .power button:disabled { filter: grayscale(0.8) }
 button:focus-visible { outline: 2px solid var(--parchment); outline-offset: 3px }
 .opening .power button { background: linear-gradient(#ffdc73, #f2a812); color: var(--ink) }
@@ -135,7 +138,7 @@ button:focus-visible { outline: 2px solid var(--parchment); outline-offset: 3px 
   width: 1.15rem;
   height: 1.15rem;
   border-radius: 48% 54% 45% 55%;
-  background: radial-gradient(#e4535c 30%, #8e1a27 40% 46%, #d63d48 54%);
+  background: radial-gradient(#e4535c 30%, var(--dark-wax) 40% 46%, var(--wax-rim) 54%);
   transition: scale 0.3s, filter 0.3s;
 }
 .seal.spent { scale: 0.45; filter: grayscale(1) }

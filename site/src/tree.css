@@ -3,6 +3,7 @@
 /* The canvas's em is drawn 100 pixels long at any zoom, so a query in ems asks how large it looks. */
 .canvas { container-type: size; width: 100cqw; height: 100cqh; font-size: calc(100px / var(--zoom)) }
 .tree {
+  --thread: #6f9a8a;
   --unit: calc(min(100cqw / 1000, 100cqh / 570) * var(--zoom)); /* How long the drawing's unit looks. */
   display: block;
   width: 100%;
@@ -15,7 +16,7 @@ text { text-anchor: middle }
 
 .descent {
   fill: none;
-  stroke: #6f9a8a;
+  stroke: var(--thread);
   stroke-width: 1.5;
   stroke-dasharray: 1;
   animation: draw 0.7s;
@@ -23,7 +24,7 @@ text { text-anchor: middle }
 .descent.tangled { stroke: #b9788a }
 .descent.traced { stroke: #fff; stroke-width: 4 }
 .tree:has(.traced) :is(.descent:not(.traced), .expected, .marriage) { opacity: 0.35 }
-.expected { fill: none; stroke: #6f9a8a; stroke-dasharray: 2 4 }
+.expected { fill: none; stroke: var(--thread); stroke-dasharray: 2 4 }
 .marriage {
   fill: none;
   stroke: var(--rose);
@@ -57,7 +58,7 @@ marker { fill: var(--honey) }
 }
 
 /* The frame's fill is a shade, which lifts from those who matter today. */
-.frame { fill: #10302b8c; stroke: #4b7468; stroke-width: 2; transition: fill 0.4s, stroke 0.4s }
+.frame { fill: var(--cloth-shade); stroke: #4b7468; stroke-width: 2; transition: fill 0.4s, stroke 0.4s }
 :is(.in-line, .on-path) .frame { fill: transparent; stroke: var(--parchment) }
 :is(.in-line, .on-path) .name { fill: var(--parchment) }
 .lead .medallion { scale: 1.12 }
@@ -73,7 +74,7 @@ marker { fill: var(--honey) }
     min(0.7 * (1em - 13.5px), 533px - var(--y) - 0.3em);
 }
 .dead .medallion { scale: 0.8; filter: saturate(0.45) }
-.dead .frame { fill: #10302bb8; stroke: #3a5a51 }
+.dead .frame { fill: var(--cloth-gloom); stroke: #3a5a51 }
 .dead .name { fill: #7c998f; font-style: italic }
 
 .position circle { fill: var(--parchment); stroke: var(--cloth); stroke-width: 1.5 }
