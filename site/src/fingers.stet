@@ -3,9 +3,7 @@
 import browser
 import page { Rect }
 import ./game
-
-// A finger that goes further than this, in the screen's pixels, isn't tapping.
-pub const wobble = 15.0
+import ./tap { is_only_a_wobble }
 
 // How things stood when it landed. `button` is none if it landed just outside, and the browser gave
 // it to the button anyway.
@@ -87,7 +85,7 @@ pub fn note_lift(handle: EventHandle) -> Int {
 // Whether it's scrolling or pinching, which the others on the button are then part of. One end of a
 // pinch may stay still.
 fn Finger.is_gesturing(self, touch: Touch) -> Bool {
-  (touch.screen_x - @x).hypot(touch.screen_y - @y) > wobble
+  not is_only_a_wobble(touch.screen_x - @x, touch.screen_y - @y)
     or window.visual_viewport?.scale != @zoom
 }
 

@@ -36,6 +36,10 @@ var choice: Choice? = none
 
 pub live kingdom = @current.kingdom
 pub live beekeeper = @kingdom.family.people[@kingdom.beekeeper]
+
+// People are numbered in order of birth, so those on the tree are the first so many.
+pub live born = @kingdom.family.people.count(person => person.born <= @current.day)
+
 pub live line: List<Id> = @current.court()?.line() else []
 pub live forecast = @current.forecast()
 pub live parchment = herald.parchment(@current, @choice)

@@ -25,7 +25,7 @@
 .picture :global(button) { border: none; background: var(--light-cloth); color: var(--parchment) }
 
 /* A tooltip may lie over the big button, and mustn't take a press. */
-.tapestry :global(#introduction) { pointer-events: none }
+.tapestry :global(#tree-tooltip) { pointer-events: none }
 
 p, ul, li { margin: 0 }
 

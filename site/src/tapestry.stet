@@ -4,7 +4,8 @@ import ./emblem { InlineEmblem }
 import ./game
 import ./guidance { Prologue }
 import ./news
-import ./tree { Introduction, ZoomableTree }
+import ./tooltip { Tooltip }
+import ./tree { ZoomableTree }
 
 const notices_shown = 4
 
@@ -15,7 +16,7 @@ pub view Tapestry() {
     <Almanac/>
     <Gazette/>
     <div class="picture"><ZoomableTree/></div>
-    <Introduction/>
+    <Tooltip/>
     if game.phase == :waiting { <Prologue/> }
   </div>
 }

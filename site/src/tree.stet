@@ -1,40 +1,25 @@
 // The family tree, as it stands today.
 import page
 import extra/zoomable { Zoom, Zoomable }
-import widgets/floating
 import widgets/list_keys
 import ./emblem { Emblem }
 import ./family { Id }
-import ./fingers
 import ./game
 import ./herald { introduce }
 import ./layout { Point, arch_path, arrow_path, descent_path }
 import ./lettering { Berth, Label }
 import ./news
 import ./portrait { Bee, Crown, Likeness, Portrait }
+import ./tooltip
 
 live places = layout.arrange(game.kingdom.family)
-live born = game.kingdom.family.people.count(person => person.born <= game.current.day)
 
 live leads = [game.current.monarch else game.kingdom.beekeeper, game.kingdom.beekeeper].map(
   id => Label(game.kingdom.family.people[id].name, @places[id])
 )
 
-// The relative whose tooltip is showing.
-var inspected: Id? = none
-
 var zoom = Zoom.new()
 pub live is_zoomed = @zoom.scale > 1.0
-
-// When the keyboard moves the tree, faces pass under the pointer, and nobody is pointing at those.
-var is_pointer_idle = false
-
-// Starting over takes children off the tree, and the pointer is then never heard to leave them.
-task forget_the_unborn {
-  run while @inspected is some(id) and id >= @born
-
-  @inspected = none
-}
 
 pub view ZoomableTree() {
   <Zoomable id="tree-frame" label="Family tree" fills={true} most={4.0} zoom={edit @zoom}>
@@ -49,44 +34,15 @@ view Tree() {
     role="group"
     aria-label="The royal family"
   >
-    for id in 0..@born { <Ties id={id}/> }
+    for id in 0..game.born { <Ties id={id}/> }
     <g><CrownPath/></g>
-    for id in 0..@born { <Relative id={id} place={@places[id]}/> }
+    for id in 0..game.born { <Relative id={id} place={@places[id]}/> }
     for id, place in @places key id { <Omens id={id} place={place}/> }
     <Swarm place={@places[game.kingdom.beekeeper]}/>
     if game.current.monarch is some(id) {
       <g class="crown" style.translate="{@places[id].x}px {@places[id].y}px"><Crown/></g>
     }
   </svg>
-}
-
-// A `data-tip` would keep the words that it opened with, which are out of date within a second.
-pub view Introduction() {
-  task dismiss {
-    run while @inspected is not none
-
-    await Window.wait_for_key("Escape")
-    @inspected = none
-  }
-
-  // A tap doesn't always move the focus, so this can't wait for a blur.
-  task dismiss_by_pointer {
-    run while @inspected is not none
-
-    await Window.wait_for_press_outside(".relative")
-    @inspected = none
-  }
-
-  if @inspected is some(id) and id < @born {
-    <floating.Panel
-      key={id}
-      id="introduction"
-      anchor={:element("#relative-{id}")}
-      placement={floating.Placement { align: :center, gap: 2, window_padding: 2 }}
-    >
-      <div role="tooltip">{introduce(game.current, id)}</div>
-    </floating.Panel>
-  }
 }
 
 // The lines from someone to their parents, and to an elder cousin whom they've married.
@@ -97,7 +53,7 @@ view Ties(id: Id) {
     <path
       class="descent"
       class.tangled={@person.parents is :two(_, _)}
-      class.traced={@inspected == id}
+      class.traced={tooltip.subject == id}
       pathLength="1"
       d={descent_path(@places[parent], @places[id])}
     />
@@ -135,13 +91,6 @@ view Relative(id: Id, place: Point) {
   live is_monarch = game.current.monarch == id
   live introduction = introduce(game.current, id)
   live position = game.line.find(id)
-  var pressed_at = (0.0, 0.0)
-
-  // A finger leaves when it lifts, and after a tap, the player is still looking.
-  fn ends_a_tap(event: PointerEvent) -> Bool {
-    (x, y) = @pressed_at
-    (event.touch or event.pen) and (event.client_x - x).hypot(event.client_y - y) <= fingers.wobble
-  }
 
   <g
     id="relative-{id}"
@@ -151,21 +100,18 @@ view Relative(id: Id, place: Point) {
     class.on-path={game.is_opening and game.forecast.has(id)}
     class.lead={@is_monarch or id == game.kingdom.beekeeper}
     role="img"
-    tabindex={if id == (@inspected else game.kingdom.beekeeper) { 0 } else { -1 }}
+    tabindex={if id == (tooltip.subject else game.kingdom.beekeeper) { 0 } else { -1 }}
     aria-label={@introduction}
     transform="translate({place.x} {place.y})"
-    on.pointerenter={if not @is_pointer_idle { inspect(id) }}
-    on.pointermove={if @is_pointer_idle { inspect(id) }}
-    on.pointerdown={
-      inspect(id)
-      @pressed_at = (event.client_x, event.client_y)
-    }
-    on.pointerleave={if not @is_pointer_idle and not ends_a_tap(event) { look_away_from(id) }}
+    on.pointerenter={tooltip.hear(:pointer_enters(id))}
+    on.pointermove={tooltip.hear(:pointer_moves(id))}
+    on.pointerdown={tooltip.hear(:pointer_presses(id, event))}
+    on.pointerleave={tooltip.hear(:pointer_leaves(id, event))}
     on.focus={
-      inspect(id)
+      tooltip.hear(:focus_arrives(id))
       follow_keyboard_to(id)
     }
-    on.blur={look_away_from(id)}
+    on.blur={tooltip.hear(:focus_leaves(id))}
     on.keydown={move_focus(id, event)}
   >
     <g class="medallion">
@@ -208,18 +154,13 @@ view Name(text: Str, place: Point) {
   }
 }
 
-fn inspect(id: Id) {
-  @inspected = id
-  @is_pointer_idle = false
-}
-
 // A click or a tap gives the focus too, but without its ring.
 fn follow_keyboard_to(id: Id) {
   if not @is_zoomed or not page.exists("#relative-{id}:focus-visible") { return }
   frame = page.rect(".tree") else return
   (x, y) = layout.share_of_frame(@places[id], frame.width, frame.height)
   @zoom = Zoom.new(scale: @zoom.scale, x: x, y: y)
-  @is_pointer_idle = true
+  tooltip.hear(:keyboard_moves_tree)
   undo_scroll()
 }
 
@@ -232,17 +173,13 @@ action undo_scroll() {
   Window.scroll_into_view("tree-frame")
 }
 
-fn look_away_from(id: Id) {
-  if @inspected == id { @inspected = none }
-}
-
 // The tree is one stop for Tab. Left and Right go along each generation, and on to the next.
 fn move_focus(from: Id, event: KeyEvent) {
   if event.alt or event.ctrl or event.meta { return }
   move = list_keys.move_for(event.key, :row) else return
   event.prevent_default()
   event.stop_propagation()
-  order = List.filled_by(@born, id => id).sorted_by(id => (@places[id].y, @places[id].x))
+  order = List.filled_by(game.born, id => id).sorted_by(id => (@places[id].y, @places[id].x))
   if list_keys.item_after(move, order.find(from), order.size, :wrap, _ => true) is some(next) {
     Window.focus("relative-{order[next]}")
   }
