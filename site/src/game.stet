@@ -195,4 +195,4 @@ fn set_up(take kingdom: Kingdom) {
 }
 
 // The year, the tree and the button are all in view at the top of the page.
-fn show_stage() { Window.scroll("html", 0, 0) }
+pub fn show_stage() { Window.scroll("html", 0, 0) }

@@ -6,13 +6,14 @@ import ./guidance { Prologue }
 import ./news
 import ./tooltip { Tooltip }
 import ./tree { ZoomableTree }
+import ./viewpoint
 
 const notices_shown = 4
 
 live history = news.notices(game.kingdom.family)
 
 pub view Tapestry() {
-  <div class="tapestry" class.zoomed={tree.is_zoomed}>
+  <div class="tapestry" class.zoomed={viewpoint.is_zoomed}>
     <Almanac/>
     <Gazette/>
     <div class="picture"><ZoomableTree/></div>

@@ -1,7 +1,5 @@
-// The family tree, as it stands today.
-import page
-import extra/zoomable { Zoom, Zoomable }
-import widgets/list_keys
+// Draws the family tree as it stands today. tooltip.stet and viewpoint.stet answer what the player
+// does to it.
 import ./emblem { Emblem }
 import ./family { Id }
 import ./game
@@ -11,6 +9,7 @@ import ./lettering { Berth, Label }
 import ./news
 import ./portrait { Bee, Crown, Likeness, Portrait }
 import ./tooltip
+import ./viewpoint { ZoomFrame }
 
 live places = layout.arrange(game.kingdom.family)
 
@@ -18,13 +17,8 @@ live leads = [game.current.monarch else game.kingdom.beekeeper, game.kingdom.bee
   id => Label(game.kingdom.family.people[id].name, @places[id])
 )
 
-var zoom = Zoom.new()
-pub live is_zoomed = @zoom.scale > 1.0
-
 pub view ZoomableTree() {
-  <Zoomable id="tree-frame" label="Family tree" fills={true} most={4.0} zoom={edit @zoom}>
-    <div class="canvas" style.--zoom="{@zoom.scale}"><Tree/></div>
-  </Zoomable>
+  <ZoomFrame><div class="canvas" style.--zoom="{viewpoint.zoom.scale}"><Tree/></div></ZoomFrame>
 }
 
 view Tree() {
@@ -109,10 +103,10 @@ view Relative(id: Id, place: Point) {
     on.pointerleave={tooltip.hear(:pointer_leaves(id, event))}
     on.focus={
       tooltip.hear(:focus_arrives(id))
-      follow_keyboard_to(id)
+      viewpoint.follow_keyboard_to(id, place)
     }
     on.blur={tooltip.hear(:focus_leaves(id))}
-    on.keydown={move_focus(id, event)}
+    on.keydown={viewpoint.move_focus(id, event, @places)}
   >
     <g class="medallion">
       <Portrait of={Likeness(game.current, id)}/>
@@ -151,37 +145,6 @@ view Name(text: Str, place: Point) {
     </text>
   } else {
     <text class="name" class.crowded={@label.is_crowded(@leads)} y="37">{text}</text>
-  }
-}
-
-// A click or a tap gives the focus too, but without its ring.
-fn follow_keyboard_to(id: Id) {
-  if not @is_zoomed or not page.exists("#relative-{id}:focus-visible") { return }
-  frame = page.rect(".tree") else return
-  (x, y) = layout.share_of_frame(@places[id], frame.width, frame.height)
-  @zoom = Zoom.new(scale: @zoom.scale, x: x, y: y)
-  tooltip.hear(:keyboard_moves_tree)
-  undo_scroll()
-}
-
-// The browser scrolls the page toward where the face was, before the tree has moved.
-action undo_scroll() {
-  restart if running
-
-  _ = await Window.next_frame()
-  Window.scroll("html", 0, 0)
-  Window.scroll_into_view("tree-frame")
-}
-
-// The tree is one stop for Tab. Left and Right go along each generation, and on to the next.
-fn move_focus(from: Id, event: KeyEvent) {
-  if event.alt or event.ctrl or event.meta { return }
-  move = list_keys.move_for(event.key, :row) else return
-  event.prevent_default()
-  event.stop_propagation()
-  order = List.filled_by(game.born, id => id).sorted_by(id => (@places[id].y, @places[id].x))
-  if list_keys.item_after(move, order.find(from), order.size, :wrap, _ => true) is some(next) {
-    Window.focus("relative-{order[next]}")
   }
 }
 
