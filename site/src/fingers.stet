@@ -15,6 +15,12 @@ var tapping = Map<Int, Finger>()
 // The most that have been anywhere on the screen at once, since it was last untouched.
 var crowd = 0
 
+// Only a finger that has had the screen to itself gets a click from the browser.
+live is_lone_finger = @crowd == 1
+
+// With three fingers down, the browser takes them over at the least wobble, though they're tapping.
+live is_browser_jumpy = @crowd >= 3
+
 task count_the_crowd {
   document.on_touchstart(event => {
     count = event.touches.size
@@ -33,9 +39,9 @@ task forget_early_fingers {
 
 pub fn forget() { @tapping.clear() }
 
-// The browser has taken the fingers to scroll or pinch. With three, it does so at the least wobble.
+// The browser has taken the fingers to scroll or pinch.
 pub fn note_takeover() {
-  if @crowd < 3 { forget() }
+  if not @is_browser_jumpy { forget() }
 }
 
 pub fn note_landing(handle: EventHandle) {
@@ -61,25 +67,41 @@ pub fn note_move(handle: EventHandle) {
   }
 }
 
-// Returns how many presses to make. Unless it leaves the press to a click, no click follows.
-pub fn note_lift(handle: EventHandle) -> Int {
+// What it means that some fingers have lifted.
+pub type Lift = no_press | left_to_the_click | presses(count: Int)
+
+// Stops following the fingers that have lifted, and says what they meant.
+pub fn release(handle: EventHandle) -> Lift {
   note_move(handle)
-  event = touch_event(handle)
   var taps = 0
-  for touch in event.changed_touches {
+  for touch in touch_event(handle).changed_touches {
     if @tapping.swap_remove(touch.identifier) is not none { taps += 1 }
   }
 
-  // This may be the rest of a double tap on a dialog's button, whose click the page would drop.
-  if taps > 0 and @crowd == 1 and not game.is_running { return 0 }
+  // While the clock is stopped, a lone tap may be the rest of a double tap on a dialog's button.
+  // The page knows to drop the click that follows one of those.
+  may_end_a_double_tap = @is_lone_finger and not game.is_running
+  meaning(taps, may_end_a_double_tap, page.exists("dialog"))
+}
 
+table meaning(taps: Int, may_end_a_double_tap: Bool, is_behind_dialog: Bool) -> Lift {
+  0 | _     | _     => :no_press
+  _ | true  | _     => :left_to_the_click
+  _ | false | true  => :no_press
+  _ | false | false => :presses(taps)
+}
+
+// Without this, the browser may follow a lift with a click, which would be one more press.
+pub fn cancel_click(handle: EventHandle) {
+  event = touch_event(handle)
   if event.cancelable { event.prevent_default() }
-  if taps == 0 or page.exists("dialog") { return 0 }
-  if event.target?.as<HTMLElement>() is some(button) {
+}
+
+// A click would have done this, and it lets Enter press next.
+pub fn focus_button(handle: EventHandle) {
+  if touch_event(handle).target?.as<HTMLElement>() is some(button) {
     button.focus(focus_visible: false, prevent_scroll: true)
   }
-
-  taps
 }
 
 // Whether it's scrolling or pinching, which the others on the button are then part of. One end of a

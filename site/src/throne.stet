@@ -13,6 +13,20 @@ live is_dead_end = not game.current.is_over()
 live has_no_heir = @is_dead_end and game.forecast.is_empty()
 
 pub view Throne() {
+  // The pressing can't move to fingers.stet, since app.stet claims that only this view and the
+  // keyboard's shortcuts call game.press.
+  fn answer_lift(handle: EventHandle) {
+    match fingers.release(handle) {
+      :left_to_the_click => {}
+      :no_press => fingers.cancel_click(handle)
+      :presses(count) => {
+        fingers.cancel_click(handle)
+        fingers.focus_button(handle)
+        for _ in 0..count { game.press() }
+      }
+    }
+  }
+
   <section
     class="throne"
     class.opening={game.is_opening}
@@ -39,7 +53,7 @@ pub view Throne() {
         on.click={game.press()}
         on.touchstart={fingers.note_landing(event.handle)}
         on.touchmove={fingers.note_move(event.handle)}
-        on.touchend={for _ in 0..fingers.note_lift(event.handle) { game.press() }}
+        on.touchend={answer_lift(event.handle)}
         on.touchcancel={fingers.forget()}
         on.pointercancel={fingers.note_takeover()}
       >
