@@ -32,11 +32,11 @@ function collisions() {
     .filter((part) => element.contains(part.element))
     .filter(({ box }) => box.left < frame.left || box.right > frame.right || box.top < frame.top || box.bottom > frame.bottom)
     .map((part) => `${name(part)} is outside ${outer}`));
-  const words = "h1, nav, .controls, .year, .prologue, .prophecy, .advice, .forecast :is(b, small), .power > *";
+  const words = "h1, nav, .controls, .year, .prologue, .plan, .advice, .forecast :is(b, small), .power > *";
   return [
     ...crossings(words, words),
-    ...crossings(".tapestry, .prophecy", ".throne"),
-    ...crossings(".relative .frame", ".almanac, .gazette li, .picture button, .prophecy"),
+    ...crossings(".tapestry, .plan", ".throne"),
+    ...crossings(".relative .frame", ".almanac, .gazette li, .picture button, .plan"),
     ...spills(".advice, li, b, small, button, .seals span", ".throne"),
     ...spills(".relative .frame", ".picture"),
     ...spills("aside ol", "section"),
@@ -76,7 +76,7 @@ async function expectFit(tab, windows, scene) {
     for (const size of [17, 20, 24]) {
       await tab.setTextSize(size);
       const found = [
-        ...(await tab.run(outOfView, `${stage}, .page > header, .prologue, .prophecy`)).map((part) => `${part} is out of view`),
+        ...(await tab.run(outOfView, `${stage}, .page > header, .prologue, .plan`)).map((part) => `${part} is out of view`),
         ...await tab.run(collisions),
       ];
       const sizes = await tab.run(textSizes);
@@ -120,7 +120,7 @@ await withChromium(async (open) => {
   await tab.click("Begin");
   await tab.wait(42000);
   await tab.click("Ask the astrologer");
-  await expectFit(tab, layouts, "With the goal and the astrologer's years");
+  await expectFit(tab, layouts, "With the goal and the astrologer's plan");
 
   await tab.click("Mellifera");
   await tab.click("Begin");

@@ -2,7 +2,7 @@ import widgets/tooltips
 import ./astrologer
 import ./epilogue { Epilogue }
 import ./game
-import ./guidance { Prophecy }
+import ./guidance { Plan }
 import ./herald
 import ./keys
 import ./lookback { LookBack }
@@ -29,7 +29,7 @@ view Page() {
     <main>
       <div class="stage">
         <Tapestry/>
-        if game.is_advised { <Prophecy/> }
+        if game.shows_plan { <Plan/> }
       </div>
       <Throne/>
     </main>

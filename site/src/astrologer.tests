@@ -19,7 +19,7 @@ test "any plan wins with each press early, late or in the middle of its year" (s
   expect always_wins(Realm(kingdom), plan, [0, 180, 364])
 }
 
-test "a year isn't advised if the heir changes on its very last day" {
+test "a year isn't in the plan if the heir changes on its very last day" {
   var family = small_family()
   family.set_death(felix, years(101))
   expect find_plan(Kingdom { ..small_kingdom(3), family, seals: 1 }) == some([100])

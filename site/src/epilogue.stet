@@ -41,7 +41,7 @@ pub view Epilogue(outcome: Outcome) {
         <button on.click={game.look_back()}>"Look back"</button>
         <Onward/>
       } else {
-        <button on.click={game.restart_with_advice()}>"Ask the astrologer"</button>
+        <button on.click={game.restart_with_plan()}>"Ask the astrologer"</button>
         <button class="primary" on.click={game.look_back()}>"Look back"</button>
       }
     </footer>

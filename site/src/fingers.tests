@@ -235,5 +235,5 @@ test "a double tap on a dialog's button doesn't press the big button under it" {
   wait(100ms)
   tab.finger_down(big_button(), over.x + 20.0 - under.x, 4.0)
   tab.finger_up()
-  expect tab.is_visible(css(".prophecy")) and tab.texts(big_button()) == ["Begin"]
+  expect tab.is_visible(css(".plan")) and tab.texts(big_button()) == ["Begin"]
 }

@@ -26,7 +26,9 @@ const longest_frame_ms = 250.0
 pub var land: Land? = :mellifera
 pub var current = Realm(Land.mellifera.kingdom())
 pub var phase = Phase.waiting
-pub var is_advised = false
+
+// The player has asked the astrologer, whose plan is the years in which to abdicate.
+pub var shows_plan = false
 
 // The look back lies over the epilogue or the aftermath, and closing it leaves that as it was.
 pub var is_looking_back = false
@@ -169,20 +171,20 @@ pub fn toggle_pause() {
 
 pub fn restart() { set_up(@kingdom.value) }
 
-pub fn restart_with_advice() {
-  @is_advised = true
+pub fn restart_with_plan() {
+  @shows_plan = true
   restart()
 }
 
 pub fn visit(land: Land) {
   @land = land
-  @is_advised = false
+  @shows_plan = false
   set_up(land.kingdom())
 }
 
 pub fn invent() {
   @land = none
-  @is_advised = false
+  @shows_plan = false
   set_up(invent_kingdom(Random.below(1 << 30)))
 }
 

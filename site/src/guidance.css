@@ -14,14 +14,14 @@ h2 { margin: 0; outline: none; color: var(--wax); font-size: 1.35em; line-height
 .prologue h2 { font-size: 1.1rem }
 .prologue p { margin: 0.2rem 0 0; line-height: 1.25; text-wrap: balance }
 
-.prophecy {
+.plan {
   margin: 0;
   padding: 0.25rem 1rem;
   border-radius: 10px;
   background: #2b2757;
   text-align: center;
 }
-.prophecy b { color: var(--honey); white-space: nowrap }
+.plan b { color: var(--honey); white-space: nowrap }
 
 .help { width: min(40em, 100vw - 1rem); max-width: none; line-height: 1.35 }
 .help span { display: inline-flex; align-items: center; gap: 0.2em; vertical-align: bottom }
@@ -38,9 +38,9 @@ h2 { margin: 0; outline: none; color: var(--wax); font-size: 1.35em; line-height
 }
 
 @variant small-guidance {
-  .prologue, .prophecy { font-size: 0.78rem }
+  .prologue, .plan { font-size: 0.78rem }
   .prologue { position: relative; margin-top: -1.3rem } /* Over the sixth generation's row. */
   .prologue h2 { font-size: 0.92rem }
   .prologue p { margin-top: 0.1rem; line-height: 1.15 }
-  .prophecy { padding: 0.15rem 0.4rem; line-height: 1.15 }
+  .plan { padding: 0.15rem 0.4rem; line-height: 1.15 }
 }

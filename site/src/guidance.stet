@@ -25,8 +25,8 @@ pub view Prologue() {
   </div>
 }
 
-pub view Prophecy() {
-  <p class="prophecy">
+pub view Plan() {
+  <p class="plan">
     "The astrologer says to abdicate in each of these years, and no other: "
     <b>{game.plan.map(year => "{year}").join(", ")}</b>
   </p>

@@ -53,7 +53,7 @@ test "after a loss, doing as the astrologer says wins" {
   set_time_limit(120s)
   tab = play("Mellifera", 42s)
   tab.click("Ask the astrologer")
-  expect tab.texts(css(".prophecy b")) == ["1276, 1277, 1278"]
+  expect tab.texts(css(".plan b")) == ["1276, 1277, 1278"]
   tab.click("Begin")
   for foretold in ["1276", "1277", "1278"] {
     expect becomes_true(10s, () => year(tab) == foretold)
@@ -62,11 +62,11 @@ test "after a loss, doing as the astrologer says wins" {
 
   wait(2s)
   tab.click("On to Proboscia")
-  expect tab.count(css(".prophecy")) == 0
+  expect tab.count(css(".plan")) == 0
 }
 
-// The astrologer's years are 1276, 1277 and 1278.
-test "the advice wins with a press at the end of one year and another at the start of the next" {
+// The astrologer's plan is 1276, 1277 and 1278.
+test "the plan wins with a press at the end of one year and another at the start of the next" {
   tab = play("Mellifera", 6.9s)
   for (foretold, pause) in [("1276", 100ms), ("1277", 1.9s), ("1278", 0s)] {
     expect year(tab) == foretold
@@ -87,11 +87,11 @@ test "the astrologer's plan outlasts going back and starting over, but not choos
   wait_for_epilogue(tab)
   tab.click("Look back")
   tab.click("Go back to 1270")
-  expect tab.texts(css(".prophecy b")) == ["1276, 1277, 1278"]
+  expect tab.texts(css(".plan b")) == ["1276, 1277, 1278"]
   expect tab.texts(big_button()) == ["Resume"]
   tab.press("r")
-  expect tab.texts(css(".prophecy b")) == ["1276, 1277, 1278"]
+  expect tab.texts(css(".plan b")) == ["1276, 1277, 1278"]
   expect tab.texts(big_button()) == ["Begin"]
   tab.click(kingdom("Mellifera"))
-  expect tab.count(css(".prophecy")) == 0
+  expect tab.count(css(".plan")) == 0
 }

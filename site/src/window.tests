@@ -38,15 +38,15 @@ test "on a phone held sideways, all six generations of Proboscia are in view" {
 // Everything that's needed to play is in the window, and nothing covers anything else.
 fn expect_playable(tab: BrowserTab, width: Int, height: Int) {
   faces = tab.bounding_boxes(css(".relative .frame"))
-  expect_in_view(tab, width, height, ".year, .tree, .prologue, .prophecy")
+  expect_in_view(tab, width, height, ".year, .tree, .prologue, .plan")
   frame = tab.bounding_box(css(".picture"))
   expect faces.all(face => is_inside(face, frame) and face.height >= 10.0)
-  expect are_clear(faces, boxes(tab, ".almanac, .gazette li, .picture button, .prophecy"))
+  expect are_clear(faces, boxes(tab, ".almanac, .gazette li, .picture button, .plan"))
 
   panel = tab.bounding_box(css(".throne"))
   expect boxes(tab, ".throne :is(.advice, li, b, small, button, .seals span)")
     .all(part => is_inside(part, panel))
-  parts = boxes(tab, ".year, .prologue, .prophecy, .advice, .forecast :is(b, small), .power > *")
+  parts = boxes(tab, ".year, .prologue, .plan, .advice, .forecast :is(b, small), .power > *")
   expect every i, part in parts { are_clear([part], parts[..i]) }
   expect not tab.overflows_horizontally(css("html"))
 }
@@ -63,11 +63,11 @@ fn try_every_window(tab: BrowserTab) {
   }
 }
 
-test "in any window, there's room for the goal and the astrologer's years together" {
+test "in any window, there's room for the goal and the astrologer's plan together" {
   set_time_limit(4m)
   tab = play(each("Mellifera", "High Muddle"), 42s, window: sized(1366, 768))
   tab.click("Ask the astrologer")
-  expect tab.is_visible(css(".prologue")) and tab.is_visible(css(".prophecy"))
+  expect tab.is_visible(css(".prologue")) and tab.is_visible(css(".plan"))
   try_every_window(tab)
 }
 
@@ -114,10 +114,10 @@ fn lose_while_scrolled(tab: BrowserTab, pixels: F64) {
 fn expect_stage(tab: BrowserTab, width: Int, height: Int, shown_year: Str, label: Str) {
   wait(600ms)
   expect year(tab) == shown_year and tab.texts(big_button()) == [label]
-  expect_in_view(tab, width, height, ".year, .tapestry, .tree, .prologue, .prophecy")
+  expect_in_view(tab, width, height, ".year, .tapestry, .tree, .prologue, .plan")
 }
 
-test "on a scrolled phone, asking the astrologer shows the tree, the goal and the years" {
+test "on a scrolled phone, asking the astrologer shows the tree, the goal and the plan" {
   set_time_limit(120s)
   (width, height) = each((360, 640), (640, 360))
   tab = open_kingdom("Mellifera", window: phone(width, height))
@@ -125,7 +125,7 @@ test "on a scrolled phone, asking the astrologer shows the tree, the goal and th
   tab.tap("Ask the astrologer")
   expect_stage(tab, width, height, "1270", "Begin")
   expect tab.is_visible("Crown Ludwig, King Quentin’s beekeeping second cousin.")
-  expect tab.texts(css(".prophecy b")) == ["1276, 1277, 1278"]
+  expect tab.texts(css(".plan b")) == ["1276, 1277, 1278"]
 }
 
 test "on a scrolled phone, playing again, going back and seeing the tree all show the tree" {
