@@ -25,7 +25,7 @@ pub fn find_plan(kingdom: Kingdom) -> List<Int>? {
       and every year in plan { kingdom.first_day / 365 <= year }
   }
 
-  var search = Search { eventful_days: eventful_days(kingdom.family) }
+  var search = PlanSearch { eventful_days: eventful_days(kingdom.family) }
   var futures = Deque<Future>()
   futures.push_back(Future { realm: Realm(kingdom), plan: [] })
   while futures.pop_front() is some(future) {
@@ -69,10 +69,10 @@ fn eventful_days(family: Family) -> List<Day> {
 data History { exits: List<(Id, Exit)>, monarch: Id }
 
 // Only the earliest way to each history is followed up, since it can wait to become any later one.
-type Search { eventful_days: List<Day>, tried: Set<History> = Set() }
+type PlanSearch { eventful_days: List<Day>, tried: Set<History> = Set() }
 
 // The futures that follow from one more abdication.
-fn Search.branch(edit self, future: Future) -> List<Future> {
+fn PlanSearch.branch(edit self, future: Future) -> List<Future> {
   proved require covers(@eventful_days, future.realm.kingdom.family)
   claim @eventful_days == old @eventful_days
   claim every next in result { identical(next.realm.kingdom, future.realm.kingdom) }
@@ -109,7 +109,7 @@ fn after_the_year(take realm: Realm, take plan: List<Int>) -> Future {
   Future { realm, plan }
 }
 
-fn Search.is_steady_all_year(self, realm: Realm) -> Bool {
+fn PlanSearch.is_steady_all_year(self, realm: Realm) -> Bool {
   proved require is_in_play(realm) and covers(@eventful_days, realm.kingdom.family)
   claim if result and realm.monarch is some(monarch) {
     is_steady(realm.kingdom.value, realm.day, monarch, realm.past, realm.heir())

@@ -28,7 +28,7 @@ test "a year isn't in the plan if the heir changes on its very last day" {
 }
 
 // All that matters to the rest of a game, apart from the day: who reigns, and who has abdicated.
-fn standing(realm: Realm) -> (Id?, List<Id>) {
+fn monarch_and_barred(realm: Realm) -> (Id?, List<Id>) {
   (realm.monarch, realm.past.filter(it => it.exit == :abdicated).map(it => it.monarch).sorted())
 }
 
@@ -49,7 +49,7 @@ fn fewest_presses(kingdom: Kingdom) -> Int? {
     for edit game in pressed { game.abdicate() }
     games += pressed
     for edit game in games { game.advance_to(years(year + 1)) }
-    games = Map.of(games, game => (standing(game), game)).values()
+    games = Map.of(games, game => (monarch_and_barred(game), game)).values()
   }
 
   games.filter(game => game.outcome() == :crowned).map(game => game.abdications()).min()

@@ -1,4 +1,5 @@
-// What it means that a game could still be won. None of this runs: it's what the oracle is held to.
+// What it means that a game could still be won. None of this runs: it's what the search for hope
+// is held to.
 import ./calendar { Day }
 import ./family { Id }
 import ./realm { Kingdom, Realm, court_of, is_in_play, ruler }

@@ -6,7 +6,7 @@ import ./family { Id }
 import ./herald { Choice }
 import ./hindsight { rewind }
 import ./honours
-import ./hope { Oracle, Standing }
+import ./hope { HopeSearch, ReignStart }
 import ./realm { Kingdom, Realm }
 import ./sound
 
@@ -51,10 +51,10 @@ pub live plan = find_plan(@kingdom.value) else panic("the atlas only has kingdom
 pub live bees_earned = honours.bees_for(@current.abdications(), @plan.size)
 live reigns_ended = @current.past.size
 
-// This is Oracle.has_hope in parts, so that the search runs once a reign, and not once a frame.
-pub live oracle = Oracle(@kingdom.value)
-live standing = Standing(@current)
-live hope_ends = @oracle.hope_ends(@standing)
+// This is HopeSearch.has_hope in parts, so that the search runs once a reign, and not once a frame.
+pub live hope_search = HopeSearch(@kingdom.value)
+live reign_start = ReignStart(@current)
+live hope_ends = @hope_search.hope_ends(@reign_start)
 pub live has_hope = @current.day < @hope_ends
 
 task pass_time {
@@ -128,7 +128,7 @@ pub fn look_back() { @is_looking_back = true }
 pub fn close_look_back() { @is_looking_back = false }
 
 pub fn go_back(year: Int) {
-  @current = rewind(@oracle, @current, year) else panic("only years with hope can be picked")
+  @current = rewind(@hope_search, @current, year) else panic("only years with hope can be picked")
   @phase = :paused
   @is_looking_back = false
   show_stage()

@@ -3,7 +3,7 @@
 import ./calendar { Day, year_of, years }
 import ./chances { could_win, could_win_today }
 import ./family { Id }
-import ./hope { Oracle, Standing }
+import ./hope { HopeSearch, ReignStart }
 import ./news { happenings }
 import ./realm { Realm, is_in_play }
 
@@ -11,9 +11,9 @@ import ./realm { Realm, is_in_play }
 pub data Opening { key from: Day, until: Day }
 
 // A press neither makes an opening nor closes one, so it's enough to look at each day's dawn.
-pub fn openings(oracle: Oracle, realm: Realm) -> List<Opening> {
+pub fn openings(search: HopeSearch, realm: Realm) -> List<Opening> {
   claim every day in realm.kingdom.first_day..=realm.day {
-    if identical(oracle.kingdom, realm.kingdom.value)
+    if identical(search.kingdom, realm.kingdom.value)
         and realm.at_dawn(day) returns dawn
         and could_win_today(dawn) returns could {
       (is_in_play(dawn) and could) == any opening in result { opening.from <= day < opening.until }
@@ -33,7 +33,7 @@ pub fn openings(oracle: Oracle, realm: Realm) -> List<Opening> {
       realm.kingdom.first_day <= opening.from < opening.until <= day
     }
 
-    if not oracle.sees_opening(realm.at_dawn(day)) { continue }
+    if not search.sees_opening(realm.at_dawn(day)) { continue }
     if found.last()?.until == day {
       found[found.size - 1].until = day + 1
     } else {
@@ -61,11 +61,11 @@ fn cause_on(realm: Realm, day: Day) -> Text {
 // When the game was won or hope was lost, and whose abdication did it, if one did.
 pub data Decision { day: Day, abdicator: Id? = none }
 
-pub fn decision(oracle: Oracle, realm: Realm) -> Decision {
+pub fn decision(search: HopeSearch, realm: Realm) -> Decision {
   for ended in reverse 0..=realm.past.size {
-    standing = Standing.after(realm, ended)
-    hope_ends = oracle.hope_ends(standing)
-    if hope_ends <= standing.since { continue }
+    start = ReignStart.after(realm, ended)
+    hope_ends = search.hope_ends(start)
+    if hope_ends <= start.since { continue }
     if realm.past.get(ended) is some(reign)
         and reign.exit == :abdicated
         and reign.ended < hope_ends {
@@ -89,12 +89,12 @@ pub fn describe_loss(realm: Realm, loss: Decision) -> Text {
 }
 
 // The game as this year began. It's none unless that was in this game, and there was hope.
-pub fn rewind(oracle: Oracle, realm: Realm, year: Int) -> Realm? {
+pub fn rewind(search: HopeSearch, realm: Realm, year: Int) -> Realm? {
   spec start = max(365 * year, realm.kingdom.first_day)
   spec was_played = realm.kingdom.first_day / 365 <= year <= realm.day / 365
   claim if result is some(back) { was_played and identical(back, realm.at_dawn(start)) }
   claim if was_played
-      and identical(oracle.kingdom, realm.kingdom.value)
+      and identical(search.kingdom, realm.kingdom.value)
       and realm.at_dawn(start) returns dawn
       and could_win(dawn) returns could {
     (result is not none) == (is_in_play(dawn) and could)
@@ -102,17 +102,17 @@ pub fn rewind(oracle: Oracle, realm: Realm, year: Int) -> Realm? {
 
   if not (year_of(realm.kingdom.first_day) <= year <= year_of(realm.day)) { return none }
   dawn = realm.at_dawn(max(years(year), realm.kingdom.first_day))
-  if oracle.has_hope(dawn) { dawn } else { none }
+  if search.has_hope(dawn) { dawn } else { none }
 }
 
-pub fn hopeful_years(oracle: Oracle, realm: Realm) -> List<Int> {
+pub fn hopeful_years(search: HopeSearch, realm: Realm) -> List<Int> {
   claim every year: Int {
-    if rewind(oracle, realm, year) returns back { result.has(year) == (back is not none) }
+    if rewind(search, realm, year) returns back { result.has(year) == (back is not none) }
   }
 
   var found = List<Int>()
   for year in year_of(realm.kingdom.first_day)..=year_of(realm.day) {
-    if rewind(oracle, realm, year) is not none { found.push(year) }
+    if rewind(search, realm, year) is not none { found.push(year) }
   }
 
   found

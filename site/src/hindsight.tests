@@ -17,18 +17,18 @@ fn play(kingdom: Kingdom, presses: [Int]) -> Realm {
 }
 
 fn told_openings(realm: Realm) -> List<Text> {
-  openings(Oracle(realm.kingdom.value), realm).map(opening => describe_opening(realm, opening))
+  openings(HopeSearch(realm.kingdom.value), realm).map(opening => describe_opening(realm, opening))
 }
 
 fn told_loss(realm: Realm) -> Text {
-  describe_loss(realm, decision(Oracle(realm.kingdom.value), realm))
+  describe_loss(realm, decision(HopeSearch(realm.kingdom.value), realm))
 }
 
 // The first year that can be picked, the one that's picked to start with, and the last.
 fn picks(realm: Realm) -> (Int?, Int, Int?) {
-  oracle = Oracle(realm.kingdom.value)
-  offered = hopeful_years(oracle, realm)
-  (offered.first(), first_pick(realm, decision(oracle, realm)), offered.last())
+  search = HopeSearch(realm.kingdom.value)
+  offered = hopeful_years(search, realm)
+  (offered.first(), first_pick(realm, decision(search, realm)), offered.last())
 }
 
 test "Proboscia has two openings for a player who waits, and hope goes with the second" {
@@ -131,9 +131,9 @@ test "the look back agrees with a diary that a clerk keeps through the game" (se
     realm.advance_to(clerk.day)
   }
 
-  oracle = Oracle(kingdom)
-  expect openings(oracle, realm) == diary.openings and decision(oracle, realm) == diary.decision
-  expect hopeful_years(oracle, realm) == hopeful
+  search = HopeSearch(kingdom)
+  expect openings(search, realm) == diary.openings and decision(search, realm) == diary.decision
+  expect hopeful_years(search, realm) == hopeful
 }
 
 test "in real kingdoms, everything has a cause, and the first pick is on offer" (seed: u32) {

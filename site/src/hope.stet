@@ -11,16 +11,16 @@ import ./realm { Kingdom, Realm, court_of, is_in_play }
 import ./succession { Candidate, Reign, heir_among }
 
 // All that hope depends on, apart from the kingdom and the day. It stays the same through a reign.
-pub data Standing { monarch: Id?, barred: List<Id>, since: Day }
+pub data ReignStart { monarch: Id?, barred: List<Id>, since: Day }
 
-pub fn Standing.new(realm: Realm) -> Standing {
-  Standing { monarch: realm.monarch, barred: barred_in(realm.past), since: realm.crowned_on() }
+pub fn ReignStart.new(realm: Realm) -> ReignStart {
+  ReignStart { monarch: realm.monarch, barred: barred_in(realm.past), since: realm.crowned_on() }
 }
 
-// The standing just after so many reigns had ended.
-pub fn Standing.after(realm: Realm, ended: Int) -> Standing {
-  reign = realm.past.get(ended) else return Standing(realm)
-  Standing { monarch: reign.monarch, barred: barred_in(realm.past[..ended]), since: reign.began }
+// The start of the reign that began once so many had ended.
+pub fn ReignStart.after(realm: Realm, ended: Int) -> ReignStart {
+  reign = realm.past.get(ended) else return ReignStart(realm)
+  ReignStart { monarch: reign.monarch, barred: barred_in(realm.past[..ended]), since: reign.began }
 }
 
 fn barred_in(past: [Reign]) -> List<Id> {
@@ -29,37 +29,37 @@ fn barred_in(past: [Reign]) -> List<Id> {
   past.filter(reign => reign.exit == :abdicated).map(reign => reign.monarch)
 }
 
-// It knows who could ever follow each monarch.
-pub type Oracle { pub readonly kingdom: Kingdom, chart: List<List<Candidate>> }
+// The search for hope in one kingdom. Its chart has who could ever follow each monarch.
+pub type HopeSearch { pub readonly kingdom: Kingdom, chart: List<List<Candidate>> }
   claim charts(@kingdom, @chart)
 
-pub fn Oracle.new(kingdom: Kingdom) -> Oracle {
+pub fn HopeSearch.new(kingdom: Kingdom) -> HopeSearch {
   claim identical(result.kingdom, kingdom)
 
   chart = List.filled_by(
     kingdom.family.people.size,
     monarch => court_of(kingdom, kingdom.first_day, monarch, []).candidates(),
   )
-  Oracle { kingdom, chart }
+  HopeSearch { kingdom, chart }
 }
 
-pub fn Oracle.has_hope(self, realm: Realm) -> Bool {
+pub fn HopeSearch.has_hope(self, realm: Realm) -> Bool {
   claim if identical(realm.kingdom.value, @kingdom) and could_win(realm) returns could {
     result == (is_in_play(realm) and could)
   }
 
-  standing = Standing(realm)
+  start = ReignStart(realm)
   prove if identical(realm.kingdom.value, @kingdom) and could_win(realm) returns could {
-    could == wins(@kingdom, @chart, realm.monarch, standing.barred, realm.day)
+    could == wins(@kingdom, @chart, realm.monarch, start.barred, realm.day)
   } by {
-    the_chart_plays_alike(realm, @chart, standing.barred)
+    the_chart_plays_alike(realm, @chart, start.barred)
   }
 
-  realm.day < @hope_ends(standing)
+  realm.day < @hope_ends(start)
 }
 
 // What the forecast would say, but quickly enough to ask of every day in a game.
-pub fn Oracle.sees_opening(self, realm: Realm) -> Bool {
+pub fn HopeSearch.sees_opening(self, realm: Realm) -> Bool {
   claim if identical(realm.kingdom.value, @kingdom) and could_win_today(realm) returns could {
     result == (is_in_play(realm) and could)
   }
@@ -76,7 +76,7 @@ pub fn Oracle.sees_opening(self, realm: Realm) -> Bool {
   not realm.is_over() and @leads_there(realm.monarch, barred, realm.day)
 }
 
-fn Oracle.leads_there(self, monarch: Id?, barred: [Id], day: Day) -> Bool {
+fn HopeSearch.leads_there(self, monarch: Id?, barred: [Id], day: Day) -> Bool {
   claim result == wins_today(@kingdom, @chart, monarch, barred, day)
 
   id = monarch else return false
@@ -86,14 +86,14 @@ fn Oracle.leads_there(self, monarch: Id?, barred: [Id], day: Day) -> Bool {
 }
 
 // A reign has hope on the days before this one. So the search is needed only once in each.
-pub fn Oracle.hope_ends(self, standing: Standing) -> Day {
-  monarch = standing.monarch else return standing.since
-  if monarch == @kingdom.beekeeper { return standing.since }
-  @too_late(monarch, standing.barred, standing.since)
+pub fn HopeSearch.hope_ends(self, start: ReignStart) -> Day {
+  monarch = start.monarch else return start.since
+  if monarch == @kingdom.beekeeper { return start.since }
+  @too_late(monarch, start.barred, start.since)
 }
 
 // The first day, from `since` on, when the crown can no longer get from here to the beekeeper.
-fn Oracle.too_late(self, monarch: Id, barred: [Id], since: Day) -> Day {
+fn HopeSearch.too_late(self, monarch: Id, barred: [Id], since: Day) -> Day {
   claim result <= max(since, end_of(@kingdom, monarch))
   claim every day in since..end_of(@kingdom, monarch) {
     wins(@kingdom, @chart, monarch, barred, day) == (day < result)
@@ -135,7 +135,7 @@ fn Oracle.too_late(self, monarch: Id, barred: [Id], since: Day) -> Day {
 }
 
 // Whether the game can be won after leaving this monarch to die in office.
-fn Oracle.death_would_do(self, monarch: Id, barred: [Id]) -> Bool {
+fn HopeSearch.death_would_do(self, monarch: Id, barred: [Id]) -> Bool {
   claim result == wins_by_dying(@kingdom, @chart, monarch, barred)
 
   (dies, last_day) = (@kingdom.family.people[monarch].dies, @kingdom.last_day())

@@ -5,7 +5,9 @@ import ./calendar { year_of, years }
 import ./fixtures { day_near_an_event, felix, ivo, small_family, small_kingdom, tangled_kingdom }
 import ./model { Clerk, Findings }
 
-fn hope_ends_in(kingdom: Kingdom) -> Day { Oracle(kingdom).hope_ends(Standing(Realm(kingdom))) }
+fn hope_ends_in(kingdom: Kingdom) -> Day {
+  HopeSearch(kingdom).hope_ends(ReignStart(Realm(kingdom)))
+}
 
 test "each land starts with hope, which a player who waits has until these years" {
   expect Land.all.map(land => year_of(hope_ends_in(land.kingdom())))
@@ -17,30 +19,30 @@ test "a single day's chance is hope, though the astrologer has no plan for it" {
   var family = small_family()
   family.set_death(felix, years(100) + 1)
   kingdom = Kingdom { ..small_kingdom(3), family, seals: 1 }
-  oracle = Oracle(kingdom)
+  search = HopeSearch(kingdom)
   var realm = Realm(kingdom)
   realm.advance_to(years(100))
-  expect oracle.has_hope(realm) and find_plan(kingdom) is none
+  expect search.has_hope(realm) and find_plan(kingdom) is none
   realm.advance_to(years(100) + 1)
-  expect not oracle.has_hope(realm)
+  expect not search.has_hope(realm)
 }
 
 test "with no seals there's hope if deaths will do, and none once the game is won" {
   kingdom = Kingdom { ..small_kingdom(4), seals: 0 }
   var realm = Realm(kingdom)
-  expect Oracle(kingdom).has_hope(realm)
+  expect HopeSearch(kingdom).has_hope(realm)
   realm.advance_to(years(200))
-  expect realm.monarch == ivo and not Oracle(kingdom).has_hope(realm)
+  expect realm.monarch == ivo and not HopeSearch(kingdom).has_hope(realm)
 }
 
 test "there's hope just when a clerk who tries everything can win" (seed: u32) {
   set_time_limit(120s)
   kingdom = tangled_kingdom(seed)
-  oracle = Oracle(kingdom)
+  search = HopeSearch(kingdom)
   var realm = Realm(kingdom), clerk = Clerk(kingdom, kingdom.law.articles())
   var rng = random.stream(seed, 3), findings: Findings = Map()
   for _ in 0..60 {
-    expect oracle.has_hope(realm) == clerk.has_hope(edit findings)
+    expect search.has_hope(realm) == clerk.has_hope(edit findings)
     if rng.chance(0.1) {
       realm.abdicate()
       clerk.press()

@@ -6,10 +6,10 @@ import ./hindsight
 import ./ribbon { Ribbon }
 
 pub view LookBack() {
-  live openings = hindsight.openings(game.oracle, game.current)
-  live decision = hindsight.decision(game.oracle, game.current)
+  live openings = hindsight.openings(game.hope_search, game.current)
+  live decision = hindsight.decision(game.hope_search, game.current)
   live is_lost = game.current.outcome() != :crowned
-  live choices = hindsight.hopeful_years(game.oracle, game.current)
+  live choices = hindsight.hopeful_years(game.hope_search, game.current)
   var pick = hindsight.first_pick(game.current, @decision)
 
   // The second half of a double click on "Look back" may land outside, and mustn't close it.
