@@ -8,16 +8,16 @@ import ./keys
 import ./lookback { LookBack }
 import ./masthead { Masthead }
 import ./realm { Realm }
-import ./scrolls { ChronicleScroll, LawScroll, SuccessionScroll }
+import ./parchments { ChronicleParchment, LawParchment, SuccessionParchment }
 import ./tapestry { Tapestry }
 import ./throne { Throne }
 
-// Nothing but the one button makes a monarch abdicate. The forecast, the parchment and the
+// Nothing but the one button makes a monarch abdicate. The forecast, the shown line and the
 // astrologer work on copies.
 claim never uses Realm.abdicate except [
   game.press,
   Realm.forecast,
-  herald.parchment,
+  herald.shown_line,
   astrologer.find_plan,
 ]
 
@@ -34,9 +34,9 @@ view Page() {
       <Throne/>
     </main>
     <aside>
-      <LawScroll/>
-      <SuccessionScroll/>
-      <ChronicleScroll/>
+      <LawParchment/>
+      <SuccessionParchment/>
+      <ChronicleParchment/>
     </aside>
     if game.phase == :epilogue and game.current.outcome() is some(outcome) {
       <Epilogue outcome={outcome}/>

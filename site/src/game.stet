@@ -3,7 +3,7 @@ import ./astrologer { find_plan }
 import ./atlas { Land, invent_kingdom }
 import ./calendar { days_a_year }
 import ./family { Id }
-import ./herald { Choice }
+import ./herald { ChosenFace }
 import ./hindsight { rewind }
 import ./honours
 import ./hope { HopeSearch, ReignStart }
@@ -34,7 +34,7 @@ pub var shows_plan = false
 pub var is_looking_back = false
 
 // The face by the button whose line the player asked to see.
-var choice: Choice? = none
+var chosen_face: ChosenFace? = none
 
 pub live kingdom = @current.kingdom
 pub live beekeeper = @kingdom.family.people[@kingdom.beekeeper]
@@ -44,7 +44,7 @@ pub live born = @kingdom.family.people.count(person => person.born <= @current.d
 
 pub live line: List<Id> = @current.court()?.line() else []
 pub live forecast = @current.forecast()
-pub live parchment = herald.parchment(@current, @choice)
+pub live shown_line = herald.shown_line(@current, @chosen_face)
 pub live is_opening = @forecast.has(@kingdom.beekeeper)
 pub live is_running = @phase is :running(_) and not @current.is_over()
 pub live plan = find_plan(@kingdom.value) else panic("the atlas only has kingdoms with a plan")
@@ -90,10 +90,10 @@ task announce_opening {
 }
 
 // Someone who leaves the faces may come back to them, and mustn't then be marked again.
-task forget_choice {
-  run while @choice is not none and @parchment.marked is none
+task forget_chosen_face {
+  run while @chosen_face is not none and @shown_line.marked is none
 
-  @choice = none
+  @chosen_face = none
 }
 
 task conclude {
@@ -108,13 +108,13 @@ task conclude {
   @phase = :epilogue
 }
 
-pub fn choose(face: Id) {
+pub fn choose_face(face: Id) {
   claim identical(@current, old @current) and @phase == old @phase
 
-  @choice = if @parchment.marked == face {
+  @chosen_face = if @shown_line.marked == face {
     none
   } else {
-    Choice { face, monarch: @current.monarch }
+    ChosenFace { face, monarch: @current.monarch }
   }
 }
 
@@ -192,7 +192,7 @@ fn set_up(take kingdom: Kingdom) {
   @current = Realm(kingdom)
   @phase = :waiting
   @is_looking_back = false
-  @choice = none
+  @chosen_face = none
   show_stage()
 }
 

@@ -26,16 +26,18 @@ pub fn claimants(court: Court) -> List<Claimant> {
 }
 
 // A face that the player chose, and who was on the throne then.
-pub data Choice { face: Id, monarch: Id? }
+pub data ChosenFace { face: Id, monarch: Id? }
 
-// The mark on a face, the heading and the rows come from one value, so that they can't disagree.
-pub data Parchment { marked: Id?, heading: Text, claimants: List<Claimant> }
+// The line that the parchment shows. The mark on a face, the heading and the rows come from this
+// one value, so that they can't disagree.
+pub data ShownLine { marked: Id?, heading: Text, claimants: List<Claimant> }
 
-// A choice counts only while the same monarch reigns, and its face is in the forecast.
-pub fn parchment(realm: Realm, choice: Choice?) -> Parchment {
-  spec counts = choice is some(it) and it.monarch == realm.monarch and realm.forecast().has(it.face)
+// A chosen face counts only while the same monarch reigns, and the face is in the forecast.
+pub fn shown_line(realm: Realm, chosen_face: ChosenFace?) -> ShownLine {
+  spec counts =
+    chosen_face is some(it) and it.monarch == realm.monarch and realm.forecast().has(it.face)
   spec rows = result.claimants.map(claimant => claimant.id)
-  claim result.marked == if counts { choice?.face } else { none }
+  claim result.marked == if counts { chosen_face?.face } else { none }
   claim (result.heading == "Line of Succession") == (result.marked is none)
   claim if result.marked is none { rows == (realm.court()?.line() else []) }
   claim if result.marked is some(face) {
@@ -46,14 +48,14 @@ pub fn parchment(realm: Realm, choice: Choice?) -> Parchment {
 
   claim every claimant in result.claimants { claimant.name == realm.person(claimant.id).name }
 
-  if choice is some(chosen)
+  if chosen_face is some(chosen)
       and chosen.monarch == realm.monarch
       and realm.if_crowned(chosen.face) is some(supposed) {
     heading = "If {realm.person(chosen.face).name} reigned"
-    return Parchment { marked: chosen.face, heading, claimants: claimants_in(supposed) }
+    return ShownLine { marked: chosen.face, heading, claimants: claimants_in(supposed) }
   }
 
-  Parchment { marked: none, heading: "Line of Succession", claimants: claimants_in(realm) }
+  ShownLine { marked: none, heading: "Line of Succession", claimants: claimants_in(realm) }
 }
 
 fn claimants_in(realm: Realm) -> List<Claimant> {

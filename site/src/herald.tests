@@ -68,7 +68,7 @@ test "a claimant is shown with the fact that the law ranks by" {
 test "the line under a chosen face is counted from that face, without those who abdicated for it" {
   var realm = Realm(small_kingdom(4))
   realm.advance_to(years(71))
-  shown = parchment(realm, Choice { face: hilda, monarch: clara })
+  shown = shown_line(realm, ChosenFace { face: hilda, monarch: clara })
   expect shown.marked == hilda and shown.heading == "If Hilda reigned"
   expect shown.claimants.map(it => "{it.name}, {it.merit}")
     == ["Dora, 1 step", "Bruno, 2 steps", "Felix, 3 steps", "Ivo, 4 steps"]
@@ -79,7 +79,7 @@ test "a choice of the monarch, of an emigrant, or from another reign gives the r
   var realm = Realm(small_kingdom(4))
   realm.advance_to(years(71))
   (face, monarch) = each((clara, clara), (greta, clara), (hilda, ada))
-  expect parchment(realm, Choice { face, monarch }) == parchment(realm, none)
+  expect shown_line(realm, ChosenFace { face, monarch }) == shown_line(realm, none)
 }
 
 test "through a game, whoever is chosen has the line that the clerk gets by pressing" (seed: u32) {
@@ -102,7 +102,7 @@ test "through a game, whoever is chosen has the line that the clerk gets by pres
         if pressed.monarch != face { pressed.press() }
       }
 
-      shown = parchment(realm, Choice { face, monarch: realm.monarch })
+      shown = shown_line(realm, ChosenFace { face, monarch: realm.monarch })
       expect (shown.marked, shown.heading, shown.claimants.map(it => it.id))
         == if pressed.monarch == face and clerk.monarch != face {
           (some(face), "If {person.name} reigned", pressed.line())

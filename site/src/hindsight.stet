@@ -105,7 +105,7 @@ pub fn rewind(search: HopeSearch, realm: Realm, year: Int) -> Realm? {
   if search.has_hope(dawn) { dawn } else { none }
 }
 
-pub fn hopeful_years(search: HopeSearch, realm: Realm) -> List<Int> {
+pub fn years_on_offer(search: HopeSearch, realm: Realm) -> List<Int> {
   claim every year: Int {
     if rewind(search, realm, year) returns back { result.has(year) == (back is not none) }
   }

@@ -27,7 +27,7 @@ fn told_loss(realm: Realm) -> Text {
 // The first year that can be picked, the one that's picked to start with, and the last.
 fn picks(realm: Realm) -> (Int?, Int, Int?) {
   search = HopeSearch(realm.kingdom.value)
-  offered = hopeful_years(search, realm)
+  offered = years_on_offer(search, realm)
   (offered.first(), first_pick(realm, decision(search, realm)), offered.last())
 }
 
@@ -133,7 +133,7 @@ test "the look back agrees with a diary that a clerk keeps through the game" (se
 
   search = HopeSearch(kingdom)
   expect openings(search, realm) == diary.openings and decision(search, realm) == diary.decision
-  expect hopeful_years(search, realm) == hopeful
+  expect years_on_offer(search, realm) == hopeful
 }
 
 test "in real kingdoms, everything has a cause, and the first pick is on offer" (seed: u32) {

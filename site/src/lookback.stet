@@ -9,7 +9,7 @@ pub view LookBack() {
   live openings = hindsight.openings(game.hope_search, game.current)
   live decision = hindsight.decision(game.hope_search, game.current)
   live is_lost = game.current.outcome() != :crowned
-  live choices = hindsight.hopeful_years(game.hope_search, game.current)
+  live years_on_offer = hindsight.years_on_offer(game.hope_search, game.current)
   var pick = hindsight.first_pick(game.current, @decision)
 
   // The second half of a double click on "Look back" may land outside, and mustn't close it.
@@ -27,7 +27,7 @@ pub view LookBack() {
     <Ribbon
       openings={@openings}
       hope_lost={if @is_lost { @decision.day } else { none }}
-      choices={@choices}
+      years_on_offer={@years_on_offer}
       pick={edit @pick}
     />
     <div class="verdict">

@@ -19,21 +19,22 @@ fn place_of(day: Day) -> F64 {
 
 fn middle_of(year: Int) -> F64 { (place_of(years(year)) + place_of(years(year + 1))) / 2.0 }
 
-// `choices` are the years that can be picked, which follow one another.
-pub view Ribbon(openings: [Opening], hope_lost: Day?, choices: [Int], edit pick: Int) {
+// The years on offer are those that can be picked, and they follow one another.
+pub view Ribbon(openings: [Opening], hope_lost: Day?, years_on_offer: [Int], edit pick: Int) {
   var is_dragging = false
 
   fn point(event: PointerEvent) {
     along = (event.x / event.width * F64(@year_count)).floor()
-    @pick = choices[along.to_int_clamped(0, choices.size - 1)]
+    @pick = years_on_offer[along.to_int_clamped(0, years_on_offer.size - 1)]
   }
 
   fn step(event: KeyEvent) {
     if event.alt or event.ctrl or event.meta { return }
     move = move_for(event.key) else return
     event.prevent_default()
-    if list_keys.item_after(move, choices.find(@pick), choices.size, :stop, _ => true) is some(at) {
-      @pick = choices[at]
+    from = years_on_offer.find(@pick)
+    if list_keys.item_after(move, from, years_on_offer.size, :stop, _ => true) is some(to) {
+      @pick = years_on_offer[to]
     }
   }
 
@@ -44,8 +45,8 @@ pub view Ribbon(openings: [Opening], hope_lost: Day?, choices: [Int], edit pick:
       tabindex="0"
       autofocus
       aria-label="Year to go back to"
-      aria-valuemin="{choices[0]}"
-      aria-valuemax="{choices[choices.size - 1]}"
+      aria-valuemin="{years_on_offer[0]}"
+      aria-valuemax="{years_on_offer[years_on_offer.size - 1]}"
       aria-valuenow="{@pick}"
       aria-valuetext="{@pick}"
       on.pointerdown={

@@ -73,8 +73,8 @@ view Successor(id: Id, is_crowned: Bool = false) {
   <li>
     <button
       class="plain face"
-      aria-pressed={if is_crowned { none } else { game.parchment.marked == id }}
-      on.click={game.choose(id)}
+      aria-pressed={if is_crowned { none } else { game.shown_line.marked == id }}
+      on.click={game.choose_face(id)}
     >
       <Miniature of={Likeness(game.current, id)} is_crowned={is_crowned}/>
       <b>{game.current.person(id).name}</b>

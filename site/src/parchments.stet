@@ -3,7 +3,7 @@ import ./chronicle
 import ./game
 import ./portrait { Likeness, Miniature }
 
-pub view LawScroll() {
+pub view LawParchment() {
   <section class="law">
     <h2>"The Law of {game.kingdom.name}"</h2>
     <ol>
@@ -12,15 +12,15 @@ pub view LawScroll() {
   </section>
 }
 
-pub view SuccessionScroll() {
-  live claimants = game.parchment.claimants
+pub view SuccessionParchment() {
+  live claimants = game.shown_line.claimants
 
   <section class="succession">
-    <h2>{game.parchment.heading}</h2>
+    <h2>{game.shown_line.heading}</h2>
     if @claimants.is_empty() { <p>"Nobody at all."</p> }
-    <ol tabindex="0" aria-label={game.parchment.heading}>
+    <ol tabindex="0" aria-label={game.shown_line.heading}>
       // Another face's line gets new rows, or the browser would scroll to follow one that moved.
-      for i, claimant in @claimants key (game.parchment.marked, claimant.id) {
+      for i, claimant in @claimants key (game.shown_line.marked, claimant.id) {
         <li class.beekeeper={claimant.id == game.kingdom.beekeeper}>
           <span class="place">"{i + 1}"</span>
           <Miniature of={Likeness(game.current, claimant.id)}/>
@@ -35,7 +35,7 @@ pub view SuccessionScroll() {
   </section>
 }
 
-pub view ChronicleScroll() {
+pub view ChronicleParchment() {
   live newest_first = chronicle.entries(game.current).reversed()
 
   <section class="chronicle">
