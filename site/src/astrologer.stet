@@ -3,7 +3,8 @@
 import ./calendar { Day, year_of, years }
 import ./family { Family, Id }
 import ./law { age_of_majority, age_of_retirement }
-import ./realm { Kingdom, Realm, is_in_play }
+import ./realm { Kingdom, Realm }
+import ./realm_spec { is_in_play }
 import ./rehearsal {
   a_steady_year_can_be_added, a_won_rehearsal_is_enough, cannot_lose, covers, is_between_years,
   is_in_order, is_steady, only_eventful_days_matter, rehearses, would_succeed,

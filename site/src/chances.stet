@@ -2,7 +2,8 @@
 // is held to.
 import ./calendar { Day }
 import ./family { Id }
-import ./realm { Kingdom, Realm, court_of, is_in_play, ruler }
+import ./realm { Kingdom, Realm, court_of }
+import ./realm_spec { is_in_play, ruler }
 import ./succession {
   Candidate, Reign, are_candidates, first_among, has_abdicated, the_first_candidate_is_the_heir,
   there_is_one_heir,

@@ -5,7 +5,8 @@ import ./chances { could_win, could_win_today }
 import ./family { Id }
 import ./hope { HopeSearch, ReignStart }
 import ./news { happenings }
-import ./realm { Realm, is_in_play }
+import ./realm { Realm }
+import ./realm_spec { is_in_play }
 
 // It was open on the days from `from` to just before `until`.
 pub data Opening { key from: Day, until: Day }

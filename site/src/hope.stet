@@ -7,7 +7,8 @@ import ./chances {
   wins_today,
 }
 import ./family { Id }
-import ./realm { Kingdom, Realm, court_of, is_in_play }
+import ./realm { Kingdom, Realm, court_of }
+import ./realm_spec { is_in_play }
 import ./succession { Candidate, Reign, heir_among }
 
 // All that hope depends on, apart from the kingdom and the day. It stays the same through a reign.

@@ -2,7 +2,8 @@
 // None of this runs: it's what the astrologer is held to.
 import ./calendar { Day }
 import ./family { Family, Id }
-import ./realm { Kingdom, Realm, court_of, is_in_play, ruler }
+import ./realm { Kingdom, Realm, court_of }
+import ./realm_spec { is_in_play, ruler }
 import ./succession {
   Reign, a_quiet_day_keeps_the_heir, is_lawful_heir, is_turning_point, there_is_one_heir,
 }
