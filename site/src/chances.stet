@@ -4,10 +4,9 @@ import ./calendar { Day }
 import ./family { Id }
 import ./realm { Kingdom, Realm, court_of }
 import ./realm_spec { is_in_play, ruler }
-import ./succession {
-  Candidate, Reign, are_candidates, first_among, has_abdicated, the_first_candidate_is_the_heir,
-  there_is_one_heir,
-}
+import ./succession { Candidate, Reign, has_abdicated }
+import ./succession_lemmas { the_first_candidate_is_the_heir, there_is_one_heir }
+import ./succession_spec { are_candidates, first_among }
 
 // Plays every game that could follow, with any number of presses on any day.
 pub fn could_win(realm: Realm) -> Bool {

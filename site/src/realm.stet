@@ -5,7 +5,8 @@ import ./family { Family, Id, Person }
 import ./law { Law }
 import ./realm_lemmas  // Nothing calls these. This keeps them in the program, and so in its proof.
 import ./realm_spec { after_presses, continues, ends_by_dawn, is_in_play, ruler, unused_seals }
-import ./succession { Court, Exit, Reign, has_abdicated, is_lawful_heir }
+import ./succession { Court, Exit, Reign, has_abdicated }
+import ./succession_spec { is_lawful_heir }
 
 pub data Kingdom {
   name: Text,

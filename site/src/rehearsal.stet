@@ -4,9 +4,9 @@ import ./calendar { Day }
 import ./family { Family, Id }
 import ./realm { Kingdom, Realm, court_of }
 import ./realm_spec { is_in_play, ruler }
-import ./succession {
-  Reign, a_quiet_day_keeps_the_heir, is_lawful_heir, is_turning_point, there_is_one_heir,
-}
+import ./succession { Reign }
+import ./succession_lemmas { a_quiet_day_keeps_the_heir, is_turning_point, there_is_one_heir }
+import ./succession_spec { is_lawful_heir }
 
 // However the player times the presses, the game is either won or still going on.
 pub spec fn cannot_lose(plan: [Int], kingdom: Kingdom) -> Bool {

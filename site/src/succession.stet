@@ -1,8 +1,10 @@
-// Applies the law to the family, to find who is in line for the throne.
+// Applies the law to the family, to find who is in line for the throne. The claims hold it to a
+// second copy of the law, in succession_spec.stet.
 import ./calendar { Day, years }
 import ./family { Family, Id, Person }
 import ./kinship { steps_between }
 import ./law { Custom, Law, age_of_majority, age_of_retirement }
+import ./succession_spec { are_candidates, comes_before, first_among, is_lawful_heir, may_succeed }
 
 pub type Exit = abdicated | died
 
@@ -124,124 +126,4 @@ pub fn heir_among(candidates: [Candidate], barred: [Id], day: Day, limit: Day) -
   }
 
   (none, until)
-}
-
-// The rest states the law's articles again, for the prover to hold the code above to. It calls
-// none of that code's helpers except steps_between, whose answer is proved in kinship.stet.
-
-pub spec fn is_lawful_heir(court: Court, heir: Id?) -> Bool {
-  match heir {
-    none => every id in 0..court.family.people.size { not may_succeed(court, id) }
-    some(first) => 0 <= first < court.family.people.size
-      and may_succeed(court, first)
-      and every id in 0..court.family.people.size {
-        if id != first and may_succeed(court, id) { comes_before(court, first, id) }
-      }
-  }
-}
-
-spec fn may_succeed(court: Court, id: Id) -> Bool {
-  person = court.family.people[id]
-  (is_married, is_abroad) = match person.wedding {
-    some(wedding) if wedding.day <= court.day => (true, wedding.spouse is :foreigner(_))
-    else => (false, false)
-  }
-
-  keeps_custom = match court.law.custom {
-    none => true
-    some(:no_children) => court.day - person.born >= 16 * 365
-    some(:no_elders) => court.day - person.born < 50 * 365
-    some(:no_spouses) => not is_married
-    some(:alternation) => person.sex != court.family.people[court.monarch].sex
-  }
-
-  id != court.monarch
-    and person.born <= court.day < person.dies
-    and steps_between(court.family, court.monarch, id) <= court.law.reach
-    and keeps_custom
-    and not is_abroad
-    and every reign in court.past { reign.monarch != id or reign.exit != :abdicated }
-}
-
-spec fn comes_before(court: Court, a: Id, b: Id) -> Bool {
-  (first, second) = (court.family.people[a], court.family.people[b])
-  is_elder = first.born < second.born
-  steps_to_a = steps_between(court.family, court.monarch, a)
-  steps_to_b = steps_between(court.family, court.monarch, b)
-  match court.law.preference {
-    :nearest => steps_to_a < steps_to_b or (steps_to_a == steps_to_b and is_elder)
-    :eldest => is_elder
-    :youngest => first.born > second.born
-    :longest_nose =>
-      first.nose_mm > second.nose_mm or (first.nose_mm == second.nose_mm and is_elder)
-  }
-}
-
-// Everyone who could ever follow this monarch, on just the days that they could, in the law's
-// order.
-pub spec fn are_candidates(family: Family, law: Law, monarch: Id, candidates: [Candidate]) -> Bool {
-  family.has(monarch)
-    and (every candidate in candidates {
-      family.has(candidate.id)
-        and candidate.until <= family.people[candidate.id].dies
-        and every day: Day {
-          (candidate.from <= day < candidate.until)
-            == may_succeed(Court { family, law, day, monarch, past: [] }, candidate.id)
-        }
-    })
-    and (every id in 0..family.people.size {
-      every day: Day {
-        if may_succeed(Court { family, law, day, monarch, past: [] }, id) {
-          any candidate in candidates { candidate.id == id }
-        }
-      }
-    })
-    and every later in 0..candidates.size {
-      every earlier in 0..later {
-        comes_before(
-          Court { family, law, day: 0, monarch, past: [] },
-          candidates[earlier].id,
-          candidates[later].id,
-        )
-      }
-    }
-}
-
-pub spec fn first_among(candidates: [Candidate], barred: [Id], day: Day) -> Id? {
-  candidates.first_where(it => it.from <= day < it.until and not barred.has(it.id))?.id
-}
-
-pub proof fn the_first_candidate_is_the_heir(court: Court, candidates: [Candidate], barred: [Id]) {
-  require are_candidates(court.family, court.law, court.monarch, candidates)
-  require every id: Id { barred.has(id) == has_abdicated(court.past, id) }
-  claim is_lawful_heir(court, first_among(candidates, barred, court.day))
-}
-
-// The law never leaves a choice, and takes no notice of when earlier reigns ended.
-pub proof fn there_is_one_heir(a: Court, b: Court, heir_in_a: Id?, heir_in_b: Id?) {
-  require identical(a.family, b.family) and a.law == b.law
-  require a.day == b.day and a.monarch == b.monarch and a.past.size == b.past.size
-  require every i in 0..a.past.size {
-    a.past[i].monarch == b.past[i].monarch and a.past[i].exit == b.past[i].exit
-  }
-
-  require is_lawful_heir(a, heir_in_a) and is_lawful_heir(b, heir_in_b)
-  claim heir_in_a == heir_in_b
-}
-
-// Whether this is the day of someone's birth, wedding or death, or of a birthday that a law names.
-pub spec fn is_turning_point(person: Person, day: Day) -> Bool {
-  day - person.born == 0
-    or day - person.born == 16 * 365
-    or day - person.born == 50 * 365
-    or day == person.dies
-    or (person.wedding is some(wedding) and day == wedding.day)
-}
-
-pub proof fn a_quiet_day_keeps_the_heir(yesterday: Court, today: Court, heir: Id?) {
-  require identical(yesterday.family, today.family) and yesterday.law == today.law
-  require yesterday.monarch == today.monarch and yesterday.past == today.past
-  require yesterday.day + 1 == today.day and is_lawful_heir(yesterday, heir)
-  require every person in today.family.people { not is_turning_point(person, today.day) }
-  claim is_lawful_heir(today, heir)
 }
